@@ -1,0 +1,22 @@
+// The admin adds an account for each person.
+import json { Json }
+import sql { Row }
+import server/db { Tx }
+import server/http { Created }
+import server/row
+import server/verbs { Verbs }
+import ./access { AccountId, Admin, Role }
+
+pub fn add_routes(edit router: http.Router<Text>) { router.change("POST /accounts", add_account) }
+
+type Name = Text where 1 <= it.char_count() <= 100
+
+data NewAccount is Json { name: Name, role: Role }
+data Account is Json, Row { id: AccountId, name: Text, role: Role }
+
+fn add_account(admin: Admin, edit tx: Tx, new: NewAccount) -> Created<Account> {
+  Created(row.required(tx.execute_one<Account>("""
+    insert into {access.edit_accounts(admin)} (name, role) values ({new.name}, {new.role})
+    returning *
+    """)))
+}
