@@ -5,9 +5,10 @@ import json { Json }
 import keys
 import sql { Row }
 import server/auth
-import server/http { Staff }
+import server/http { SignedIn, Staff }
 import server/row_ids { Id }
 import server/tables
+import server/verbs
 
 // ## Callers
 
@@ -17,6 +18,17 @@ pub Role is Json
 pub Role is Row
 
 pub type Admin = Staff<Text>
+
+// Anyone who is signed in. An account's role never changes, so the one from `sign_in` is current.
+pub check User { pub readonly id: AccountId, role: Role }
+
+pub User is verbs.Caller<Text> {
+  checks = []
+  fn admit(take by: SignedIn<Text>, _given: (), edit _tx: verbs.NoDatabase) -> User {
+    id = by.id.to_int() else panic("sign_in only returns the ids of accounts")
+    User { id: AccountId(id), role: Role.all[by.role] }
+  }
+}
 
 // The first migration adds this account.
 const admin_id: Str = "1"
@@ -55,3 +67,9 @@ pub Accounts is row_ids.Table {
 }
 
 pub fn edit_accounts(_: Admin) -> sql.Writable<Accounts, sql.Everyone> { Accounts.rows() }
+
+// A worker sees only their own account.
+pub fn accounts(user: User) -> sql.Rows<Accounts> {
+  rows = Accounts.rows().read_only()
+  if user.role is :worker { rows.where("id = {user.id}") } else { rows }
+}

@@ -1,13 +1,22 @@
-// The admin adds an account for each person.
+// The admin adds an account for each person, and hands out their tokens.
 import json { Json }
 import sql { Row }
-import server/db { Tx }
+import server/auth
+import server/db { Page, Tx }
 import server/http { Created }
+import server/owned
 import server/row
 import server/verbs { Verbs }
-import ./access { AccountId, Admin, Role }
+import ./access { AccountId, Admin, Role, User }
 
-pub fn add_routes(edit router: http.Router<Text>) { router.change("POST /accounts", add_account) }
+pub fn add_routes(edit router: http.Router<Text>) {
+  router.read("GET /accounts", list_accounts)
+  router.change("POST /accounts", add_account)
+
+  // A token is never stored, so a retry can't be sent the same one. It gets a new one.
+  router.change("POST /accounts/:id/token", replace_token, key: :ignored)
+  router.change("DELETE /accounts/:id/token", withdraw_token)
+}
 
 type Name = Text where 1 <= it.char_count() <= 100
 
@@ -19,4 +28,21 @@ fn add_account(admin: Admin, edit tx: Tx, new: NewAccount) -> Created<Account> {
     insert into {access.edit_accounts(admin)} (name, role) values ({new.name}, {new.role})
     returning *
     """)))
+}
+
+fn list_accounts(user: User, paging: owned.Wanted<500>) -> Page<Account> {
+  db.page<Account>(access.accounts(user), "id", paging.page())
+}
+
+// The account's last token stops working.
+fn replace_token(admin: Admin, edit tx: Tx, id: AccountId) -> http.Response {
+  token = auth.new_token()
+  tx.must_change(
+    "update {access.edit_accounts(admin)} set token_hash = {token.hash} where id = {id}"
+  )
+  http.json_with_token(201, "token", token)
+}
+
+fn withdraw_token(admin: Admin, edit tx: Tx, id: AccountId) {
+  tx.must_change("update {access.edit_accounts(admin)} set token_hash = null where id = {id}")
 }

@@ -1,0 +1,36 @@
+import server/scenarios { anonymous }
+import ./helpers { add_person, admin, with_server }
+
+with scenarios
+
+test "the admin adds an account with one of the plant's roles" {
+  with_server(() => {
+    body = `{"name":"Ana","role":"worker"}`
+    expect admin().post("/accounts", body).body == `{"id":2,"name":"Ana","role":"worker"}`
+    expect admin().post("/accounts", `{"name":"Ana","role":"boss"}`).status() == 400
+    expect anonymous().post("/accounts", body).status() == 401
+  })
+}
+
+test "a token ends when the admin replaces or withdraws it" {
+  with_server(() => {
+    (sara, tono) = (add_person("Sara", "supervisor"), add_person("Toño", "trainer"))
+    expect sara.client.get("/accounts").status() == 200
+    expect sara.client.post("/accounts/{tono.id}/token", "").status() == 403
+    expect admin().post("/accounts/{sara.id}/token", "").status() == 201
+    expect sara.client.get("/accounts").status() == 401
+
+    expect tono.client.get("/accounts").status() == 200
+    expect admin().delete("/accounts/{tono.id}/token").status() == 204
+    expect tono.client.get("/accounts").status() == 401
+    expect admin().post("/accounts/99/token", "").status() == 404
+  })
+}
+
+test "a worker sees only their own account" {
+  with_server(() => {
+    (ana, sara) = (add_person("Ana"), add_person("Sara", "supervisor"))
+    expect sara.client.get("/accounts").int_at("items.size") == 3
+    expect ana.client.get("/accounts").json_at("items") == `[{"id":2,"name":"Ana","role":"worker"}]`
+  })
+}
