@@ -73,3 +73,20 @@ pub fn accounts(user: User) -> sql.Rows<Accounts> {
   rows = Accounts.rows().read_only()
   if user.role is :worker { rows.where("id = {user.id}") } else { rows }
 }
+
+pub type Stations {}
+pub type StationId = Id<Stations>
+
+// Placements have been judged by a station's limit, so it can't be changed.
+Stations is tables.Shared {
+  name = "station"
+  fixed = ["heavy_day_limit"]
+}
+
+pub Stations is row_ids.Table {
+  Key = Int
+  fn column() -> row_ids.Column { Stations.whole().ids_in("id") }
+}
+
+pub fn stations() -> sql.Rows<Stations> { Stations.rows().read_only() }
+pub fn edit_stations(_: Admin) -> sql.Writable<Stations, sql.Everyone> { Stations.rows() }

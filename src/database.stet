@@ -22,5 +22,14 @@ pub Migrations is db.Schema {
         insert into account (name, role) values ('admin', 'admin')
         """,
     ),
+    db.step(
+      "create_station",
+      """
+        create table station (
+          id bigserial primary key,
+          name text not null unique,
+          heavy_day_limit integer check (heavy_day_limit between 1 and 366))
+        """,
+    ),
   ]
 }

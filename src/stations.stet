@@ -1,0 +1,36 @@
+// The line's stations. Each takes one person on each shift.
+import error
+import json { Json }
+import sql { Row }
+import server/db { Page, Tx }
+import server/http { Created }
+import server/owned
+import server/verbs { Verbs }
+import ./access { Admin, StationId, User }
+
+pub fn add_routes(edit router: http.Router<Text>) {
+  router.read("GET /stations", list_stations)
+  router.change("POST /stations", add_station)
+}
+
+type Name = Text where 1 <= it.char_count() <= 100
+
+// The most heavy days in a row that a day at this station may bring someone to.
+pub type HeavyDayLimit = Int where 1 <= it <= 366
+
+// A station is heavy if it has a limit.
+data NewStation is Json { name: Name, heavy_day_limit: HeavyDayLimit? }
+pub data Station is Json, Row { id: StationId, name: Text, heavy_day_limit: HeavyDayLimit? }
+
+fn add_station(admin: Admin, edit tx: Tx, new: NewStation) -> Created<Station> {
+  added = tx.execute_one<Station>("""
+    insert into {access.edit_stations(admin)} (name, heavy_day_limit)
+    values ({new.name}, {new.heavy_day_limit})
+    on conflict (name) do nothing returning *
+    """)
+  Created(added else fail error.conflict("another station has that name", code: "name_taken"))
+}
+
+fn list_stations(_: User, paging: owned.Wanted<500>) -> Page<Station> {
+  db.page<Station>(access.stations(), "id", paging.page())
+}
