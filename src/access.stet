@@ -1,6 +1,7 @@
 // Who is calling, and which rows they may reach. A statement takes each table from one of these
 // functions, so a handler can only write what its caller's role allows.
 
+import error
 import json { Json }
 import keys
 import sql { Row }
@@ -25,9 +26,24 @@ pub check User { pub readonly id: AccountId, role: Role }
 pub User is verbs.Caller<Text> {
   checks = []
   fn admit(take by: SignedIn<Text>, _given: (), edit _tx: verbs.NoDatabase) -> User {
-    id = by.id.to_int() else panic("sign_in only returns the ids of accounts")
-    User { id: AccountId(id), role: Role.all[by.role] }
+    User { id: account_of(by), role: role_of(by) }
   }
+}
+
+pub check Supervisor { pub readonly id: AccountId }
+
+pub Supervisor is verbs.Caller<Text> {
+  checks = ["not worker", "not trainer", "not admin"]
+  fn admit(take by: SignedIn<Text>, _given: (), edit _tx: verbs.NoDatabase) -> Supervisor {
+    if role_of(by) is not :supervisor { fail error.forbidden("only a supervisor may do that") }
+    Supervisor { id: account_of(by) }
+  }
+}
+
+fn role_of(by: SignedIn<Text>) -> Role { Role.all[by.role] }
+
+fn account_of(by: SignedIn<Text>) -> AccountId {
+  AccountId(by.id.to_int() else panic("sign_in only returns the ids of accounts"))
 }
 
 // The first migration adds this account.
@@ -90,3 +106,19 @@ pub Stations is row_ids.Table {
 
 pub fn stations() -> sql.Rows<Stations> { Stations.rows().read_only() }
 pub fn edit_stations(_: Admin) -> sql.Writable<Stations, sql.Everyone> { Stations.rows() }
+
+pub type Shifts {}
+pub type ShiftId = Id<Shifts>
+
+Shifts is tables.Shared {
+  name = "shift"
+  fixed = ["starts_at", "ends_at", "day", "last_day"]
+}
+
+pub Shifts is row_ids.Table {
+  Key = Int
+  fn column() -> row_ids.Column { Shifts.whole().ids_in("id") }
+}
+
+pub fn shifts() -> sql.Rows<Shifts> { Shifts.rows().read_only() }
+pub fn edit_shifts(_: Supervisor) -> sql.Writable<Shifts, sql.Everyone> { Shifts.rows() }

@@ -31,5 +31,19 @@ pub Migrations is db.Schema {
           heavy_day_limit integer check (heavy_day_limit between 1 and 366))
         """,
     ),
+    db.step(
+      "create_shift",
+      """
+        create table shift (
+          id bigserial primary key,
+          starts_at timestamptz not null,
+          ends_at timestamptz not null,
+          day date not null,
+          last_day date not null,
+          check (starts_at < ends_at),
+          constraint shifts_never_overlap exclude using gist (tstzrange(starts_at, ends_at) with &&));
+        create index shift_by_end on shift (ends_at, id)
+        """,
+    ),
   ]
 }

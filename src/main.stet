@@ -5,17 +5,20 @@ import cores
 import keys
 import settings
 import system
+import tzdata
 import server/config
 import server/db { Db }
 import server/http
 import ./access { Role }
 import ./accounts
 import ./database
+import ./shifts
 import ./stations
 
 fn add_routes(edit router: http.Router<Text>) {
   accounts.add_routes(edit router)
   stations.add_routes(edit router)
+  shifts.add_routes(edit router)
   router.health("/healthz", () => true)
 }
 
@@ -28,6 +31,9 @@ pub fn main() {
   if not keys.has_min_size(admin_token, 16) {
     fail config.invalid("ADMIN_TOKEN", "it's under 16 bytes, so it could be guessed")
   }
+
+  plant_zone = tzdata.load(Env.get("PLANT_ZONE") else "America/Mexico_City")
+    else fail config.invalid("PLANT_ZONE", "it isn't the name of a time zone")
 
   http_config = http.Config { max_body: 65_536, staff_role: Int(Role.admin) }
 
@@ -43,7 +49,7 @@ pub fn main() {
   // connections. Each has its own copy of anything that's created inside this call
   // (`stet doc SERVICE.cores`).
   cores.each(config.core_count(port), _ => {
-    with Db = opened {
+    with Db = opened, settings.Given = settings.give(plant_zone) {
       http.serve(
         host,
         port,
