@@ -28,7 +28,7 @@ pub Migrations is db.Schema {
         create table station (
           id bigserial primary key,
           name text not null unique,
-          heavy_day_limit integer check (heavy_day_limit between 1 and 366))
+          heavy_day_limit integer check (heavy_day_limit between 1 and 31))
         """,
     ),
     db.step(

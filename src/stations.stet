@@ -7,6 +7,7 @@ import server/http { Created }
 import server/owned
 import server/verbs { Verbs }
 import ./access { Admin, StationId, User }
+import ./heavy_days
 
 pub fn add_routes(edit router: http.Router<Text>) {
   router.read("GET /stations", list_stations)
@@ -15,12 +16,9 @@ pub fn add_routes(edit router: http.Router<Text>) {
 
 type Name = Text where 1 <= it.char_count() <= 100
 
-// The most heavy days in a row that a day at this station may bring someone to.
-pub type HeavyDayLimit = Int where 1 <= it <= 366
-
 // A station is heavy if it has a limit.
-data NewStation is Json { name: Name, heavy_day_limit: HeavyDayLimit? }
-pub data Station is Json, Row { id: StationId, name: Text, heavy_day_limit: HeavyDayLimit? }
+data NewStation is Json { name: Name, heavy_day_limit: heavy_days.Limit? }
+pub data Station is Json, Row { id: StationId, name: Text, heavy_day_limit: heavy_days.Limit? }
 
 fn add_station(admin: Admin, edit tx: Tx, new: NewStation) -> Created<Station> {
   added = tx.execute_one<Station>("""
