@@ -40,6 +40,22 @@ pub Supervisor is verbs.Caller<Text> {
   }
 }
 
+pub check Trainer { pub readonly id: AccountId }
+
+pub Trainer is verbs.Caller<Text> {
+  checks = ["not worker", "not supervisor", "not admin"]
+  fn admit(take by: SignedIn<Text>, _given: (), edit _tx: verbs.NoDatabase) -> Trainer {
+    if role_of(by) is not :trainer { fail error.forbidden("only a trainer may do that") }
+    Trainer { id: account_of(by) }
+  }
+}
+
+fn User.check_may_see(self, worker: AccountId) {
+  if @role is :worker and @id != worker {
+    fail error.forbidden("a worker sees only their own records")
+  }
+}
+
 fn role_of(by: SignedIn<Text>) -> Role { Role.all[by.role] }
 
 fn account_of(by: SignedIn<Text>) -> AccountId {
@@ -90,6 +106,8 @@ pub fn accounts(user: User) -> sql.Rows<Accounts> {
   if user.role is :worker { rows.where("id = {user.id}") } else { rows }
 }
 
+pub fn workers() -> sql.Rows<Accounts> { Accounts.rows().read_only().where("role = 'worker'") }
+
 pub type Stations {}
 pub type StationId = Id<Stations>
 
@@ -122,3 +140,15 @@ pub Shifts is row_ids.Table {
 
 pub fn shifts() -> sql.Rows<Shifts> { Shifts.rows().read_only() }
 pub fn edit_shifts(_: Supervisor) -> sql.Writable<Shifts, sql.Everyone> { Shifts.rows() }
+
+pub type Qualifications {}
+Qualifications is tables.Shared { name = "qualification" }
+
+pub fn qualifications_of(user: User, worker: AccountId) -> sql.Rows<Qualifications> {
+  user.check_may_see(worker)
+  Qualifications.rows().read_only().where("worker_id = {worker}")
+}
+
+pub fn edit_qualifications(_: Trainer) -> sql.Writable<Qualifications, sql.Everyone> {
+  Qualifications.rows()
+}

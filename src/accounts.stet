@@ -1,4 +1,5 @@
 // The admin adds an account for each person, and hands out their tokens.
+import error
 import json { Json }
 import sql { Row }
 import server/auth
@@ -22,6 +23,11 @@ type Name = Text where 1 <= it.char_count() <= 100
 
 data NewAccount is Json { name: Name, role: Role }
 data Account is Json, Row { id: AccountId, name: Text, role: Role }
+
+// Fails with 404 for an account that has another role.
+pub fn check_is_worker(edit tx: Tx, id: AccountId) {
+  _ = error.found(tx.find<Account>(access.workers(), id))
+}
 
 fn add_account(admin: Admin, edit tx: Tx, new: NewAccount) -> Created<Account> {
   Created(row.required(tx.execute_one<Account>("""

@@ -45,5 +45,17 @@ pub Migrations is db.Schema {
         create index shift_by_end on shift (ends_at, id)
         """,
     ),
+    db.step(
+      "create_qualification",
+      """
+        create table qualification (
+          worker_id bigint not null references account,
+          station_id bigint not null references station,
+          valid_through date not null,
+          recorded_by bigint not null references account,
+          recorded_at timestamptz not null,
+          primary key (worker_id, station_id))
+        """,
+    ),
   ]
 }

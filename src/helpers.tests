@@ -36,3 +36,29 @@ pub fn add_person(name: Str, role: Str = "worker") -> Person {
 pub fn refusal(reply: Reply) -> Text {
   if reply.status() == 409 { reply.text_at("code") } else { "{reply.status()}" }
 }
+
+// The people who run a plant. Its methods send a request as whichever of them does that job.
+pub data Plant { supervisor: Person, trainer: Person }
+
+pub fn with_plant(scene: fn(Plant)) {
+  with_server(() => {
+    scene(Plant {
+      supervisor: add_person("Sara", "supervisor"),
+      trainer: add_person("Toño", "trainer"),
+    })
+  })
+}
+
+pub fn Plant.add_station(self, name: Str, heavy_day_limit: Int? = none) -> Int {
+  body = json.object().put("name", name).put("heavy_day_limit", heavy_day_limit).finish()
+  admin().post("/stations", body).int_at("id")
+}
+
+pub fn Plant.qualify(self, worker: Person, station: Int, through: Str = "2027-12-31") -> Reply {
+  body = json.object().put("valid_through", through).finish()
+  @trainer.client.put("/workers/{worker.id}/qualifications/{station}", body)
+}
+
+pub fn Plant.revoke(self, worker: Person, station: Int) -> Reply {
+  @trainer.client.delete("/workers/{worker.id}/qualifications/{station}")
+}

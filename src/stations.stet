@@ -20,6 +20,10 @@ type Name = Text where 1 <= it.char_count() <= 100
 data NewStation is Json { name: Name, heavy_day_limit: heavy_days.Limit? }
 pub data Station is Json, Row { id: StationId, name: Text, heavy_day_limit: heavy_days.Limit? }
 
+pub fn find(edit tx: Tx, id: StationId) -> Station {
+  error.found(tx.find<Station>(access.stations(), id))
+}
+
 fn add_station(admin: Admin, edit tx: Tx, new: NewStation) -> Created<Station> {
   added = tx.execute_one<Station>("""
     insert into {access.edit_stations(admin)} (name, heavy_day_limit)
