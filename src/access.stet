@@ -50,7 +50,7 @@ pub Trainer is verbs.Caller<Text> {
   }
 }
 
-fn User.check_may_see(self, worker: AccountId) {
+pub fn User.check_may_see(self, worker: AccountId) {
   if @role is :worker and @id != worker {
     fail error.forbidden("a worker sees only their own records")
   }
@@ -151,4 +151,24 @@ pub fn qualifications_of(user: User, worker: AccountId) -> sql.Rows<Qualificatio
 
 pub fn edit_qualifications(_: Trainer) -> sql.Writable<Qualifications, sql.Everyone> {
   Qualifications.rows()
+}
+
+pub type Attendances {}
+
+Attendances is tables.Shared {
+  name = "attendance"
+  fixed = ["shift_id", "worker_id"]
+}
+
+pub fn attendances() -> sql.Rows<Attendances> { Attendances.rows().read_only() }
+
+pub fn edit_attendance_of(
+  user: User,
+  worker: AccountId,
+) -> sql.Writable<Attendances, sql.Everyone> {
+  if user.role is not :supervisor and user.id != worker {
+    fail error.forbidden("only the worker or a supervisor may do that")
+  }
+
+  Attendances.rows().restrict_to("worker_id = {worker}")
 }

@@ -57,5 +57,19 @@ pub Migrations is db.Schema {
           primary key (worker_id, station_id))
         """,
     ),
+    db.step(
+      "create_attendance",
+      """
+        create table attendance (
+          shift_id bigint not null references shift on delete cascade,
+          worker_id bigint not null references account,
+          status text not null check (status in ('expected', 'present', 'absent')),
+          station_id bigint references station,
+          moves bigint not null,
+          constraint one_station_each primary key (worker_id, shift_id),
+          constraint one_worker_each unique (shift_id, station_id),
+          constraint absent_has_no_station check (status <> 'absent' or station_id is null))
+        """,
+    ),
   ]
 }

@@ -2,6 +2,7 @@
 // and clock.
 import json
 import keys { FakeKeys }
+import time
 import server/db { Schema }
 import server/scenarios { Reply, TestClient, as_user }
 import server/test_db
@@ -61,4 +62,21 @@ pub fn Plant.qualify(self, worker: Person, station: Int, through: Str = "2027-12
 
 pub fn Plant.revoke(self, worker: Person, station: Int) -> Reply {
   @trainer.client.delete("/workers/{worker.id}/qualifications/{station}")
+}
+
+// Adds an eight-hour shift on a day of March 2027, at an hour on the plant's clock. A scene begins
+// just after 03:00 on the 1st, so by default check-in is open and the shift hasn't started.
+pub fn Plant.add_shift(self, day: Int = 1, hour: Int = 4) -> Int {
+  starts_at = time.parse("2027-03-{day.zero_pad(2)}T{hour.zero_pad(2)}:00:00-06:00")
+    else panic("March has no such time")
+  body = json.object().put("starts_at", starts_at).put("ends_at", starts_at + 8h).finish()
+  @supervisor.client.post("/shifts", body).int_at("id")
+}
+
+pub fn Person.check_in(self, shift: Int) -> Reply {
+  @client.post("/shifts/{shift}/workers/{@id}/check-in", "")
+}
+
+pub fn Person.call_in_sick(self, shift: Int) -> Reply {
+  @client.post("/shifts/{shift}/workers/{@id}/absence", "")
 }

@@ -12,6 +12,7 @@ import server/http
 import ./access { Role }
 import ./accounts
 import ./database
+import ./check_ins
 import ./qualifications
 import ./shifts
 import ./stations
@@ -21,6 +22,7 @@ fn add_routes(edit router: http.Router<Text>) {
   stations.add_routes(edit router)
   shifts.add_routes(edit router)
   qualifications.add_routes(edit router)
+  check_ins.add_routes(edit router)
   router.health("/healthz", () => true)
 }
 

@@ -33,6 +33,15 @@ pub fn now(edit tx: Tx) -> Moment { row.required(tx.one<Moment>("select now()"))
 
 pub fn find(edit tx: Tx, id: ShiftId) -> Shift { error.found(tx.find<Shift>(access.shifts(), id)) }
 
+// A shift that isn't over, so that people can still be moved on it.
+pub type OpenShift { pub readonly shift: Shift, pub readonly now: Moment }
+
+pub fn find_open(edit tx: Tx, id: ShiftId) -> OpenShift {
+  open = OpenShift { shift: find(edit tx, id), now: now(edit tx) }
+  if open.shift.ends_at <= open.now { fail error.conflict("the shift is over", code: "shift_over") }
+  open
+}
+
 // These bounds keep a shift's dates within what both Postgres and a Date can hold.
 type ShiftTime = Moment where 2000 <= time.date(it).year < 9000, "must be in the years 2000 to 8999"
 

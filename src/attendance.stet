@@ -1,0 +1,35 @@
+// Where one worker stands on one shift, and how that can change.
+import json { Json }
+import sql { Row }
+import ./access { AccountId, ShiftId, StationId }
+
+pub type Status = expected | present | absent
+pub Status is Json, Row
+
+pub data Attendance {
+  shift_id: ShiftId,
+  worker_id: AccountId,
+  status: Status = :expected,
+  station_id: StationId? = none,
+  // Counts the times that they've changed station or been reported absent. A chain compares this
+  // and not the station, so that it also notices someone who left and came back.
+  moves: Int = 0,
+}
+
+pub Attendance is Json { writes_null = true }
+pub Attendance is Row
+
+pub fn Attendance.checked_in(self) -> Attendance { Attendance { ..self, status: :present } }
+
+pub fn Attendance.reported_absent(self) -> Attendance {
+  claim result.status is :absent
+  claim if @status is not :absent { result.station_id is none and result.moves > @moves }
+
+  if @status is :absent { return self }
+  Attendance { ..self, status: :absent, station_id: none, moves: @moves + 1 }
+}
+
+// They don't get their station back, since it may have been filled.
+pub fn Attendance.expected_again(self) -> Attendance {
+  if @status is :absent { Attendance { ..self, status: :expected } } else { self }
+}

@@ -1,0 +1,52 @@
+// Workers check in or call in sick, or a supervisor records that for them.
+import error
+import server/db { Tx }
+import server/http
+import server/verbs { Verbs }
+import ./access { AccountId, ShiftId, User }
+import ./attendance { Attendance }
+import ./roster
+import ./shifts
+
+pub fn add_routes(edit router: http.Router<Text>) {
+  router.query("GET /shifts/:id/workers/:worker", show)
+  router.change("POST /shifts/:id/workers/:worker/check-in", check_in)
+  router.change("POST /shifts/:id/workers/:worker/absence", report_absence)
+  router.change("DELETE /shifts/:id/workers/:worker/absence", withdraw_absence)
+}
+
+// Someone who checked in much earlier would count as a spare without being at the plant.
+const check_in_lead = 2h
+
+fn show(user: User, edit tx: Tx, id: ShiftId, worker: AccountId) -> Attendance {
+  user.check_may_see(worker)
+  roster.find(edit tx, shifts.find(edit tx, id), worker)
+}
+
+fn check_in(user: User, edit tx: Tx, id: ShiftId, worker: AccountId) -> Attendance {
+  rows = access.edit_attendance_of(user, worker)
+  open = shifts.find_open(edit tx, id)
+  if open.shift.starts_at - open.now > check_in_lead {
+    fail error.conflict("check-in opens two hours before the shift", code: "too_early")
+  }
+
+  after = roster.find(edit tx, open.shift, worker).checked_in()
+  roster.save(edit tx, rows, after)
+  after
+}
+
+fn report_absence(user: User, edit tx: Tx, id: ShiftId, worker: AccountId) -> Attendance {
+  rows = access.edit_attendance_of(user, worker)
+  open = shifts.find_open(edit tx, id)
+  after = roster.find(edit tx, open.shift, worker).reported_absent()
+  roster.save(edit tx, rows, after)
+  after
+}
+
+fn withdraw_absence(user: User, edit tx: Tx, id: ShiftId, worker: AccountId) -> Attendance {
+  rows = access.edit_attendance_of(user, worker)
+  open = shifts.find_open(edit tx, id)
+  after = roster.find(edit tx, open.shift, worker).expected_again()
+  roster.save(edit tx, rows, after)
+  after
+}
