@@ -144,6 +144,8 @@ pub fn edit_shifts(_: Supervisor) -> sql.Writable<Shifts, sql.Everyone> { Shifts
 pub type Qualifications {}
 Qualifications is tables.Shared { name = "qualification" }
 
+pub fn qualifications() -> sql.Rows<Qualifications> { Qualifications.rows().read_only() }
+
 pub fn qualifications_of(user: User, worker: AccountId) -> sql.Rows<Qualifications> {
   user.check_may_see(worker)
   Qualifications.rows().read_only().where("worker_id = {worker}")
@@ -171,4 +173,8 @@ pub fn edit_attendance_of(
   }
 
   Attendances.rows().restrict_to("worker_id = {worker}")
+}
+
+pub fn edit_attendances(_: Supervisor) -> sql.Writable<Attendances, sql.Everyone> {
+  Attendances.rows()
 }

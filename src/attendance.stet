@@ -21,6 +21,14 @@ pub Attendance is Row
 
 pub fn Attendance.checked_in(self) -> Attendance { Attendance { ..self, status: :present } }
 
+pub fn Attendance.moved_to(self, station: StationId?) -> Attendance {
+  claim result == Attendance { ..self, station_id: station, moves: result.moves }
+  claim (result.moves > @moves) == (station != @station_id)
+
+  if station == @station_id { return self }
+  Attendance { ..self, station_id: station, moves: @moves + 1 }
+}
+
 pub fn Attendance.reported_absent(self) -> Attendance {
   claim result.status is :absent
   claim if @status is not :absent { result.station_id is none and result.moves > @moves }

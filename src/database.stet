@@ -71,5 +71,6 @@ pub Migrations is db.Schema {
           constraint absent_has_no_station check (status <> 'absent' or station_id is null))
         """,
     ),
+    db.step("index_shift_day", "create index shift_by_day on shift (day)"),
   ]
 }

@@ -64,11 +64,12 @@ pub fn Plant.revoke(self, worker: Person, station: Int) -> Reply {
   @trainer.client.delete("/workers/{worker.id}/qualifications/{station}")
 }
 
-// Adds an eight-hour shift on a day of March 2027, at an hour on the plant's clock. A scene begins
-// just after 03:00 on the 1st, so by default check-in is open and the shift hasn't started.
+// Adds an eight-hour shift on a day that's counted from 1 March 2027, at an hour on the plant's
+// clock. A scene begins just after 03:00 on the 1st, so by default check-in is open and the shift
+// hasn't started.
 pub fn Plant.add_shift(self, day: Int = 1, hour: Int = 4) -> Int {
-  starts_at = time.parse("2027-03-{day.zero_pad(2)}T{hour.zero_pad(2)}:00:00-06:00")
-    else panic("March has no such time")
+  midnight = time.parse("2027-03-01T00:00:00-06:00") else panic("that's a valid time")
+  starts_at = midnight + 24h * (day - 1) + 1h * hour
   body = json.object().put("starts_at", starts_at).put("ends_at", starts_at + 8h).finish()
   @supervisor.client.post("/shifts", body).int_at("id")
 }
@@ -79,4 +80,20 @@ pub fn Person.check_in(self, shift: Int) -> Reply {
 
 pub fn Person.call_in_sick(self, shift: Int) -> Reply {
   @client.post("/shifts/{shift}/workers/{@id}/absence", "")
+}
+
+// Adds a worker who is qualified for these stations.
+pub fn Plant.hire(self, name: Str, stations: [Int]) -> Person {
+  worker = add_person(name)
+  for station in stations { expect @qualify(worker, station).status() == 200 }
+  worker
+}
+
+pub fn Plant.place(self, shift: Int, worker: Person, station: Int) -> Reply {
+  body = json.object().put("station_id", station).finish()
+  @supervisor.client.put("/shifts/{shift}/workers/{worker.id}/station", body)
+}
+
+pub fn Plant.take_off(self, shift: Int, worker: Person) -> Reply {
+  @supervisor.client.delete("/shifts/{shift}/workers/{worker.id}/station")
 }

@@ -12,6 +12,7 @@ import server/http
 import ./access { Role }
 import ./accounts
 import ./database
+import ./placements
 import ./check_ins
 import ./qualifications
 import ./shifts
@@ -23,6 +24,7 @@ fn add_routes(edit router: http.Router<Text>) {
   shifts.add_routes(edit router)
   qualifications.add_routes(edit router)
   check_ins.add_routes(edit router)
+  placements.add_routes(edit router)
   router.health("/healthz", () => true)
 }
 

@@ -1,9 +1,13 @@
 // Reads and saves who is where on a shift.
-import sql
+import sql { Row }
+import time { Date }
 import server/db { Tx }
-import ./access { AccountId, Attendances }
+import ./access { AccountId, Attendances, StationId }
 import ./accounts
 import ./attendance { Attendance }
+import ./fitness { ShiftDays, Skill }
+import ./floor { Floor, Worker }
+import ./heavy_days { HeavyDay }
 import ./shifts { Shift }
 
 // A worker who has no row yet is expected, and has no station.
@@ -13,6 +17,78 @@ pub fn find(edit tx: Tx, shift: Shift, worker: AccountId) -> Attendance {
     select * from {access.attendances()} where shift_id = {shift.id} and worker_id = {worker}
     """)
     else Attendance { shift_id: shift.id, worker_id: worker }
+}
+
+// Loads the part of the floor that a move depends on: the movers, and whoever is at `station`.
+pub fn load_move(edit tx: Tx, shift: Shift, movers: [AccountId], station: StationId) -> Floor {
+  var involved = Map.of(movers, id => (id, Attendance { shift_id: shift.id, worker_id: id }))
+  stored = tx.all<Attendance>("""
+    select * from {access.attendances()}
+    where shift_id = {shift.id} and (worker_id = any({movers}) or station_id = {station})
+    """)
+  for attendance in stored { involved[attendance.worker_id] = attendance }
+  assess_all(edit tx, shift, involved.values())
+}
+
+fn assess_all(edit tx: Tx, shift: Shift, attendances: [Attendance]) -> Floor {
+  ids = attendances.map(attendance => attendance.worker_id)
+  skills = load_skills(edit tx, ids)
+  histories = load_heavy_days(edit tx, ids, shift.day)
+  days = ShiftDays { first: shift.day.day_number(), last: shift.last_day.day_number() }
+  Floor {
+    workers: Map.of(attendances, attendance => {
+      id = attendance.worker_id
+      (id, Worker { attendance, fitness: fitness.assess(skills[id], histories[id], days) })
+    }),
+  }
+}
+
+data SkillRow is Row {
+  worker_id: AccountId,
+  station_id: StationId,
+  valid_through: Date,
+  heavy_day_limit: heavy_days.Limit?,
+}
+
+fn load_skills(edit tx: Tx, ids: [AccountId]) -> Map<AccountId, List<Skill>> {
+  rows = tx.all<SkillRow>("""
+    select qualification.worker_id, qualification.station_id, qualification.valid_through,
+      station.heavy_day_limit
+    from {access.qualifications()} join {access.stations()} on station.id = qualification.station_id
+    where qualification.worker_id = any({ids})
+    """)
+  var skills = Map.of(ids, id => (id, List<Skill>()))
+  for row in rows {
+    skills[row.worker_id].push(Skill {
+      station: row.station_id,
+      valid_through: row.valid_through.day_number(),
+      heavy_day_limit: row.heavy_day_limit,
+    })
+  }
+
+  skills
+}
+
+data HeavyDayRow is Row { worker_id: AccountId, day: Date, heavy_day_limit: heavy_days.Limit? }
+
+// No run of heavy days is longer than the highest limit, so those further from `day` can't matter.
+fn load_heavy_days(edit tx: Tx, ids: [AccountId], day: Date) -> Map<AccountId, List<HeavyDay>> {
+  reach = heavy_days.max_limit
+  rows = tx.all<HeavyDayRow>("""
+    select attendance.worker_id, shift.day, station.heavy_day_limit
+    from {access.attendances()}
+      join {access.shifts()} on shift.id = attendance.shift_id
+      join {access.stations()} on station.id = attendance.station_id
+    where attendance.worker_id = any({ids}) and station.heavy_day_limit is not null
+      and shift.day between {day}::date - {reach}::int and {day}::date + {reach}::int
+    """)
+  var histories = Map.of(ids, id => (id, List<HeavyDay>()))
+  for row in rows {
+    limit = row.heavy_day_limit else panic("the query leaves out light stations")
+    histories[row.worker_id].push(HeavyDay { day: row.day.day_number(), limit })
+  }
+
+  histories
 }
 
 // Every change to an attendance is saved here.

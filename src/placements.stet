@@ -1,0 +1,44 @@
+// Supervisors plan a shift by putting people at stations, one at a time.
+import json { Json }
+import server/db { Tx }
+import server/http
+import server/verbs { Verbs }
+import ./access { AccountId, ShiftId, StationId, Supervisor }
+import ./attendance { Attendance }
+import ./floor { Refusal }
+import ./refusals
+import ./roster
+import ./shifts
+import ./stations
+
+pub fn add_routes(edit router: http.Router<Text>) {
+  router.change("PUT /shifts/:id/workers/:worker/station", place)
+  router.change("DELETE /shifts/:id/workers/:worker/station", take_off)
+}
+
+data Placement is Json { station_id: StationId }
+
+fn place(
+  supervisor: Supervisor,
+  edit tx: Tx,
+  id: ShiftId,
+  worker: AccountId,
+  placement: Placement,
+) -> Attendance {
+  open = shifts.find_open(edit tx, id)
+  before = roster.find(edit tx, open.shift, worker)
+  station = stations.find(edit tx, placement.station_id).id
+  if before.station_id == station { return before }
+
+  involved = roster.load_move(edit tx, open.shift, [worker], station)
+  after = involved.place(worker, station) catch Refusal(refusal) { fail refusals.to_error(refusal) }
+  roster.save(edit tx, access.edit_attendances(supervisor), after)
+  after
+}
+
+fn take_off(supervisor: Supervisor, edit tx: Tx, id: ShiftId, worker: AccountId) -> Attendance {
+  open = shifts.find_open(edit tx, id)
+  after = roster.find(edit tx, open.shift, worker).moved_to(none)
+  roster.save(edit tx, access.edit_attendances(supervisor), after)
+  after
+}

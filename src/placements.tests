@@ -1,0 +1,85 @@
+import tasks
+import server/scenarios
+import ./helpers { add_person, refusal, with_plant }
+
+with scenarios
+
+test "a placement needs a qualification that lasts to the end of the shift" {
+  with_plant(plant => {
+    (ana, weld) = (add_person("Ana"), plant.add_station("Weld"))
+    (morning, night) = (plant.add_shift(), plant.add_shift(hour: 22))
+    expect refusal(plant.place(morning, ana, weld)) == "not_qualified"
+    _ = plant.qualify(ana, weld, "2027-02-28")
+    expect refusal(plant.place(morning, ana, weld)) == "not_qualified"
+    _ = plant.qualify(ana, weld, "2027-03-01")
+    expect plant.place(morning, ana, weld).int_at("station_id") == weld
+    expect refusal(plant.place(night, ana, weld)) == "not_qualified"
+  })
+}
+
+test "a worker who is moved, taken off or absent leaves their station empty" {
+  with_plant(plant => {
+    (weld, trim, shift) = (plant.add_station("Weld"), plant.add_station("Trim"), plant.add_shift())
+    (ana, beto) = (plant.hire("Ana", [weld, trim]), plant.hire("Beto", [weld, trim]))
+    _ = plant.place(shift, ana, weld)
+    expect plant.place(shift, ana, weld).int_at("moves") == 1
+    expect refusal(plant.place(shift, beto, weld)) == "station_filled"
+    expect plant.place(shift, ana, trim).status() == 200
+    expect plant.place(shift, beto, weld).status() == 200
+
+    expect plant.take_off(shift, ana).json_at("station_id") == "null"
+    expect beto.call_in_sick(shift).json_at("station_id") == "null"
+    expect refusal(plant.place(shift, beto, trim)) == "absent"
+    expect plant.place(shift, ana, weld).status() == 200
+  })
+}
+
+test "when several workers are sent to a station at once, only one gets it" {
+  with_plant(plant => {
+    (weld, shift) = (plant.add_station("Weld"), plant.add_shift())
+    workers = ["Ana", "Beto", "Caro"].map(name => plant.hire(name, [weld]))
+    replies = tasks.map_index(3, i => refusal(plant.place(shift, workers[i], weld)))
+    expect replies.sorted() == ["200", "station_filled", "station_filled"]
+  })
+}
+
+test "heavy days add up across stations, in whatever order they're planned" {
+  with_plant(plant => {
+    (weld, axle) = (plant.add_station("Weld", 2), plant.add_station("Axle", 2))
+    trim = plant.add_station("Trim")
+    ana = plant.hire("Ana", [weld, axle, trim])
+    days = [1, 2, 3, 4].map(day => plant.add_shift(day))
+    expect plant.place(days[2], ana, weld).status() == 200
+    expect plant.place(days[1], ana, axle).status() == 200
+    expect refusal(plant.place(days[0], ana, weld)) == "heavy_day_limit"
+    expect refusal(plant.place(days[3], ana, weld)) == "heavy_day_limit"
+
+    expect plant.place(days[1], ana, trim).status() == 200
+    expect plant.place(days[0], ana, weld).status() == 200
+    expect plant.place(days[3], ana, weld).status() == 200
+  })
+}
+
+test "the longest limit counts a whole month, backward and forward" {
+  with_plant(plant => {
+    weld = plant.add_station("Weld", 31)
+    (ana, beto) = (plant.hire("Ana", [weld]), plant.hire("Beto", [weld]))
+    days = List.filled_by(32, i => plant.add_shift(day: i + 1))
+    for shift in days[..31] { expect plant.place(shift, ana, weld).status() == 200 }
+    expect refusal(plant.place(days[31], ana, weld)) == "heavy_day_limit"
+
+    _ = plant.take_off(days[0], ana)
+    expect plant.place(days[31], ana, weld).status() == 200
+    expect refusal(plant.place(days[0], ana, weld)) == "heavy_day_limit"
+    expect plant.place(days[0], beto, weld).status() == 200
+  })
+}
+
+test "two days that are planned at once can't together pass a limit" {
+  with_plant(plant => {
+    weld = plant.add_station("Weld", 1)
+    (ana, days) = (plant.hire("Ana", [weld]), [plant.add_shift(1), plant.add_shift(2)])
+    replies = tasks.map_index(2, i => refusal(plant.place(days[i], ana, weld)))
+    expect replies.sorted() == ["200", "heavy_day_limit"]
+  })
+}

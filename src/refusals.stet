@@ -1,0 +1,16 @@
+// What a client is told when the floor's rules refuse a move.
+import error
+import ./floor { Refusal }
+
+pub fn to_error(refusal: Refusal) -> error.Error {
+  match refusal {
+    :absent => error.conflict("the worker has been reported absent", code: "absent")
+    :not_qualified => error.conflict(
+      "the worker has no qualification for that station that lasts the shift",
+      code: "not_qualified",
+    )
+    :heavy_day_limit =>
+      error.conflict("the worker would have too many heavy days in a row", code: "heavy_day_limit")
+    :station_filled => error.conflict("someone is at that station", code: "station_filled")
+  }
+}
