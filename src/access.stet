@@ -178,3 +178,8 @@ pub fn edit_attendance_of(
 pub fn edit_attendances(_: Supervisor) -> sql.Writable<Attendances, sql.Everyone> {
   Attendances.rows()
 }
+
+pub type Stints {}
+Stints is tables.Shared { name = "stint" }
+
+pub fn stints() -> sql.Writable<Stints, sql.Everyone> { Stints.rows() }

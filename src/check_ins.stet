@@ -30,23 +30,20 @@ fn check_in(user: User, edit tx: Tx, id: ShiftId, worker: AccountId) -> Attendan
     fail error.conflict("check-in opens two hours before the shift", code: "too_early")
   }
 
-  after = roster.find(edit tx, open.shift, worker).checked_in()
-  roster.save(edit tx, rows, after)
-  after
+  before = roster.find(edit tx, open.shift, worker)
+  roster.save(edit tx, rows, open, before, before.checked_in())
 }
 
 fn report_absence(user: User, edit tx: Tx, id: ShiftId, worker: AccountId) -> Attendance {
   rows = access.edit_attendance_of(user, worker)
   open = shifts.find_open(edit tx, id)
-  after = roster.find(edit tx, open.shift, worker).reported_absent()
-  roster.save(edit tx, rows, after)
-  after
+  before = roster.find(edit tx, open.shift, worker)
+  roster.save(edit tx, rows, open, before, before.reported_absent())
 }
 
 fn withdraw_absence(user: User, edit tx: Tx, id: ShiftId, worker: AccountId) -> Attendance {
   rows = access.edit_attendance_of(user, worker)
   open = shifts.find_open(edit tx, id)
-  after = roster.find(edit tx, open.shift, worker).expected_again()
-  roster.save(edit tx, rows, after)
-  after
+  before = roster.find(edit tx, open.shift, worker)
+  roster.save(edit tx, rows, open, before, before.expected_again())
 }

@@ -72,5 +72,16 @@ pub Migrations is db.Schema {
         """,
     ),
     db.step("index_shift_day", "create index shift_by_day on shift (day)"),
+    // A station that someone worked at for part of a shift, and then left.
+    db.step(
+      "create_stint",
+      """
+        create table stint (
+          shift_id bigint not null references shift on delete cascade,
+          worker_id bigint not null references account,
+          station_id bigint not null references station,
+          primary key (worker_id, shift_id, station_id))
+        """,
+    ),
   ]
 }

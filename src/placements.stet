@@ -32,13 +32,11 @@ fn place(
 
   involved = roster.load_move(edit tx, open.shift, [worker], station)
   after = involved.place(worker, station) catch Refusal(refusal) { fail refusals.to_error(refusal) }
-  roster.save(edit tx, access.edit_attendances(supervisor), after)
-  after
+  roster.save(edit tx, access.edit_attendances(supervisor), open, before, after)
 }
 
 fn take_off(supervisor: Supervisor, edit tx: Tx, id: ShiftId, worker: AccountId) -> Attendance {
   open = shifts.find_open(edit tx, id)
-  after = roster.find(edit tx, open.shift, worker).moved_to(none)
-  roster.save(edit tx, access.edit_attendances(supervisor), after)
-  after
+  before = roster.find(edit tx, open.shift, worker)
+  roster.save(edit tx, access.edit_attendances(supervisor), open, before, before.moved_to(none))
 }

@@ -1,5 +1,5 @@
 import tasks
-import server/scenarios
+import server/scenarios { wait }
 import ./helpers { add_person, refusal, with_plant }
 
 with scenarios
@@ -81,5 +81,38 @@ test "two days that are planned at once can't together pass a limit" {
     (ana, days) = (plant.hire("Ana", [weld]), [plant.add_shift(1), plant.add_shift(2)])
     replies = tasks.map_index(2, i => refusal(plant.place(days[i], ana, weld)))
     expect replies.sorted() == ["200", "heavy_day_limit"]
+  })
+}
+
+test "a heavy day that was begun still counts after the worker is moved or goes home" {
+  with_plant(plant => {
+    (weld, trim) = (plant.add_station("Weld", 1), plant.add_station("Trim"))
+    (today, tomorrow) = (plant.add_shift(1), plant.add_shift(2))
+    [early, late, moved, ill] = ["Ana", "Beto", "Caro", "Dani"].map(name => plant.hire(name, [
+      weld,
+      trim,
+    ])) else panic("there are four")
+    for worker in [early, moved, ill] { _ = worker.check_in(today) }
+
+    // One leaves before the shift starts, and one never turns up.
+    _ = plant.place(today, early, weld)
+    _ = plant.take_off(today, early)
+    _ = plant.place(today, late, weld)
+    wait(2h)
+    _ = late.call_in_sick(today)
+
+    expect plant.place(today, moved, weld).status() == 200
+    expect plant.place(today, moved, trim).status() == 200
+    expect plant.place(today, ill, weld).status() == 200
+    _ = ill.call_in_sick(today)
+
+    for worker in [moved, ill] {
+      expect refusal(plant.place(tomorrow, worker, weld)) == "heavy_day_limit"
+    }
+
+    for worker in [early, late] {
+      expect plant.place(tomorrow, worker, weld).status() == 200
+      _ = plant.take_off(tomorrow, worker)
+    }
   })
 }

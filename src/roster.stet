@@ -8,7 +8,7 @@ import ./attendance { Attendance }
 import ./fitness { ShiftDays, Skill }
 import ./floor { Floor, Worker }
 import ./heavy_days { HeavyDay }
-import ./shifts { Shift }
+import ./shifts { OpenShift, Shift }
 
 // A worker who has no row yet is expected, and has no station.
 pub fn find(edit tx: Tx, shift: Shift, worker: AccountId) -> Attendance {
@@ -75,11 +75,14 @@ data HeavyDayRow is Row { worker_id: AccountId, day: Date, heavy_day_limit: heav
 fn load_heavy_days(edit tx: Tx, ids: [AccountId], day: Date) -> Map<AccountId, List<HeavyDay>> {
   reach = heavy_days.max_limit
   rows = tx.all<HeavyDayRow>("""
-    select attendance.worker_id, shift.day, station.heavy_day_limit
-    from {access.attendances()}
-      join {access.shifts()} on shift.id = attendance.shift_id
-      join {access.stations()} on station.id = attendance.station_id
-    where attendance.worker_id = any({ids}) and station.heavy_day_limit is not null
+    select work.worker_id, shift.day, station.heavy_day_limit
+    from (
+        select shift_id, worker_id, station_id from {access.attendances()}
+        union all select shift_id, worker_id, station_id from {access.stints()}
+      ) work
+      join {access.shifts()} on shift.id = work.shift_id
+      join {access.stations()} on station.id = work.station_id
+    where work.worker_id = any({ids}) and station.heavy_day_limit is not null
       and shift.day between {day}::date - {reach}::int and {day}::date + {reach}::int
     """)
   var histories = Map.of(ids, id => (id, List<HeavyDay>()))
@@ -91,12 +94,30 @@ fn load_heavy_days(edit tx: Tx, ids: [AccountId], day: Date) -> Map<AccountId, L
   histories
 }
 
-// Every change to an attendance is saved here.
-pub fn save(edit tx: Tx, rows: sql.Writable<Attendances, sql.Everyone>, after: Attendance) {
+// Every change to an attendance is saved here. Someone who leaves a station that they were working
+// at has that recorded as a stint, so that it still counts as a heavy day. Returns `after`.
+pub fn save(
+  edit tx: Tx,
+  rows: sql.Writable<Attendances, sql.Everyone>,
+  open: OpenShift,
+  before: Attendance,
+  after: Attendance,
+) -> Attendance {
+  if open.has_started()
+      and before.status is :present
+      and before.station_id is some(station)
+      and after.station_id != station {
+    tx.execute("""
+      insert into {access.stints()} (shift_id, worker_id, station_id)
+      values ({before.shift_id}, {before.worker_id}, {station}) on conflict do nothing
+      """)
+  }
+
   tx.execute("""
     insert into {rows} (shift_id, worker_id, status, station_id, moves)
     values ({after.shift_id}, {after.worker_id}, {after.status}, {after.station_id}, {after.moves})
     on conflict (shift_id, worker_id) do update set
       status = excluded.status, station_id = excluded.station_id, moves = excluded.moves
     """)
+  after
 }

@@ -36,6 +36,8 @@ pub fn find(edit tx: Tx, id: ShiftId) -> Shift { error.found(tx.find<Shift>(acce
 // A shift that isn't over, so that people can still be moved on it.
 pub type OpenShift { pub readonly shift: Shift, pub readonly now: Moment }
 
+pub fn OpenShift.has_started(self) -> Bool { @shift.starts_at <= @now }
+
 pub fn find_open(edit tx: Tx, id: ShiftId) -> OpenShift {
   open = OpenShift { shift: find(edit tx, id), now: now(edit tx) }
   if open.shift.ends_at <= open.now { fail error.conflict("the shift is over", code: "shift_over") }
