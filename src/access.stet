@@ -179,6 +179,11 @@ pub fn edit_attendances(_: Supervisor) -> sql.Writable<Attendances, sql.Everyone
   Attendances.rows()
 }
 
+// For taking people off the stations that they're no longer qualified for.
+pub fn vacate_attendances(_: Trainer) -> sql.Writable<Attendances, sql.Everyone> {
+  Attendances.rows()
+}
+
 pub type Stints {}
 Stints is tables.Shared { name = "stint" }
 

@@ -1,5 +1,6 @@
 // The tables. Every statement in the program is checked against them.
 import server/db
+import server/db_rules
 import server/idempotency_sql
 
 pub type Migrations {}
@@ -81,6 +82,35 @@ pub Migrations is db.Schema {
           worker_id bigint not null references account,
           station_id bigint not null references station,
           primary key (worker_id, shift_id, station_id))
+        """,
+    ),
+    // The routes keep these rules themselves. If one had a bug, its write would be refused.
+    db_rules.on_insert(
+      "placed_with_qualification",
+      "attendance",
+      """
+        new.station_id is null or exists (
+          select 1 from qualification, shift
+          where qualification.worker_id = new.worker_id and qualification.station_id = new.station_id
+            and shift.id = new.shift_id and qualification.valid_through >= shift.last_day)
+        """,
+    ),
+    db_rules.on_update(
+      "moved_with_qualification",
+      "attendance",
+      """
+        new.station_id is null or exists (
+          select 1 from qualification, shift
+          where qualification.worker_id = new.worker_id and qualification.station_id = new.station_id
+            and shift.id = new.shift_id and qualification.valid_through >= shift.last_day)
+        """,
+    ),
+    db_rules.on_update(
+      "every_move_is_counted",
+      "attendance",
+      """
+        new.moves > old.moves
+          or (new.moves = old.moves and new.station_id is not distinct from old.station_id)
         """,
     ),
   ]

@@ -97,3 +97,7 @@ pub fn Plant.place(self, shift: Int, worker: Person, station: Int) -> Reply {
 pub fn Plant.take_off(self, shift: Int, worker: Person) -> Reply {
   @supervisor.client.delete("/shifts/{shift}/workers/{worker.id}/station")
 }
+
+pub fn Person.station(self, shift: Int) -> Int? {
+  @client.get("/shifts/{shift}/workers/{@id}").json_at("station_id").to_int()
+}

@@ -5,10 +5,10 @@ import time { Date }
 import server/db { Page, Tx }
 import server/http
 import server/owned
-import server/row
 import server/verbs { Verbs }
-import ./access { AccountId, StationId, Trainer, User }
+import ./access { AccountId, ShiftId, StationId, Trainer, User }
 import ./accounts
+import ./roster
 import ./stations
 
 pub fn add_routes(edit router: http.Router<Text>) {
@@ -40,6 +40,9 @@ fn list_qualifications(
 type LastDay = Date where it.year >= 1
 data Validity is Json { valid_through: LastDay }
 
+// The shifts on which the change took the worker off the station, which now needs cover.
+data Vacated is Json { vacated_shift_ids: List<ShiftId> }
+
 // This replaces any earlier record, so it also renews or shortens a qualification.
 fn record(
   trainer: Trainer,
@@ -47,10 +50,10 @@ fn record(
   worker: AccountId,
   station: StationId,
   validity: Validity,
-) -> Qualification {
+) -> Vacated {
   accounts.check_is_worker(edit tx, worker)
   _ = stations.find(edit tx, station)
-  row.required(tx.execute_one<Qualification>("""
+  tx.execute("""
     insert into {access.edit_qualifications(trainer)}
       (worker_id, station_id, valid_through, recorded_by, recorded_at)
     values ({worker}, {station}, {validity.valid_through}, {trainer.id}, now())
@@ -58,13 +61,14 @@ fn record(
       valid_through = excluded.valid_through,
       recorded_by = excluded.recorded_by,
       recorded_at = excluded.recorded_at
-    returning *
-    """))
+    """)
+  Vacated { vacated_shift_ids: roster.vacate_unqualified(edit tx, trainer, worker, station) }
 }
 
-fn revoke(trainer: Trainer, edit tx: Tx, worker: AccountId, station: StationId) {
+fn revoke(trainer: Trainer, edit tx: Tx, worker: AccountId, station: StationId) -> Vacated {
   tx.must_change("""
     delete from {access.edit_qualifications(trainer)}
     where worker_id = {worker} and station_id = {station}
     """)
+  Vacated { vacated_shift_ids: roster.vacate_unqualified(edit tx, trainer, worker, station) }
 }

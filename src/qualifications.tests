@@ -1,4 +1,5 @@
-import server/scenarios
+import tasks
+import server/scenarios { wait }
 import ./helpers { add_person, with_plant }
 
 with scenarios
@@ -7,12 +8,13 @@ test "a trainer records, renews and revokes a qualification" {
   with_plant(plant => {
     (ana, weld) = (add_person("Ana"), plant.add_station("Weld"))
     path = "/workers/{ana.id}/qualifications"
-    expect plant.qualify(ana, weld, "2027-06-30").int_at("recorded_by") == plant.trainer.id
+    expect plant.qualify(ana, weld, "2027-06-30").status() == 200
+    expect ana.client.get(path).int_at("items.0.recorded_by") == plant.trainer.id
     expect plant.qualify(ana, weld, "2028-06-30").status() == 200
     expect ana.client.get(path).int_at("items.size") == 1
     expect ana.client.get(path).text_at("items.0.valid_through") == "2028-06-30"
 
-    expect plant.revoke(ana, weld).status() == 204
+    expect plant.revoke(ana, weld).status() == 200
     expect plant.revoke(ana, weld).status() == 404
     expect ana.client.get(path).int_at("items.size") == 0
   })
@@ -41,5 +43,31 @@ test "only a trainer changes qualifications, and a worker sees only their own" {
     }
 
     expect beto.client.get(path).status() == 403
+  })
+}
+
+test "a qualification that's cut short takes the worker off the shifts that it no longer covers" {
+  with_plant(plant => {
+    weld = plant.add_station("Weld")
+    (ana, days) = (plant.hire("Ana", [weld]), [1, 2, 3, 4].map(day => plant.add_shift(day)))
+    for shift in days { _ = plant.place(shift, ana, weld) }
+    wait(26h)  // The first shift is over, and the second is running.
+
+    expect plant.qualify(ana, weld, "2027-03-03").json_at("vacated_shift_ids") == "[{days[3]}]"
+    expect plant.revoke(ana, weld).json_at("vacated_shift_ids") == "[{days[1]},{days[2]}]"
+    expect days.map(shift => ana.station(shift)) == [some(weld), none, none, none]
+  })
+}
+
+test "a placement that races a revocation never outlasts it" {
+  with_plant(plant => {
+    (weld, shift) = (plant.add_station("Weld"), plant.add_shift())
+    ana = plant.hire("Ana", [weld])
+    statuses = simulate(only: [], () => tasks.map_index(2, i => {
+      if i == 0 { plant.place(shift, ana, weld).status() } else { plant.revoke(ana, weld).status() }
+    }))
+
+    expect statuses == [200, 200] or statuses == [409, 200]
+    expect ana.station(shift) is none
   })
 }

@@ -2,7 +2,7 @@
 import sql { Row }
 import time { Date }
 import server/db { Tx }
-import ./access { AccountId, Attendances, StationId }
+import ./access { AccountId, Attendances, ShiftId, StationId, Trainer }
 import ./accounts
 import ./attendance { Attendance }
 import ./fitness { ShiftDays, Skill }
@@ -120,4 +120,31 @@ pub fn save(
       status = excluded.status, station_id = excluded.station_id, moves = excluded.moves
     """)
   after
+}
+
+// Takes a worker off a station on each shift that isn't over, and that they're no longer qualified
+// to finish there. Returns those shifts.
+pub fn vacate_unqualified(
+  edit tx: Tx,
+  trainer: Trainer,
+  worker: AccountId,
+  station: StationId,
+) -> List<ShiftId> {
+  lapsed = tx.all<Attendance>("""
+    select attendance.*
+    from {access.attendances()} join {access.shifts()} on shift.id = attendance.shift_id
+    where attendance.worker_id = {worker} and attendance.station_id = {station}
+      and shift.ends_at > now()
+      and not exists (
+        select 1 from {access.qualifications()}
+        where qualification.worker_id = {worker} and qualification.station_id = {station}
+          and qualification.valid_through >= shift.last_day)
+    order by shift.starts_at
+    """)
+  for before in lapsed {
+    open = shifts.find_open(edit tx, before.shift_id)
+    _ = save(edit tx, access.vacate_attendances(trainer), open, before, before.moved_to(none))
+  }
+
+  lapsed.map(before => before.shift_id)
 }
