@@ -1,5 +1,6 @@
 // These send the writes that no route should, to see that the database itself refuses them.
 import error
+import keys
 import sql
 import server/scenarios
 import server/test_db
@@ -8,7 +9,9 @@ import ./helpers { add_person, with_plant }
 with scenarios
 
 fn is_accepted(statement: Sql) -> Bool {
-  with db.Pool = db.new_pool(), db.Db = test_db.of_scene() {
+  with Keys, keys.KeyChecks = helpers.fake_keys(),
+      db.Pool = db.new_pool(),
+      db.Db = test_db.of_scene() {
     _ = db.execute(db.unchecked(statement)) catch error.Error(_) { return false }
   }
 
