@@ -1,0 +1,163 @@
+// Finds the shortest chain for every station at once, by a breadth-first search from the spares.
+import ./access { AccountId, StationId }
+import ./chain { Move, can_take, is_chain, is_possible, moves_each_once }
+import ./floor { Floor, Worker }
+
+// The first mover of a station's shortest chain, and the number of moves in it.
+data Cover { worker: AccountId, length: Int }
+type Covers = Map<StationId, Cover>
+
+// Returns how many moves it takes to free this worker, or none if no known chain does.
+fn moves_to_free(covers: Covers, worker: Worker) -> Int? {
+  station = worker.attendance.station_id else return 0
+  covers.get(station)?.length
+}
+
+// Each cover's worker can take the station, and is freed by one move fewer.
+spec fn is_sound(floor: Floor, covers: Covers) -> Bool {
+  every station, cover in covers {
+    cover.length >= 1
+      and floor.workers.get(cover.worker) is some(worker)
+      and can_take(worker, station)
+      and moves_to_free(covers, worker) is some(rest)
+      and rest + 1 == cover.length
+  }
+}
+
+// No station would do better by taking this worker.
+spec fn is_no_shortcut(covers: Covers, worker: Worker, rest: Int) -> Bool {
+  every station in worker.fitness.allowed {
+    covers.get(station) is some(cover) and cover.length <= rest + 1
+  }
+}
+
+spec fn is_complete(floor: Floor, covers: Covers) -> Bool {
+  every _, worker in floor.workers {
+    if worker.attendance.status is :present and moves_to_free(covers, worker) is some(rest) {
+      is_no_shortcut(covers, worker, rest)
+    }
+  }
+}
+
+fn find_covers(floor: Floor) -> Covers {
+  claim is_sound(floor, result), is_complete(floor, result)
+
+  var covers = Covers(), round = 0
+  loop {
+    invariant round >= 0, is_sound(floor, covers)
+    invariant every _, cover in covers { cover.length <= round }
+    invariant every _, worker in floor.workers {
+      if worker.attendance.status is :present
+          and moves_to_free(covers, worker) is some(rest)
+          and rest < round {
+        is_no_shortcut(covers, worker, rest)
+      }
+    }
+
+    found = newly_covered(floor, covers, round)
+    if found.is_empty() { return covers }
+    round += 1
+    add_covers(edit covers, found, round)
+  }
+}
+
+fn add_covers(edit covers: Covers, found: Map<StationId, AccountId>, length: Int) {
+  claim every station: StationId {
+    covers.get(station)
+      == if found.get(station) is some(worker) {
+        some(Cover { worker, length })
+      } else {
+        (old covers).get(station)
+      }
+  }
+
+  for station, worker in found { covers[station] = Cover { worker, length } }
+}
+
+// Returns the stations without a cover that can be taken by someone who's freed in `round` moves,
+// each with the first such worker.
+fn newly_covered(floor: Floor, covers: Covers, round: Int) -> Map<StationId, AccountId> {
+  claim every station, id in result {
+    not covers.has(station)
+      and floor.workers.get(id) is some(worker)
+      and can_take(worker, station)
+      and moves_to_free(covers, worker) == round
+  }
+
+  claim every _, worker in floor.workers {
+    if worker.attendance.status is :present and moves_to_free(covers, worker) == round {
+      every station in worker.fitness.allowed { covers.has(station) or result.has(station) }
+    }
+  }
+
+  var found = Map<StationId, AccountId>()
+  for id, worker in floor.workers {
+    if worker.attendance.status is not :present or moves_to_free(covers, worker) != round {
+      continue
+    }
+
+    for station in worker.fitness.allowed {
+      if not covers.has(station) and not found.has(station) { found[station] = id }
+    }
+  }
+
+  found
+}
+
+proof fn no_chain_is_shorter(floor: Floor, covers: Covers, station: StationId, moves: [Move]) {
+  require is_complete(floor, covers)
+  claim if is_chain(floor, station, moves) {
+    covers.get(station) is some(cover) and cover.length <= moves.size
+  }
+
+  if moves.size > 1 { no_chain_is_shorter(floor, covers, moves[1].to, moves[1..]) }
+}
+
+// Returns none if no chain could fill the station.
+pub fn shortest_chain(floor: Floor, station: StationId) -> List<Move>? {
+  claim if result is some(moves) { is_chain(floor, station, moves) and moves_each_once(moves) }
+  claim every other: List<Move> {
+    if is_chain(floor, station, other) { result is some(moves) and moves.size <= other.size }
+  }
+
+  covers = find_covers(floor)
+  prove every other: List<Move> {
+    if is_chain(floor, station, other) {
+      covers.get(station) is some(cover) and cover.length <= other.size
+    }
+  } by {
+    no_chain_is_shorter(floor, covers, station, other)
+  }
+
+  if not covers.has(station) { return none }
+  follow(floor, covers, station)
+}
+
+fn follow(floor: Floor, covers: Covers, station: StationId) -> List<Move> {
+  proved require is_sound(floor, covers), covers.has(station)
+  claim is_chain(floor, station, result), moves_each_once(result)
+  claim result.size == covers[station].length
+
+  var moves = List<Move>(), to = station
+  loop {
+    invariant covers.has(to), moves.size + covers[to].length == covers[station].length
+    invariant if moves.size == 0 {
+      to == station
+    } else {
+      moves[0].to == station and moves[moves.size - 1].from == to
+    }
+
+    invariant every i in 1..moves.size { moves[i - 1].from == moves[i].to }
+    invariant every move in moves { is_possible(floor, move) }
+    invariant every i in 0..moves.size {
+      moves[i].from is some(from)
+        and covers.has(from)
+        and covers[from].length + i + 1 == covers[station].length
+    }
+
+    worker = covers[to].worker
+    attendance = floor.workers[worker].attendance
+    moves.push(Move { worker, from: attendance.station_id, to, moves_seen: attendance.moves })
+    to = attendance.station_id else return moves
+  }
+}

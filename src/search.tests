@@ -1,0 +1,34 @@
+import ./small_floors { Sketch, fewest_moves, floor_of, station_count }
+
+fn movers(sketches: [Sketch]) -> List<Int>? {
+  shortest_chain(floor_of(sketches), StationId(0))
+    .map(moves => moves.map(move => move.worker.value))
+}
+
+test "a painter moves to the welder's station, and the spare who can't weld paints" {
+  painter = Sketch { at: 1, skills: [0, 1] }
+  expect movers([painter, Sketch { at: none, skills: [1] }]) == [0, 1]
+  expect movers([painter, Sketch { at: none, skills: [1], status: :expected }]) is none
+}
+
+test "a shorter chain wins, wherever its people are in the list" {
+  expect movers([
+    Sketch { at: 1, skills: [0] },
+    Sketch { at: 2, skills: [1] },
+    Sketch { at: none, skills: [2, 3] },
+    Sketch { at: 3, skills: [0] },
+  ]) == [3, 2]
+}
+
+test "people who could only swap with each other make no chain" {
+  expect movers([Sketch { at: 1, skills: [0, 1, 2] }, Sketch { at: 2, skills: [1, 2] }]) is none
+  expect movers([]) is none
+}
+
+test "the search agrees with trying every order" (sketches: List<Sketch>) {
+  floor = floor_of(sketches)
+  for spot in 0..station_count {
+    station = StationId(spot)
+    expect shortest_chain(floor, station)?.size == fewest_moves(floor, station)
+  }
+}
