@@ -1,19 +1,19 @@
-// What a chain is. Its first move fills the vacancy, each later one fills the station that the one
-// before it leaves, and the last is by a spare.
+// What a chain is, and how one is applied. Its first move fills the vacancy, each later one fills
+// the station that the one before it leaves, and the last is by a spare.
 import ./access { AccountId, StationId }
-import ./floor { Floor, Worker }
+import ./floor { Floor, Refusal, Worker }
 
 // `moves_seen` is how often the worker had moved when this was proposed.
 pub data Move { worker: AccountId, from: StationId?, to: StationId, moves_seen: Int }
 
-pub spec fn is_linked(station: StationId, moves: [Move]) -> Bool {
+pub fn is_linked(station: StationId, moves: [Move]) -> Bool {
   moves.size > 0
     and moves[0].to == station
     and moves[moves.size - 1].from is none
     and every i in 1..moves.size { moves[i - 1].from == moves[i].to }
 }
 
-pub spec fn moves_each_once(moves: [Move]) -> Bool {
+pub fn moves_each_once(moves: [Move]) -> Bool {
   every j in 0..moves.size {
     every i in 0..j { moves[i].worker != moves[j].worker }
   }
@@ -32,4 +32,112 @@ pub spec fn is_possible(floor: Floor, move: Move) -> Bool {
 
 pub spec fn is_chain(floor: Floor, station: StationId, moves: [Move]) -> Bool {
   is_linked(station, moves) and every move in moves { is_possible(floor, move) }
+}
+
+spec fn is_staffed(floor: Floor, station: StationId) -> Bool {
+  any _, worker in floor.workers { worker.attendance.station_id == station }
+}
+
+spec fn has_one_at_each_station(floor: Floor) -> Bool {
+  every a, one in floor.workers {
+    every b, other in floor.workers {
+      a == b
+        or one.attendance.station_id is none
+        or one.attendance.station_id != other.attendance.station_id
+    }
+  }
+}
+
+// Returns the floor as it is after the moves. They may have been proposed some time ago, so each is
+// judged again.
+pub fn apply(floor: Floor, station: StationId, moves: [Move]) -> Floor {
+  require is_linked(station, moves), moves_each_once(moves)
+  claim succeeds == (is_chain(floor, station, moves) and not is_staffed(floor, station))
+
+  // It's refused if anyone in it has moved.
+  claim every move in moves {
+    if floor.workers.get(move.worker) is some(worker)
+        and worker.attendance.moves != move.moves_seen {
+      fails
+    }
+  }
+
+  // It fills exactly one more station, empties none, and doubles up none.
+  claim if succeeds {
+    every other: StationId {
+      is_staffed(result, other) == (is_staffed(floor, other) or other == station)
+    }
+  }
+
+  claim if succeeds and has_one_at_each_station(floor) { has_one_at_each_station(result) }
+
+  // Whoever ends up at another station is checked in and allowed there, and their move is counted.
+  claim if succeeds {
+    every id, after in result.workers {
+      floor.workers.get(id) is some(before)
+        and (after.attendance == before.attendance
+          or (after.attendance.station_id is some(to)
+            and can_take(before, to)
+            and after.attendance.moves > before.attendance.moves))
+    }
+  }
+
+  check(floor, station, moves)
+  var after = floor
+  for at, move in moves {
+    // The vacancy passes down the chain, and is gone once the spare has moved.
+    invariant every other: StationId {
+      (is_staffed(after, other) or (at < moves.size and other == moves[at].to))
+        == (is_staffed(floor, other) or other == station)
+    }
+
+    invariant if has_one_at_each_station(floor) {
+      has_one_at_each_station(after) and (at == moves.size or not is_staffed(after, moves[at].to))
+    }
+
+    invariant every i in at..moves.size {
+      identical(after.workers.get(moves[i].worker), floor.workers.get(moves[i].worker))
+    }
+
+    make_move(edit after, move)
+  }
+
+  after
+}
+
+fn make_move(edit floor: Floor, move: Move) {
+  proved require is_possible(floor, move)
+  claim every id: AccountId {
+    id == move.worker or identical(floor.workers.get(id), (old floor).workers.get(id))
+  }
+
+  claim floor.workers.get(move.worker) is some(worker)
+    and worker.attendance == (old floor).workers[move.worker].attendance.moved_to(move.to)
+  claim every other: StationId {
+    (is_staffed(floor, other) or move.from == other)
+      == (is_staffed(old floor, other) or move.to == other)
+  }
+
+  claim if has_one_at_each_station(old floor) and not is_staffed(old floor, move.to) {
+    has_one_at_each_station(floor) and not (move.from is some(from) and is_staffed(floor, from))
+  }
+
+  edit worker = floor.workers[move.worker]
+  worker.attendance = worker.attendance.moved_to(move.to)
+}
+
+fn check(floor: Floor, station: StationId, moves: [Move]) {
+  claim succeeds
+    == (not is_staffed(floor, station) and every move in moves { is_possible(floor, move) })
+
+  if not moves.all(move => is_where_seen(floor, move)) { fail Refusal.moved }
+  if floor.is_filled(station) { fail Refusal.station_filled }
+  for move in moves { floor.workers[move.worker].check_fit_for(move.to) }
+}
+
+fn is_where_seen(floor: Floor, move: Move) -> Bool {
+  worker = floor.workers.get(move.worker) else return false
+  worker.attendance.status is :present
+    and worker.station() == move.from
+    and worker.attendance.moves == move.moves_seen
 }

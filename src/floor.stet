@@ -8,7 +8,7 @@ pub data Worker { attendance: Attendance, fitness: Fitness }
 // To decide on a move, it's enough to hold those who would move and whoever has the station.
 pub data Floor { workers: Map<AccountId, Worker> }
 
-pub type Refusal = absent | not_qualified | heavy_day_limit | station_filled
+pub type Refusal = absent | not_qualified | heavy_day_limit | station_filled | moved
 
 pub fn Worker.station(self) -> StationId? { @attendance.station_id }
 

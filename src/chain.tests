@@ -1,0 +1,53 @@
+import ./search
+import ./small_floors { Sketch, Spot, floor_of }
+
+const weld = StationId(0)
+const paint = StationId(1)
+const painter = AccountId(0)
+const spare = AccountId(1)
+
+fn plant() -> Floor {
+  floor_of([Sketch { at: 1, skills: [0, 1] }, Sketch { at: none, skills: [1] }])
+}
+
+fn cover() -> List<Move> {
+  [
+    Move { worker: painter, from: paint, to: weld, moves_seen: 0 },
+    Move { worker: spare, from: none, to: paint, moves_seen: 0 },
+  ]
+}
+
+test "each worker moves over, and the same chain can't be applied again" {
+  after = apply(plant(), weld, cover())
+  expect after.workers[painter].station() == weld and after.workers[spare].station() == paint
+  expect apply(after, weld, cover()) fails Refusal.moved
+}
+
+test "someone who left and came back has still moved" {
+  var floor = plant()
+  floor.workers[painter].attendance =
+    floor.workers[painter].attendance.moved_to(none).moved_to(paint)
+  expect apply(floor, weld, cover()) fails Refusal.moved
+}
+
+test "a chain is judged by the limits and qualifications that hold when it's applied" {
+  var floor = plant()
+  floor.workers[spare].fitness.allowed = Set()
+  expect apply(floor, weld, cover()) fails Refusal.heavy_day_limit
+  floor.workers[spare].fitness.qualified = Set()
+  expect apply(floor, weld, cover()) fails Refusal.not_qualified
+}
+
+fn filled(floor: Floor) -> List<Int> {
+  floor.workers.filter_map((_, worker) => worker.station()?.value).sorted()
+}
+
+test "a chain that's found fills its station and no other" (sketches: List<Sketch>, spot: Spot) {
+  (floor, station) = (floor_of(sketches), StationId(spot))
+  moves = search.shortest_chain(floor, station) else return
+  if floor.is_filled(station) {
+    expect apply(floor, station, moves) fails Refusal.station_filled
+  } else {
+    expect filled(apply(floor, station, moves)) == (filled(floor) + [spot]).sorted()
+  }
+}
