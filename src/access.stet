@@ -188,3 +188,23 @@ pub type Stints {}
 Stints is tables.Shared { name = "stint" }
 
 pub fn stints() -> sql.Writable<Stints, sql.Everyone> { Stints.rows() }
+
+pub type Chains {}
+pub type ChainId = Id<Chains>
+
+Chains is tables.Shared {
+  name = "chain"
+  fixed = ["shift_id", "station_id"]
+}
+
+pub Chains is row_ids.Table {
+  Key = Int
+  fn column() -> row_ids.Column { Chains.whole().ids_in("id") }
+}
+
+pub fn chains(_: Supervisor) -> sql.Writable<Chains, sql.Everyone> { Chains.rows() }
+
+pub type ChainMoves {}
+ChainMoves is tables.Shared { name = "chain_move" }
+
+pub fn chain_moves(_: Supervisor) -> sql.Writable<ChainMoves, sql.Everyone> { ChainMoves.rows() }

@@ -1,10 +1,17 @@
 // What a chain is, and how one is applied. Its first move fills the vacancy, each later one fills
 // the station that the one before it leaves, and the last is by a spare.
+import sql { Row }
 import ./access { AccountId, StationId }
 import ./floor { Floor, Refusal, Worker }
 
 // `moves_seen` is how often the worker had moved when this was proposed.
 pub data Move { worker: AccountId, from: StationId?, to: StationId, moves_seen: Int }
+
+pub Move is Row {
+  worker as "worker_id"
+  from as "from_station_id"
+  to as "to_station_id"
+}
 
 pub fn is_linked(station: StationId, moves: [Move]) -> Bool {
   moves.size > 0

@@ -113,5 +113,27 @@ pub Migrations is db.Schema {
           or (new.moves = old.moves and new.station_id is not distinct from old.station_id)
         """,
     ),
+    db.step(
+      "create_chain",
+      """
+        create table chain (
+          id bigserial primary key,
+          shift_id bigint not null references shift on delete cascade,
+          station_id bigint not null references station,
+          proposed_by bigint not null references account,
+          proposed_at timestamptz not null,
+          applied_by bigint references account,
+          applied_at timestamptz);
+        create index chain_by_shift on chain (shift_id);
+        create table chain_move (
+          chain_id bigint not null references chain on delete cascade,
+          position integer not null,
+          worker_id bigint not null references account,
+          from_station_id bigint references station,
+          to_station_id bigint not null references station,
+          moves_seen bigint not null,
+          primary key (chain_id, position))
+        """,
+    ),
   ]
 }

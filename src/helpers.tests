@@ -102,3 +102,10 @@ pub fn Plant.take_off(self, shift: Int, worker: Person) -> Reply {
 pub fn Person.station(self, shift: Int) -> Int? {
   @client.get("/shifts/{shift}/workers/{@id}").json_at("station_id").to_int()
 }
+
+pub fn Plant.propose(self, shift: Int, station: Int) -> Reply {
+  @supervisor.client.post(
+    "/shifts/{shift}/chains",
+    json.object().put("station_id", station).finish(),
+  )
+}

@@ -12,6 +12,7 @@ import server/http
 import ./access { Role }
 import ./accounts
 import ./database
+import ./cover
 import ./placements
 import ./check_ins
 import ./qualifications
@@ -25,6 +26,7 @@ fn add_routes(edit router: http.Router<Text>) {
   qualifications.add_routes(edit router)
   check_ins.add_routes(edit router)
   placements.add_routes(edit router)
+  cover.add_routes(edit router)
   router.health("/healthz", () => true)
 }
 

@@ -19,6 +19,14 @@ pub fn find(edit tx: Tx, shift: Shift, worker: AccountId) -> Attendance {
     else Attendance { shift_id: shift.id, worker_id: worker }
 }
 
+// Loads everyone who has an attendance, in the order that breaks a tie between chains.
+pub fn load_floor(edit tx: Tx, shift: Shift) -> Floor {
+  stored = tx.all<Attendance>(
+    "select * from {access.attendances()} where shift_id = {shift.id} order by worker_id"
+  )
+  assess_all(edit tx, shift, stored)
+}
+
 // Loads the part of the floor that a move depends on: the movers, and whoever is at `station`.
 pub fn load_move(edit tx: Tx, shift: Shift, movers: [AccountId], station: StationId) -> Floor {
   var involved = Map.of(movers, id => (id, Attendance { shift_id: shift.id, worker_id: id }))

@@ -1,0 +1,99 @@
+// Supervisors ask for cover, and are proposed a chain. Nobody moves until it's applied.
+import error
+import json { Json }
+import sql { Row }
+import server/db { Tx }
+import server/http { Created }
+import server/row
+import server/verbs { Verbs }
+import ./access { AccountId, ChainId, ShiftId, StationId, Supervisor }
+import ./chain { Move }
+import ./refusals
+import ./roster
+import ./search
+import ./shifts
+import ./stations
+
+pub fn add_routes(edit router: http.Router<Text>) {
+  router.change("POST /shifts/:id/chains", propose)
+  router.query("GET /chains/:id", show)
+}
+
+data Chain is Row { id: ChainId, shift_id: ShiftId, station_id: StationId, applied_at: Moment? }
+
+data MoveRow is Row { chain_id: ChainId, position: Int, move: Move }
+
+data Vacancy is Json { station_id: StationId }
+
+fn propose(
+  supervisor: Supervisor,
+  edit tx: Tx,
+  id: ShiftId,
+  vacancy: Vacancy,
+) -> Created<ChainView> {
+  shift = shifts.find_open(edit tx, id).shift
+  station = stations.find(edit tx, vacancy.station_id).id
+  floor = roster.load_floor(edit tx, shift)
+  if floor.is_filled(station) { fail refusals.to_error(:station_filled) }
+  moves = search.shortest_chain(floor, station)
+    else fail error.conflict("no chain of moves ends with a spare worker", code: "no_chain")
+
+  proposed = row.required(tx.execute_one<Chain>("""
+    insert into {access.chains(supervisor)} (shift_id, station_id, proposed_by, proposed_at)
+    values ({id}, {station}, {supervisor.id}, now()) returning *
+    """))
+  rows = List.filled_by(moves.size, position => MoveRow {
+    chain_id: proposed.id,
+    position,
+    move: moves[position],
+  })
+
+  _ = tx.insert_all(access.chain_moves(supervisor), rows)
+  Created(view(edit tx, supervisor, proposed))
+}
+
+fn show(supervisor: Supervisor, edit tx: Tx, id: ChainId) -> ChainView {
+  view(edit tx, supervisor, error.found(tx.find<Chain>(access.chains(supervisor), id)))
+}
+
+// ## Replies
+
+data ChainView {
+  id: ChainId,
+  shift_id: ShiftId,
+  station_id: StationId,
+  applied_at: Moment?,
+  moves: List<MoveView>,
+}
+
+ChainView is Json { writes_null = true }
+
+data MoveView is Row {
+  worker_id: AccountId,
+  worker: Text,
+  from_station_id: StationId?,
+  from_station: Text?,
+  to_station_id: StationId,
+  to_station: Text,
+}
+
+MoveView is Json { writes_null = true }
+
+fn view(edit tx: Tx, supervisor: Supervisor, stored: Chain) -> ChainView {
+  moves = tx.all<MoveView>("""
+    select worker_id, account.name as worker, from_station_id, to_station_id,
+      (select name from {access.stations()} where station.id = chain_move.from_station_id) as from_station,
+      station.name as to_station
+    from {access.chain_moves(supervisor)}
+      join {access.workers()} on account.id = chain_move.worker_id
+      join {access.stations()} on station.id = chain_move.to_station_id
+    where chain_id = {stored.id} order by position
+    """)
+  ChainView {
+    id: stored.id,
+    shift_id: stored.shift_id,
+    station_id: stored.station_id,
+    applied_at: stored.applied_at,
+    moves,
+  }
+}
