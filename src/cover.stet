@@ -8,6 +8,7 @@ import server/row
 import server/verbs { Verbs }
 import ./access { AccountId, ChainId, ShiftId, StationId, Supervisor }
 import ./chain { Move }
+import ./floor { Refusal }
 import ./refusals
 import ./roster
 import ./search
@@ -17,6 +18,7 @@ import ./stations
 pub fn add_routes(edit router: http.Router<Text>) {
   router.change("POST /shifts/:id/chains", propose)
   router.query("GET /chains/:id", show)
+  router.change("POST /chains/:id/apply", apply)
 }
 
 data Chain is Row { id: ChainId, shift_id: ShiftId, station_id: StationId, applied_at: Moment? }
@@ -33,9 +35,9 @@ fn propose(
 ) -> Created<ChainView> {
   shift = shifts.find_open(edit tx, id).shift
   station = stations.find(edit tx, vacancy.station_id).id
-  floor = roster.load_floor(edit tx, shift)
-  if floor.is_filled(station) { fail refusals.to_error(:station_filled) }
-  moves = search.shortest_chain(floor, station)
+  everyone = roster.load_floor(edit tx, shift)
+  if everyone.is_filled(station) { fail refusals.to_error(:station_filled) }
+  moves = search.shortest_chain(everyone, station)
     else fail error.conflict("no chain of moves ends with a spare worker", code: "no_chain")
 
   proposed = row.required(tx.execute_one<Chain>("""
@@ -54,6 +56,41 @@ fn propose(
 
 fn show(supervisor: Supervisor, edit tx: Tx, id: ChainId) -> ChainView {
   view(edit tx, supervisor, error.found(tx.find<Chain>(access.chains(supervisor), id)))
+}
+
+fn apply(supervisor: Supervisor, edit tx: Tx, id: ChainId) -> ChainView {
+  stored = error.found(tx.find<Chain>(access.chains(supervisor), id))
+  if stored.applied_at is not none {
+    fail error.conflict("the chain has been applied", code: "already_applied")
+  }
+
+  open = shifts.find_open(edit tx, stored.shift_id)
+  moves = tx.all<Move>(
+    "select * from {access.chain_moves(supervisor)} where chain_id = {id} order by position"
+  )
+  movers = moves.map(move => move.worker)
+  before = roster.load_move(edit tx, open.shift, movers, stored.station_id)
+  after = chain.apply(before, stored.station_id, moves) catch Refusal(refusal) {
+    fail refusals.to_error(refusal)
+  }
+
+  // In the chain's order, each station has been left by the time that it's taken.
+  rows = access.edit_attendances(supervisor)
+  for mover in movers {
+    _ = roster.save(
+      edit tx,
+      rows,
+      open,
+      before.workers[mover].attendance,
+      after.workers[mover].attendance,
+    )
+  }
+
+  tx.must_change("""
+    update {access.chains(supervisor)} set applied_by = {supervisor.id}, applied_at = {open.now}
+    where id = {id}
+    """)
+  view(edit tx, supervisor, Chain { ..stored, applied_at: open.now })
 }
 
 // ## Replies

@@ -1,4 +1,5 @@
-import server/scenarios { Reply }
+import tasks
+import server/scenarios { Reply, wait }
 import ./helpers { Person, Plant, refusal, with_plant }
 
 with scenarios
@@ -58,5 +59,102 @@ test "there's no chain through someone who's absent, lapsed or at their limit" {
     }
 
     expect refusal(plant.propose(line.shift, line.weld)) == "no_chain"
+  })
+}
+
+// Returns where the painter and the spare are.
+fn Line.stations(self) -> (Int?, Int?) { (@painter.station(@shift), @spare.station(@shift)) }
+
+test "applying a chain moves everyone in it, once" {
+  with_plant(plant => {
+    line = set_up(plant)
+    id = plant.propose(line.shift, line.weld).int_at("id")
+    expect plant.apply(id).text_at("applied_at").starts_with("2027-03-01")
+    expect line.stations() == (some(line.weld), some(line.paint))
+    expect refusal(plant.apply(id)) == "already_applied"
+    expect refusal(plant.place(plant.add_shift(day: 2), line.painter, line.weld))
+      == "heavy_day_limit"
+  })
+}
+
+test "a chain is refused if anyone in it has moved, even if they're back" {
+  with_plant(plant => {
+    line = set_up(plant)
+    id = plant.propose(line.shift, line.weld).int_at("id")
+    match each(0..3) {
+      0 => {
+        _ = plant.take_off(line.shift, line.painter)
+        _ = plant.place(line.shift, line.painter, line.paint)
+      }
+      1 => _ = line.spare.call_in_sick(line.shift)
+      else => {
+        _ = line.spare.call_in_sick(line.shift)
+        _ = line.spare.check_in(line.shift)
+      }
+    }
+
+    expect refusal(plant.apply(id)) == "moved"
+    expect line.stations() == (some(line.paint), none)
+  })
+}
+
+test "a chain isn't spoiled by a second check-in, or by other people's moves" {
+  with_plant(plant => {
+    line = set_up(plant)
+    id = plant.propose(line.shift, line.weld).int_at("id")
+    _ = line.spare.check_in(line.shift)
+    trim = plant.add_station("Trim")
+    _ = plant.place(line.shift, plant.hire("Dani", [trim]), trim)
+    expect plant.apply(id).status() == 200
+  })
+}
+
+test "a chain is refused whole if the rules no longer allow it" {
+  with_plant(plant => {
+    line = set_up(plant)
+    id = plant.propose(line.shift, line.weld).int_at("id")
+    reason = each("not_qualified", "heavy_day_limit", "station_filled", "shift_over")
+    match reason {
+      "not_qualified" => _ = plant.revoke(line.spare, line.paint)
+      "heavy_day_limit" => _ = plant.place(plant.add_shift(day: 2), line.painter, line.weld)
+      "station_filled" => _ = plant.place(line.shift, plant.hire("Dani", [line.weld]), line.weld)
+      else => wait(9h)
+    }
+
+    expect refusal(plant.apply(id)) == reason
+    expect line.stations() == (some(line.paint), none)
+  })
+}
+
+test "of two chains that need the same spare and are applied at once, one is refused" {
+  with_plant(plant => {
+    line = set_up(plant)
+    trim = plant.add_station("Trim")
+    _ = plant.qualify(line.spare, trim)
+    ids = [line.weld, trim].map(station => plant.propose(line.shift, station).int_at("id"))
+    replies = simulate(only: [], () => tasks.map_index(2, i => refusal(plant.apply(ids[i]))))
+    expect replies.sorted() == ["200", "moved"]
+    expect line.stations()
+      == if replies[0] == "200" {
+        (some(line.weld), some(line.paint))
+      } else {
+        (some(line.paint), some(trim))
+      }
+  })
+}
+
+test "whatever fails, a chain is applied whole or not at all, and a retry completes it" {
+  set_time_limit(5m)
+  with_plant(plant => {
+    line = set_up(plant)
+    path = "/chains/{plant.propose(line.shift, line.weld).int_at("id")}/apply"
+    client = plant.supervisor.client.with_header("idempotency-key", "k")
+    first = simulate(() => client.post(path, ""))
+
+    applied = (some(line.weld), some(line.paint))
+    found = line.stations()
+    expect found == applied or (found == (some(line.paint), none) and first.end is not :status(200))
+    expect client.post(path, "").status() == 200
+    expect line.stations() == applied
   })
 }

@@ -109,3 +109,7 @@ pub fn Plant.propose(self, shift: Int, station: Int) -> Reply {
     json.object().put("station_id", station).finish(),
   )
 }
+
+pub fn Plant.apply(self, chain: Int) -> Reply {
+  @supervisor.client.post("/chains/{chain}/apply", "")
+}
