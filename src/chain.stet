@@ -13,14 +13,14 @@ pub Move is Row {
   to as "to_station_id"
 }
 
-pub fn is_linked(station: StationId, moves: [Move]) -> Bool {
+pub spec fn is_linked(station: StationId, moves: [Move]) -> Bool {
   moves.size > 0
     and moves[0].to == station
     and moves[moves.size - 1].from is none
     and every i in 1..moves.size { moves[i - 1].from == moves[i].to }
 }
 
-pub fn moves_each_once(moves: [Move]) -> Bool {
+pub spec fn moves_each_once(moves: [Move]) -> Bool {
   every j in 0..moves.size {
     every i in 0..j { moves[i].worker != moves[j].worker }
   }
@@ -55,10 +55,20 @@ spec fn has_one_at_each_station(floor: Floor) -> Bool {
   }
 }
 
+// A chain comes back from the database before it's applied, so its shape is checked again.
+pub fn is_well_formed(station: StationId, moves: [Move]) -> Bool {
+  claim result == (is_linked(station, moves) and moves_each_once(moves))
+
+  [first, ..] = moves else return false
+  first.to == station and moves[moves.size - 1].from is none and every j in 1..moves.size {
+    moves[j - 1].from == moves[j].to and every i in 0..j { moves[i].worker != moves[j].worker }
+  }
+}
+
 // Returns the floor as it is after the moves. They may have been proposed some time ago, so each is
 // judged again.
 pub fn apply(floor: Floor, station: StationId, moves: [Move]) -> Floor {
-  require is_linked(station, moves), moves_each_once(moves)
+  require is_well_formed(station, moves)
   claim succeeds == (is_chain(floor, station, moves) and not is_staffed(floor, station))
 
   // It's refused if anyone in it has moved.

@@ -51,3 +51,11 @@ test "a chain that's found fills its station and no other" (sketches: List<Sketc
     expect filled(apply(floor, station, moves)) == (filled(floor) + [spot]).sorted()
   }
 }
+
+test "a chain that's empty, cut short, out of order or moves someone twice isn't well formed" {
+  [first, last] = cover() else panic("it has two moves")
+  expect is_well_formed(weld, [first, last])
+  expect not is_well_formed(weld, []) and not is_well_formed(weld, [first])
+  expect not is_well_formed(paint, [last, first])
+  expect not is_well_formed(weld, [first, Move { ..last, worker: painter }])
+}

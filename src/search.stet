@@ -116,12 +116,12 @@ proof fn no_chain_is_shorter(floor: Floor, covers: Covers, station: StationId, m
 // Returns none if no chain could fill the station.
 pub fn shortest_chain(floor: Floor, station: StationId) -> List<Move>? {
   claim if result is some(moves) { is_chain(floor, station, moves) and moves_each_once(moves) }
-  claim every other: List<Move> {
+  claim every other: [Move] {
     if is_chain(floor, station, other) { result is some(moves) and moves.size <= other.size }
   }
 
   covers = find_covers(floor)
-  prove every other: List<Move> {
+  prove every other: [Move] {
     if is_chain(floor, station, other) {
       covers.get(station) is some(cover) and cover.length <= other.size
     }
@@ -160,4 +160,92 @@ fn follow(floor: Floor, covers: Covers, station: StationId) -> List<Move> {
     moves.push(Move { worker, from: attendance.station_id, to, moves_seen: attendance.moves })
     to = attendance.station_id else return moves
   }
+}
+
+// ## People whom no chain could replace
+
+// Unlike a List, this has no limit on its size.
+spec data Candidate { moves: List<Move> }
+
+spec fn is_chain_without(
+  floor: Floor,
+  station: StationId,
+  absent: AccountId,
+  candidate: Candidate,
+) -> Bool {
+  is_chain(floor, station, candidate.moves)
+    and every move in candidate.moves { move.worker != absent }
+}
+
+spec fn can_cover_without(floor: Floor, station: StationId, absent: AccountId) -> Bool {
+  any candidate: Candidate { is_chain_without(floor, station, absent, candidate) }
+}
+
+// The chain that a station's cover begins. Each mover leaves a station that's nearer to a spare.
+spec fn chain_of(floor: Floor, covers: Covers, station: StationId, length: Int) -> [Move] {
+  decreases max(length, 0)
+  claim if is_sound(floor, covers) and covers.get(station)?.length == length {
+    is_chain(floor, station, result) and every move in result {
+      if move.from is some(from) { covers.get(from) is some(cover) and cover.length < length }
+    }
+  }
+
+  if length <= 0 { return [] }
+  cover = covers.get(station) else return []
+  worker = floor.workers.get(cover.worker) else return []
+  first = Move {
+    worker: cover.worker,
+    from: worker.attendance.station_id,
+    to: station,
+    moves_seen: worker.attendance.moves,
+  }
+
+  from = first.from else return [first]
+  [first] + chain_of(floor, covers, from, length - 1)
+}
+
+// A station's shortest chain never uses the person who's at it, so one search does for everyone.
+proof fn holder_is_not_needed(floor: Floor, covers: Covers, id: AccountId) {
+  require is_sound(floor, covers), is_complete(floor, covers)
+  claim if floor.workers.get(id) is some(worker) and worker.attendance.station_id is some(station) {
+    covers.has(station) == can_cover_without(floor, station, id)
+  }
+
+  if floor.workers.get(id) is some(worker) and worker.attendance.station_id is some(station) {
+    if covers.get(station) is some(cover) {
+      moves = chain_of(floor, covers, station, cover.length)
+      prove is_chain_without(floor, station, id, Candidate { moves })
+    } else {
+      prove every candidate: Candidate { not is_chain(floor, station, candidate.moves) } by {
+        no_chain_is_shorter(floor, covers, station, candidate.moves)
+      }
+    }
+  }
+}
+
+// Returns the workers whose station no chain could fill if they were absent.
+pub fn irreplaceable(floor: Floor) -> Set<AccountId> {
+  claim every id: AccountId {
+    result.has(id)
+      == (floor.workers.get(id) is some(worker)
+        and worker.attendance.station_id is some(station)
+        and not can_cover_without(floor, station, id))
+  }
+
+  covers = find_covers(floor)
+  var found = Set<AccountId>()
+  for id, worker in floor.workers {
+    if worker.station() is some(station) and not covers.has(station) { found.add(id) }
+  }
+
+  prove every id: AccountId {
+    found.has(id)
+      == (floor.workers.get(id) is some(worker)
+        and worker.attendance.station_id is some(station)
+        and not can_cover_without(floor, station, id))
+  } by {
+    holder_is_not_needed(floor, covers, id)
+  }
+
+  found
 }

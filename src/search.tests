@@ -32,3 +32,21 @@ test "the search agrees with trying every order" (sketches: List<Sketch>) {
     expect shortest_chain(floor, station)?.size == fewest_moves(floor, station)
   }
 }
+
+test "someone is irreplaceable if no chain leads to their station" {
+  floor = floor_of([
+    Sketch { at: 0, skills: [0, 1] },
+    Sketch { at: 1, skills: [1] },
+    Sketch { at: 2, skills: [1, 2] },
+    Sketch { at: none, skills: [2] },
+  ])
+  expect irreplaceable(floor).keys() == [AccountId(0)]
+}
+
+test "the irreplaceable are those whom trying every order can't cover" (sketches: List<Sketch>) {
+  floor = floor_of(sketches)
+  for id, worker in floor.workers {
+    is_lost = worker.station() is some(station) and fewest_moves(floor, station, [id]) is none
+    expect irreplaceable(floor).has(id) == is_lost
+  }
+}
