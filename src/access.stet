@@ -50,6 +50,17 @@ pub Trainer is verbs.Caller<Text> {
   }
 }
 
+// Anyone but a worker.
+pub check Office {}
+
+pub Office is verbs.Caller<Text> {
+  checks = ["not worker"]
+  fn admit(take by: SignedIn<Text>, _given: (), edit _tx: verbs.NoDatabase) -> Office {
+    if role_of(by) is :worker { fail error.forbidden("a worker sees only their own records") }
+    Office {}
+  }
+}
+
 pub fn User.check_may_see(self, worker: AccountId) {
   if @role is :worker and @id != worker {
     fail error.forbidden("a worker sees only their own records")
@@ -163,6 +174,8 @@ Attendances is tables.Shared {
 }
 
 pub fn attendances() -> sql.Rows<Attendances> { Attendances.rows().read_only() }
+
+pub fn attendances_for(_: Office) -> sql.Rows<Attendances> { attendances() }
 
 pub fn edit_attendance_of(
   user: User,

@@ -12,6 +12,7 @@ import server/http
 import ./access { Role }
 import ./accounts
 import ./database
+import ./board
 import ./cover
 import ./placements
 import ./check_ins
@@ -27,6 +28,7 @@ fn add_routes(edit router: http.Router<Text>) {
   check_ins.add_routes(edit router)
   placements.add_routes(edit router)
   cover.add_routes(edit router)
+  board.add_routes(edit router)
   router.health("/healthz", () => true)
 }
 
