@@ -27,8 +27,13 @@ fn add_routes(edit router: http.Router<Text>) {
   qualifications.add_routes(edit router)
   check_ins.add_routes(edit router)
   placements.add_routes(edit router)
-  cover.add_routes(edit router)
-  board.add_routes(edit router)
+
+  // These may go through a whole shift, which in a very large plant passes the default CPU limit.
+  router.with(http.Options { cpu: 5s }, group => {
+    cover.add_routes(edit group)
+    board.add_routes(edit group)
+  })
+
   router.health("/healthz", () => true)
 }
 

@@ -1,0 +1,184 @@
+#!/usr/bin/env python3
+"""Runs two copies of the built server on one database, for a very large plant.
+
+It has 2,000 stations, and 3,000 workers who have up to 100 qualifications and a month of history
+each. The only chain for station 1 moves 2,000 people.
+"""
+import http.client
+import json
+import os
+import subprocess
+import time
+from collections import Counter
+from concurrent.futures import ThreadPoolExecutor
+from datetime import datetime, timedelta, timezone
+
+STATIONS, WORKERS, SKILLS = 2000, 3000, 100
+ADMIN = "the-admin-token-for-this-test"
+PORTS = [int(os.environ["PORT"]), int(os.environ["PORT"]) + 1]
+FIRST_WORKER = 10  # Worker n has the id FIRST_WORKER + n.
+
+
+def call(token, method, path, body=None, copy=0):
+    connection = http.client.HTTPConnection("127.0.0.1", PORTS[copy % 2], timeout=60)
+    headers = {"authorization": f"Bearer {token}", "content-type": "application/json"}
+    connection.request(method, path, None if body is None else json.dumps(body), headers)
+    reply = connection.getresponse()
+    text = reply.read()
+    connection.close()
+    return reply.status, json.loads(text) if text.startswith(b"{") else None
+
+
+def ok(token, method, path, body=None, copy=0):
+    status, reply = call(token, method, path, body, copy)
+    assert 200 <= status < 300, (method, path, status, reply)
+    return reply
+
+
+def timed(label, action):
+    began = time.monotonic()
+    result = action()
+    print(f"{label}: {time.monotonic() - began:.2f} s", flush=True)
+    return result
+
+
+def at_once(action, items):
+    with ThreadPoolExecutor(32) as pool:
+        return list(pool.map(action, items))
+
+
+def sql(statements):
+    command = ["psql", "-qAt", "-v", "ON_ERROR_STOP=1", os.environ["DATABASE_URL"]]
+    return subprocess.run(command, input=statements, text=True, check=True, stdout=subprocess.PIPE).stdout
+
+
+def wait_until_up(copy):
+    for _ in range(300):
+        try:
+            if call(ADMIN, "GET", "/healthz", copy=copy)[0] == 200:
+                return
+        except OSError:
+            pass
+        time.sleep(0.1)
+    raise AssertionError("the server didn't start")
+
+
+def fill_plant(shift):
+    """Worker n is at station n + 1, and can also take 98 after it, but just one before it.
+
+    So a vacancy can only be passed on one station at a time. Worker 2,000 and the rest are spares
+    who can take the last station. Every other station is heavy.
+    """
+    sql(f"""
+        insert into station (name, heavy_day_limit)
+          select 'Station ' || n, case when n % 2 = 0 then 31 end from generate_series(1, {STATIONS}) n;
+        insert into account (id, name, role)
+          select {FIRST_WORKER} + n, 'Worker ' || n, 'worker' from generate_series(1, {WORKERS}) n;
+        insert into qualification
+          select {FIRST_WORKER} + n, s, '9999-01-01', 1, now()
+          from generate_series(1, {WORKERS}) n,
+            generate_series(least(n, {STATIONS}), least(n + {SKILLS} - 1, {STATIONS})) s;
+        insert into shift (starts_at, ends_at, day, last_day)
+          select starts_at - n * interval '24 hours', ends_at - n * interval '24 hours', day - n, last_day - n
+          from shift, generate_series(1, 30) n;
+        analyze account, station, qualification, shift;
+        insert into attendance
+          select shift.id, {FIRST_WORKER} + n, case when shift.id = {shift} then 'expected' else 'present' end, n + 1, 1
+          from shift, generate_series(1, {STATIONS} - 1) n;
+        analyze attendance
+        """)
+
+
+def run():
+    account = ok(ADMIN, "POST", "/accounts", {"name": "Sara", "role": "supervisor"})
+    sara = ok(ADMIN, "POST", f"/accounts/{account['id']}/token")["token"]
+
+    def add_shift(delay):
+        start = datetime.now(timezone.utc) + delay
+        times = {"starts_at": start.isoformat(), "ends_at": (start + timedelta(hours=8)).isoformat()}
+        return ok(sara, "POST", "/shifts", times)["id"]
+
+    shift = add_shift(timedelta(minutes=30))
+    timed("filling the plant", lambda: fill_plant(shift))
+
+    def worker(n):
+        return f"/shifts/{shift}/workers/{FIRST_WORKER + n}"
+
+    def propose(station, copy=0):
+        return call(sara, "POST", f"/shifts/{shift}/chains", {"station_id": station}, copy)
+
+    def empty_stations():
+        return ok(sara, "GET", f"/shifts/{shift}")["empty_station_ids"]
+
+    def check_in(n):
+        ok(sara, "POST", f"{worker(n)}/check-in", copy=n)
+
+    timed("everyone checks in", lambda: at_once(check_in, range(1, WORKERS + 1)))
+    assert timed("the board", empty_stations) == [1]
+
+    # Station 1 depends on everyone in its chain but the spare, for whom there are others.
+    risks = timed("the risks", lambda: ok(sara, "GET", f"/shifts/{shift}/risks"))
+    assert [key["station_ids"] for key in risks["key_workers"]] == [[1]] * (STATIONS - 1)
+
+    status, chain = timed("the longest chain", lambda: propose(1))
+    assert status == 201 and len(chain["moves"]) == STATIONS, (status, chain)
+    timed("applying it", lambda: ok(sara, "POST", f"/chains/{chain['id']}/apply"))
+    assert empty_stations() == []
+
+    # Eight people near the end of the line call in sick, and all of their chains want the same
+    # spare. They're proposed and applied at once, on both copies, while others check in again.
+    vacancies = list(range(STATIONS - 7, STATIONS + 1))
+    sql(f"""
+        insert into qualification
+          select {FIRST_WORKER + WORKERS}, s, '9999-01-01', 1, now()
+          from generate_series({vacancies[0]}, {STATIONS} - 1) s
+        """)
+    for n in vacancies:
+        ok(sara, "POST", f"{worker(n)}/absence")
+    with ThreadPoolExecutor(1) as background:
+        rush = background.submit(at_once, check_in, range(1, 1000))
+        proposals = timed("seven proposals at once", lambda: at_once(lambda s: propose(s, s), vacancies[:-1]))
+        assert all(status == 201 for status, _ in proposals), proposals
+        replies = at_once(lambda p: call(sara, "POST", f"/chains/{p[1]['id']}/apply", copy=p[1]["id"]), proposals)
+        rush.result()
+    assert Counter(reply.get("code") for _, reply in replies) == {None: 1, "moved": 6}, replies
+    assert len(empty_stations()) == 7
+
+    # A later shift is planned by many calls at once, with two people sent to each station.
+    later = add_shift(timedelta(days=3))
+
+    def place(n):
+        path = f"/shifts/{later}/workers/{FIRST_WORKER + n}/station"
+        status, reply = call(sara, "PUT", path, {"station_id": n + n % 2}, copy=n)
+        return status, reply.get("code")
+
+    outcomes = timed("400 placements", lambda: Counter(at_once(place, range(1, 401))))
+    assert outcomes == {(200, None): 200, (409, "station_filled"): 200}, outcomes
+
+    # The largest report: each of 1,000 empty stations depends on the same 1,001 people.
+    half = STATIONS // 2
+    sql(f"""
+        delete from attendance where shift_id = {later};
+        insert into qualification
+          select {FIRST_WORKER + half}, s, '9999-01-01', 1, now() from generate_series(1, {half} - 1) s;
+        insert into attendance
+          select {later}, {FIRST_WORKER} + n, 'present', nullif(n + 1, {STATIONS} + 1), 1
+          from generate_series({half}, {STATIONS}) n
+        """)
+    risks = timed("the largest report", lambda: ok(sara, "GET", f"/shifts/{later}/risks"))
+    assert [len(key["station_ids"]) for key in risks["key_workers"]] == [half] * (half + 1)
+
+
+servers = []
+try:
+    for port in PORTS:
+        settings = {**os.environ, "PORT": str(port), "ADMIN_TOKEN": ADMIN, "PLANT_ZONE": "UTC"}
+        with open(f"server-{port}.log", "w") as log:
+            servers.append(subprocess.Popen([os.environ["PROGRAM"]], env=settings, stderr=log))
+    for copy in range(2):
+        wait_until_up(copy)
+    run()
+finally:
+    for server in servers:
+        server.terminate()
+        server.wait()
