@@ -2,6 +2,7 @@
 // and clock.
 import json
 import keys { FakeKeys }
+import sql
 import time
 import server/db { Schema }
 import server/scenarios { Reply, TestClient, as_user }
@@ -18,6 +19,10 @@ pub fn fake_keys() -> FakeKeys {
 
 pub fn with_server(scene: fn()) {
   with Keys, KeyChecks = fake_keys() { test_db.run(main.main, database.Migrations.steps, scene) }
+}
+
+pub fn rows(query: Sql) -> List<List<Text?>> {
+  with Keys, KeyChecks = fake_keys() { test_db.rows(query) }
 }
 
 fn with_token(name: Str, token: Str) -> TestClient {
