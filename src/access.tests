@@ -1,0 +1,60 @@
+// These find each route by themselves, including any that's added later.
+import server/access_test { Customer }
+import server/request_search
+import server/scenarios
+import ./helpers { Plant, add_person, admin, with_plant }
+
+with scenarios
+
+const shift = 1
+
+fn with_shift(scene: fn()) {
+  with_plant(plant => {
+    expect plant.add_shift() == shift
+    scene()
+  })
+}
+
+// Each "customer" is a crew on that shift.
+fn set_up_crew(name: Str) -> Customer {
+  plant = Plant {
+    supervisor: add_person("{name} supervisor", "supervisor"),
+    trainer: add_person("{name} trainer", "trainer"),
+  }
+
+  (weld, paint) = (plant.add_station("{name} weld", 2), plant.add_station("{name} paint"))
+  (painter, spare) =
+    (plant.hire("{name} painter", [weld, paint]), plant.hire("{name} spare", [paint]))
+  _ = plant.add_shift(day: 2 + (access_test.names.find(name) else panic("it's one of those")))
+  _ = plant.place(shift, painter, paint)
+  for worker in [painter, spare] { _ = worker.check_in(shift) }
+  _ = plant.apply(plant.propose(shift, weld).int_at("id"))
+  _ = plant.take_off(shift, painter)
+  _ = plant.propose(shift, weld)
+
+  (supervisor, trainer, worker) = (plant.supervisor.client, plant.trainer.client, spare.client)
+  Customer {
+    people: [admin(), supervisor, trainer, worker],
+    never_changes: [
+      ([admin(), supervisor, worker], "select * from qualification"),
+      ([admin(), worker], "select * from attendance where worker_id <> {spare.id}"),
+      ([admin(), trainer, worker], "select * from chain"),
+      ([admin(), trainer, worker], "select * from shift"),
+      ([supervisor, trainer, worker], "select id, name, role, token_hash::text from account"),
+      ([supervisor, trainer, worker], "select * from station"),
+    ],
+    never_sees: [([worker], "select name from account where id <> {spare.id}")],
+  }
+}
+
+test "each role changes and sees only what it should" {
+  set_time_limit(5m)
+  access_test.run(with_shift, set_up_crew, [:shared("/*")], read_rows: helpers.rows)
+}
+
+test "no run of requests breaks one of the database's rules, or gets a 500" (
+  seed: request_search.Seed,
+) {
+  set_time_limit(5m)
+  request_search.run(with_shift, seed, set_up_crew)
+}
