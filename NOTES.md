@@ -18,3 +18,24 @@ The brief is silent on these. Each has the answer that the program gives today.
 5. A chain is refused if anyone in it has moved since it was proposed.
 6. If any chain could fill a station, the supervisor is offered one, and no other is shorter.
 7. Only trainers record qualifications, and only supervisors move people.
+
+## Other rules
+- A qualification is current for a shift if its `valid_through` is no earlier than the date on which
+  the shift ends, at the plant. One that runs out at midnight doesn't cover that night's shift.
+- Revoking or shortening a qualification takes the worker off that station on every shift that isn't
+  over and that it no longer covers, including one that's running.
+- A shift's heavy work counts toward the date on which it starts. Two shifts on one date are one day.
+- Planned heavy days count as well as past ones, so a move is refused if it would push a day that's
+  already planned past its limit.
+- Someone who is taken off a heavy station keeps that heavy day if the shift had started and they had
+  checked in. Someone who is left on the plan keeps it too, even if they never checked in.
+- A station counts as filled by whoever is planned there, until they're reported absent or taken off.
+- Only people who have checked in are used in a chain, or count as spares. So before check-in opens,
+  the risks list everyone who is planned.
+- Someone who was absent and comes back is a spare, and doesn't get their station back.
+- "Moved" means any change of station or any absence on that shift, even one that was later undone.
+- A proposal reserves nobody. If two share a person, the first to be applied wins.
+- Between equally short chains, each station goes to the worker with the lowest id.
+- A shift lasts at most 24 hours. Once it's over, nothing on it can be changed.
+- An account's role and a station's limit can't be changed, and accounts and stations can't be
+  deleted. To shut out someone who has left, withdraw their token and take them off their shifts.

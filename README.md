@@ -1,4 +1,96 @@
 # Cover the Empty Station
 
-An HTTP service, on Postgres, that fills an assembly line vacancy through a chain of qualified
-workers. SPEC.md has the brief, and NOTES.md has the rules.
+An HTTP service, on Postgres, that staffs one plant's assembly line. When someone calls in sick, it
+finds the shortest chain of qualified workers who can each move over, ending with a spare, within
+the limits on consecutive days at heavy stations. It also shows whose absence would leave no chain.
+SPEC.md has the brief, and NOTES.md has the rules and the choices that the brief left open.
+
+## Running it
+Postgres 14 or later has to be installed. This builds the service, and serves it at
+http://127.0.0.1:8080 on a development database:
+
+    export ADMIN_TOKEN=choose-a-secret-of-16-bytes-or-more
+    stet run
+
+For production, build it with `stet release`, and set `DATABASE_URL` too. Any number of copies can
+share the database. `PLANT_ZONE` is the plant's time zone (America/Mexico_City by default), and
+`HOST`, `PORT` and `HOSTS` say where it listens and which names it answers to.
+
+## An example
+Run this in another shell, with the same `ADMIN_TOKEN` and an empty database. It needs GNU date.
+
+```sh
+call() { curl -s -X "$2" "127.0.0.1:8080$3" -H "Authorization: Bearer $1" ${4:+--json "$4"}; echo; }
+token() { call "$ADMIN_TOKEN" POST "/accounts/$1/token" | cut -d'"' -f4; }
+
+call "$ADMIN_TOKEN" POST /accounts '{"name":"Sara","role":"supervisor"}'    # 2
+call "$ADMIN_TOKEN" POST /accounts '{"name":"Toño","role":"trainer"}'       # 3
+call "$ADMIN_TOKEN" POST /accounts '{"name":"Beto","role":"worker"}'        # 4
+call "$ADMIN_TOKEN" POST /accounts '{"name":"Caro","role":"worker"}'        # 5
+call "$ADMIN_TOKEN" POST /stations '{"name":"Weld","heavy_day_limit":3}'    # 1
+call "$ADMIN_TOKEN" POST /stations '{"name":"Paint"}'                       # 2
+sara=$(token 2) tono=$(token 3) beto=$(token 4) caro=$(token 5)
+
+# Beto paints, and can weld. Caro is a spare who can only paint. Nobody is at Weld.
+for skill in 4/qualifications/1 4/qualifications/2 5/qualifications/2; do
+  call "$tono" PUT "/workers/$skill" '{"valid_through":"2099-12-31"}'
+done
+call "$sara" POST /shifts "{\"starts_at\":\"$(date -Is -d '10 min')\",\"ends_at\":\"$(date -Is -d '8 hours')\"}"
+call "$sara" PUT /shifts/1/workers/4/station '{"station_id":2}'
+call "$beto" POST /shifts/1/workers/4/check-in
+call "$caro" POST /shifts/1/workers/5/check-in
+
+call "$sara" GET /shifts/1/risks                       # Weld's cover depends on both of them.
+call "$sara" POST /shifts/1/chains '{"station_id":1}'  # Beto goes to Weld, and Caro to Paint.
+call "$sara" POST /chains/1/apply
+```
+
+## Routes
+Callers send a bearer token. "Office" is anyone but a worker.
+
+| Route | Who | What it does |
+|-|-|-|
+| `POST /accounts` | Admin | Takes a `name` and a `role`: worker, trainer, supervisor or admin |
+| `POST`, `DELETE /accounts/:id/token` | Admin | Replaces or withdraws the account's token |
+| `GET /accounts` | Anyone | Lists accounts. A worker gets only their own |
+| `POST /stations` | Admin | Takes a `name`, and for a heavy one a `heavy_day_limit` of 1 to 31 |
+| `GET /stations`, `GET /shifts` | Anyone | Lists the stations, or the shifts that aren't over |
+| `PUT`, `DELETE /workers/:id/qualifications/:station` | Trainer | Sets `valid_through`, or revokes it. Replies with `vacated_shift_ids` |
+| `GET /workers/:id/qualifications` | Office, that worker | Lists them |
+| `POST /shifts` | Supervisor | Takes `starts_at` and `ends_at` |
+| `DELETE /shifts/:id` | Supervisor | Cancels one that hasn't started |
+| `GET /shifts/:id` | Office | Shows who is where, the empty stations and the spares |
+| `GET /shifts/:id/workers/:worker` | Office, that worker | Shows their status and station |
+| `POST …/:worker/check-in` | Supervisor, that worker | Checks in, from two hours before the shift |
+| `POST`, `DELETE …/:worker/absence` | Supervisor, that worker | Reports an absence, which empties their station, or withdraws it |
+| `PUT`, `DELETE …/:worker/station` | Supervisor | Puts them at the empty `station_id`, or takes them off |
+| `POST /shifts/:id/chains` | Supervisor | Proposes the shortest chain for the empty `station_id` |
+| `GET /chains/:id`, `POST /chains/:id/apply` | Supervisor | Shows a chain, or makes all of its moves at once |
+| `GET /shifts/:id/risks` | Office | Lists `key_workers`, each with the stations that their absence would leave with no chain, and `uncovered_station_ids`, which have none already |
+
+A list is paged: pass its `next` as `?after=`. A write that's sent again with the same
+`idempotency-key` header gets the first reply, except that a token is always new. A rule's refusal is
+a 409, whose `code` is `no_chain`, `moved`, `already_applied`, `station_filled`, `not_qualified`,
+`heavy_day_limit`, `absent`, `too_early`, `shift_over`, `shift_started`, `shift_overlaps` or
+`name_taken`.
+
+## What's proved, and what isn't
+These are proved of the code that decides, for any data that it's given:
+- A worker is allowed at a station exactly when their qualification lasts the shift and the day
+  would keep all of their heavy days within limits, given that those were within limits before.
+- A placement or a chain only sends people to stations where they're allowed, and never puts two
+  at one.
+- Applying a chain fills exactly one more station and empties none. It's refused if anyone's count
+  of moves differs from the proposal's, and accepted if the station is empty and every move still holds.
+- The search finds a chain whenever there is one, none is shorter, and it moves nobody twice.
+- A worker is listed for their own station's risk exactly when no chain could fill it without them.
+
+The database checks these on every write: nobody has two stations on a shift, no station has two
+people, shifts don't overlap, whoever is placed is qualified, and each change of station is counted
+as a move. A stored chain's shape is checked on every call that applies it.
+
+The rest is only tested. That covers loading and saving the data for those decisions, building the
+replies, which people an *empty* station's cover depends on, taking people off a station when a
+qualification is revoked, dates, roles, and what happens under races, crashes and retries. The tests
+compare the server with a plain model, and run two real copies on a plant of 2,000 stations and
+3,000 workers. There, proposing or applying a chain of 2,000 moves took under a second.

@@ -1,5 +1,8 @@
 // Cover the Empty Station: an HTTP service that staffs an assembly line, on Postgres. Any number of
 // copies can share the database. NOTES.md lists the rules that must always hold.
+//
+// heavy_days, fitness, attendance, floor, chain, search and risks decide, and use no ports. roster
+// carries their data to and from the database, and access says who may reach which table.
 
 import cores
 import keys
@@ -11,11 +14,11 @@ import server/db { Db }
 import server/http
 import ./access { Role }
 import ./accounts
-import ./database
 import ./board
-import ./cover
-import ./placements
 import ./check_ins
+import ./cover
+import ./database
+import ./placements
 import ./qualifications
 import ./shifts
 import ./stations
@@ -28,7 +31,7 @@ fn add_routes(edit router: http.Router<Text>) {
   check_ins.add_routes(edit router)
   placements.add_routes(edit router)
 
-  // These may go through a whole shift, which in a very large plant passes the default CPU limit.
+  // These may go through a whole shift, which in a very large plant nears the default CPU limit.
   router.with(http.Options { cpu: 5s }, group => {
     cover.add_routes(edit group)
     board.add_routes(edit group)
@@ -61,8 +64,7 @@ pub fn main() {
   opened.migrate<database.Migrations>()
 
   // Up to four cores serve requests. They share what's created above, and the database's
-  // connections. Each has its own copy of anything that's created inside this call
-  // (`stet doc SERVICE.cores`).
+  // connections. Each has its own copy of anything that's created inside this call.
   cores.each(config.core_count(port), _ => {
     with Db = opened, settings.Given = settings.give(plant_zone) {
       http.serve(
