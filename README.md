@@ -80,8 +80,10 @@ These are proved of the code that decides, for any data that it's given:
   would keep all of their heavy days within limits, given that those were within limits before.
 - A placement or a chain only sends people to stations where they're allowed, and never puts two
   at one.
-- Applying a chain fills exactly one more station and empties none. It's refused if anyone's count
-  of moves differs from the proposal's, and accepted if the station is empty and every move still holds.
+- Applying a chain fills exactly one more station and empties none. Each mover ends at the station
+  that the proposal named, and everyone else stays as they were.
+- A chain is refused if anyone's count of moves differs from the proposal's, and accepted if the
+  station is empty and every move still holds.
 - The search finds a chain whenever there is one, none is shorter, and it moves nobody twice.
 - A worker is listed for their own station's risk exactly when no chain could fill it without them.
 

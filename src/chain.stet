@@ -55,6 +55,12 @@ spec fn has_one_at_each_station(floor: Floor) -> Bool {
   }
 }
 
+spec fn is_done(floor: Floor, move: Move) -> Bool {
+  floor.workers.get(move.worker) is some(worker)
+    and worker.attendance.status is :present
+    and worker.attendance.station_id == move.to
+}
+
 // A chain comes back from the database before it's applied, so its shape is checked again.
 pub fn is_well_formed(station: StationId, moves: [Move]) -> Bool {
   claim result == (is_linked(station, moves) and moves_each_once(moves))
@@ -88,6 +94,20 @@ pub fn apply(floor: Floor, station: StationId, moves: [Move]) -> Floor {
 
   claim if succeeds and has_one_at_each_station(floor) { has_one_at_each_station(result) }
 
+  // Each mover ends at the station that the proposal named.
+  claim if succeeds {
+    every move in moves { is_done(result, move) }
+  }
+
+  // Everyone else is just as they were, and nobody is added or lost.
+  claim if succeeds {
+    every id: AccountId {
+      if every move in moves { move.worker != id } {
+        identical(result.workers.get(id), floor.workers.get(id))
+      }
+    }
+  }
+
   // Whoever ends up at another station is checked in and allowed there, and their move is counted.
   claim if succeeds {
     every id, after in result.workers {
@@ -112,6 +132,7 @@ pub fn apply(floor: Floor, station: StationId, moves: [Move]) -> Floor {
       has_one_at_each_station(after) and (at == moves.size or not is_staffed(after, moves[at].to))
     }
 
+    invariant every i in 0..at { is_done(after, moves[i]) }
     invariant every i in at..moves.size {
       identical(after.workers.get(moves[i].worker), floor.workers.get(moves[i].worker))
     }
