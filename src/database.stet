@@ -135,5 +135,46 @@ pub Migrations is db.Schema {
           primary key (chain_id, position))
         """,
     ),
+    // A qualification can't be taken from under someone who's placed. Shifts that are over keep
+    // their record, which is why this can't be one rule about every attendance.
+    db_rules.on_delete(
+      "revoked_after_vacating",
+      "qualification",
+      """
+        not exists (
+          select 1 from attendance join shift on shift.id = attendance.shift_id
+          where attendance.worker_id = old.worker_id and attendance.station_id = old.station_id
+            and shift.ends_at > now()
+            and not exists (
+              select 1 from qualification
+              where qualification.worker_id = old.worker_id
+                and qualification.station_id = old.station_id
+                and qualification.valid_through >= shift.last_day))
+        """,
+    ),
+    db_rules.on_update(
+      "shortened_after_vacating",
+      "qualification",
+      """
+        not exists (
+          select 1 from attendance join shift on shift.id = attendance.shift_id
+          where attendance.worker_id = old.worker_id and attendance.station_id = old.station_id
+            and shift.ends_at > now()
+            and not exists (
+              select 1 from qualification
+              where qualification.worker_id = old.worker_id
+                and qualification.station_id = old.station_id
+                and qualification.valid_through >= shift.last_day))
+        """,
+    ),
+    // Placements have been judged by a shift's dates.
+    db_rules.on_update(
+      "shift_times_are_final",
+      "shift",
+      """
+        new.starts_at = old.starts_at and new.ends_at = old.ends_at
+          and new.day = old.day and new.last_day = old.last_day
+        """,
+    ),
   ]
 }

@@ -2,7 +2,7 @@
 import error
 import keys
 import sql
-import server/scenarios
+import server/scenarios { wait }
 import server/test_db
 import ./helpers { add_person, with_plant }
 
@@ -40,5 +40,28 @@ test "the database refuses a placement that's unqualified, doubled or uncounted"
     expect not is_accepted("update attendance set station_id = {trim}")
     expect not is_accepted("update attendance set status = 'absent', moves = 2")
     expect is_accepted("update attendance set station_id = {trim}, moves = 2")
+  })
+}
+
+test "the database refuses to take a qualification from under a placed worker" {
+  with_plant(plant => {
+    (weld, trim) = (plant.add_station("Weld"), plant.add_station("Trim"))
+    (ana, beto, night) =
+      (plant.hire("Ana", [weld, trim]), add_person("Beto"), plant.add_shift(hour: 22))
+    _ = plant.place(night, ana, weld)
+    if each(false, true) { wait(20h) }  // The shift is planned, or running.
+
+    expect is_accepted("delete from qualification where station_id = {trim}")
+    expect is_accepted("update qualification set valid_through = '2027-03-02'")
+    expect not is_accepted("update qualification set valid_through = '2027-03-01'")
+    expect not is_accepted("update qualification set worker_id = {beto.id}")
+    expect not is_accepted("update qualification set station_id = {trim}")
+    expect not is_accepted("delete from qualification")
+    expect not is_accepted("update shift set last_day = '2027-03-03'")
+
+    // Once the shift is over, it's only a record of who worked where.
+    wait(28h)
+    expect is_accepted("update qualification set valid_through = '2027-03-01'")
+    expect is_accepted("delete from qualification")
   })
 }
