@@ -29,6 +29,9 @@ The brief is silent on these. Each has the answer that the program gives today.
   already planned past its limit.
 - Someone who is taken off a heavy station keeps that heavy day if the shift had started and they had
   checked in. Someone who is left on the plan keeps it too, even if they never checked in.
+- A database from the first release is only upgraded if its saved heavy days are within their limits,
+  which only an edit by hand could undo. If the step `check_saved_heavy_days` is rejected, run its
+  statement in psql to see the worker and the day, and correct that row.
 - A station counts as filled by whoever is planned there, until they're reported absent or taken off.
 - Only people who have checked in are used in a chain, or count as spares. So before check-in opens,
   the risks list everyone who is planned.

@@ -90,7 +90,8 @@ These are proved of the code that decides, for any data that it's given:
 The database checks these on every write: nobody has two stations on a shift, no station has two
 people, shifts don't overlap or change their times, and each change of station is counted as a move.
 Nobody can be placed without a qualification, and none can be deleted or shortened under someone
-whose shift isn't over. A stored chain's shape is checked on every call that applies it.
+whose shift isn't over. No placement or stint can put someone past a limit on heavy days, and the
+rows from before that check are checked once, at startup. A stored chain's shape is checked on every call that applies it.
 
 The rest is only tested. That covers loading and saving the data for those decisions, building the
 replies, which people an *empty* station's cover depends on, taking people off a station when a

@@ -176,5 +176,62 @@ pub Migrations is db.Schema {
           and new.day = old.day and new.last_day = old.last_day
         """,
     ),
+    db_rules.on_update(
+      "limit_is_final",
+      "station",
+      "new.heavy_day_limit is not distinct from old.heavy_day_limit",
+    ),
+    // No heavy day may have only heavy days before it, for as far back as its limit. This is a
+    // plain trigger, because db_rules would slow every check-in. So two writers can only be kept
+    // from breaking it together if both are serializable, as the server is.
+    db.step(
+      "heavy_days_within_limits",
+      """
+        create function check_heavy_days(worker bigint, earliest date, latest date) returns void
+        language plpgsql as $$
+        declare
+          too_many date;
+        begin
+          select min(day) into too_many from (
+            select day, daterange(day - heavy_day_limit, day, '[]') as run,
+              range_agg(daterange(day, day, '[]')) over () as heavy_days
+            from (
+                select shift_id, station_id from attendance where worker_id = worker
+                union all select shift_id, station_id from stint where worker_id = worker
+              ) work
+              join shift on shift.id = work.shift_id
+              join station on station.id = work.station_id
+            where heavy_day_limit is not null and day between earliest and latest) heavy
+          where heavy_days @> run;
+          if too_many is not null then
+            raise check_violation using
+              message = format('worker %s has too many heavy days in a row on %s', worker, too_many);
+          end if;
+        end $$;
+
+        -- No limit is over 31, so a day can't be part of too long a run with any further off.
+        create function check_new_heavy_day() returns trigger language plpgsql as $$
+        begin
+          perform check_heavy_days(new.worker_id, day - 31, day + 31) from shift, station
+          where shift.id = new.shift_id and station.id = new.station_id
+            and heavy_day_limit is not null;
+          return null;
+        end $$;
+
+        create trigger placed_within_limits after insert on attendance for each row
+          when (new.station_id is not null) execute function check_new_heavy_day();
+        create trigger moved_within_limits after update on attendance for each row
+          when ((new.worker_id, new.shift_id, new.station_id)
+            is distinct from (old.worker_id, old.shift_id, old.station_id))
+          execute function check_new_heavy_day();
+        create trigger stint_within_limits after insert or update on stint for each row
+          execute function check_new_heavy_day()
+        """,
+    ),
+    // The triggers only see new writes. The server won't start if a row from before breaks a limit.
+    db.step(
+      "check_saved_heavy_days",
+      "select check_heavy_days(id, '-infinity', 'infinity') from account",
+    ),
   ]
 }

@@ -2,9 +2,11 @@
 import error
 import keys
 import sql
-import server/scenarios { wait }
+import server/scenarios { checkpoint, start, wait }
 import server/test_db
+import ./heavy_days
 import ./helpers { add_person, with_plant }
+import ./main
 
 with scenarios
 
@@ -64,4 +66,99 @@ test "the database refuses to take a qualification from under a placed worker" {
     expect is_accepted("update qualification set valid_through = '2027-03-01'")
     expect is_accepted("delete from qualification")
   })
+}
+
+fn can_insert_stint(shift: Int, worker: Int, station: Int) -> Bool {
+  is_accepted("insert into stint values ({shift}, {worker}, {station})")
+}
+
+test "the database refuses a placement or a stint that's past a limit on heavy days" {
+  with_plant(plant => {
+    (weld, axle, trim) =
+      (plant.add_station("Weld", 2), plant.add_station("Axle", 3), plant.add_station("Trim"))
+    (ana, beto) = (plant.hire("Ana", [weld, axle, trim]).id, plant.hire("Beto", [weld]).id)
+    days = [1, 2, 3, 4, 5].map(day => plant.add_shift(day))
+
+    // Ana has two heavy days. The first is a stint, and the second has two shifts.
+    expect can_insert_stint(days[1], ana, axle)
+    expect can_insert(days[2], ana, weld)
+    expect can_insert(plant.add_shift(day: 3, hour: 12), ana, weld)
+
+    for shift in [days[0], days[3]] {
+      expect not can_insert(shift, ana, weld)
+      expect not can_insert_stint(shift, ana, weld)
+      expect can_insert_stint(shift, beto, weld)
+    }
+
+    // Axle's own limit allows a third day, but not one that makes her day at Weld the third.
+    expect not can_insert(days[0], ana, axle)
+    expect can_insert(days[3], ana, trim)
+    expect can_insert(days[4], ana, weld)
+    expect not is_accepted(
+      "update attendance set station_id = {axle}, moves = 2 where shift_id = {days[3]}"
+    )
+    expect not is_accepted("update attendance set shift_id = {days[0]} where shift_id = {days[4]}")
+    expect not is_accepted("update stint set worker_id = {ana} where shift_id = {days[0]}")
+    expect not is_accepted("update station set heavy_day_limit = 1 where id = {weld}")
+    expect not is_accepted("update station set heavy_day_limit = 31 where id = {trim}")
+
+    expect is_accepted("delete from attendance where shift_id = {days[4]}")
+    expect is_accepted(
+      "update attendance set station_id = {axle}, moves = 2 where shift_id = {days[3]}"
+    )
+  })
+}
+
+test "the database counts as far as the longest limit, backward and forward" {
+  with_plant(plant => {
+    weld = plant.add_station("Weld", heavy_days.max_limit)
+    ana = plant.hire("Ana", [weld]).id
+    days = List.filled_by(heavy_days.max_limit + 1, i => plant.add_shift(day: i + 1))
+    last_added = each(days[0], days[heavy_days.max_limit])
+    for shift in days {
+      if shift != last_added { expect can_insert(shift, ana, weld) }
+    }
+
+    expect not can_insert(last_added, ana, weld)
+  })
+}
+
+// The migrations that the first release had.
+const first_steps = 13
+
+// Ana may weld for one day in a row, and did so on the first of three shifts.
+const old_rows: Sql = """
+  insert into account (name, role) values ('Ana', 'worker');
+  insert into station (name, heavy_day_limit) values ('Weld', 1);
+  insert into qualification values (2, 1, '2027-12-31', 1, now());
+  insert into shift (starts_at, ends_at, day, last_day)
+    select day, day + interval '8 hours', day, day
+    from generate_series('2026-01-01'::timestamptz, '2026-01-03', '1 day') day;
+  insert into stint values (1, 2, 1)
+  """
+
+test "the server starts on an older database only if its heavy days are within their limits" {
+  is_within_limit = each(true, false)
+  welds_again: Sql = if is_within_limit {
+    "insert into attendance values (3, 2, 'present', 1, 1)"
+  } else {
+    "insert into attendance values (2, 2, 'present', 1, 1)"
+  }
+
+  with Keys, keys.KeyChecks = helpers.fake_keys() {
+    test_db.run(
+      main.main,
+      Migrations.steps[..first_steps],
+      autostart: false,
+      inserts: [old_rows, welds_again],
+      () => {
+        since = checkpoint()
+        start([])
+        wait(1m)
+        expect since.exit_codes() == if is_within_limit { [] } else { [2] }
+        expect since.log_lines().any(line => line.contains("check_saved_heavy_days was rejected"))
+          != is_within_limit
+      },
+    )
+  }
 }
