@@ -78,6 +78,8 @@ a 409, whose `code` is `no_chain`, `moved`, `already_applied`, `station_filled`,
 These are proved of the code that decides, for any data that it's given:
 - A worker is allowed at a station exactly when their qualification lasts the shift and the day
   would keep all of their heavy days within limits, given that those were within limits before.
+  Even if they weren't, an allowed station never takes another day past its limit.
+- Heavy days that are over 31 days from a shift, which the server doesn't load, make no difference.
 - A placement or a chain only sends people to stations where they're allowed, and never puts two
   at one.
 - Applying a chain fills exactly one more station and empties none. Each mover ends at the station

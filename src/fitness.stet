@@ -34,6 +34,13 @@ pub fn assess(skills: [Skill], history: [HeavyDay], shift: ShiftDays) -> Fitness
     }
   }
 
+  // Whatever their history, an allowed station never takes one of their days past its limit.
+  claim every station in result.allowed {
+    any skill in skills {
+      skill.station == station and is_harmless(skill, history, shift.first)
+    }
+  }
+
   lowest_limit = heavy_days.lowest_limit(history, shift.first)
   var fitness = Fitness {}
   for skill in skills {
@@ -53,4 +60,9 @@ pub fn assess(skills: [Skill], history: [HeavyDay], shift: ShiftDays) -> Fitness
 spec fn is_bearable(skill: Skill, history: [HeavyDay], day: DayNumber) -> Bool {
   limit = skill.heavy_day_limit else return true
   heavy_days.keeps_limits(history + [HeavyDay { day, limit }])
+}
+
+spec fn is_harmless(skill: Skill, history: [HeavyDay], day: DayNumber) -> Bool {
+  limit = skill.heavy_day_limit else return true
+  heavy_days.overworks_no_day(history, HeavyDay { day, limit })
 }

@@ -13,10 +13,33 @@ spec fn has_day(days: [HeavyDay], day: Int) -> Bool {
   any heavy in days { heavy.day == day }
 }
 
-// Each heavy day has a day off heavy work within its limit before it.
+// There's a day off heavy work within this day's limit before it.
+spec fn is_within_limit(days: [HeavyDay], heavy: HeavyDay) -> Bool {
+  any rest in heavy.day - heavy.limit..heavy.day { not has_day(days, rest) }
+}
+
 pub spec fn keeps_limits(days: [HeavyDay]) -> Bool {
-  every heavy in days {
-    any rest in heavy.day - heavy.limit..heavy.day { not has_day(days, rest) }
+  every heavy in days { is_within_limit(days, heavy) }
+}
+
+// The added day is within its own limit, and pushes no other day past theirs.
+pub spec fn overworks_no_day(days: [HeavyDay], added: HeavyDay) -> Bool {
+  is_within_limit(days + [added], added) and every heavy in days {
+    if is_within_limit(days, heavy) { is_within_limit(days + [added], heavy) }
+  }
+}
+
+// To judge a day, it's enough to load the heavy days that are at most this far from it.
+pub const reach = max_limit
+
+pub proof fn further_days_make_no_difference(all: [HeavyDay], near: [HeavyDay], added: HeavyDay) {
+  require every heavy in near { all.has(heavy) }
+  require every heavy in all {
+    if added.day - reach <= heavy.day <= added.day + reach { near.has(heavy) }
+  }
+
+  claim if keeps_limits(all) {
+    keeps_limits(near) and keeps_limits(near + [added]) == keeps_limits(all + [added])
   }
 }
 
@@ -39,6 +62,13 @@ pub fn lowest_limit(days: [HeavyDay], day: DayNumber) -> Int? {
   claim every limit: Limit {
     if keeps_limits(days) {
       keeps_limits(days + [HeavyDay { day, limit }]) == (result is some(lowest) and lowest <= limit)
+    }
+  }
+
+  // This holds even if some day is past its limit already.
+  claim every limit: Limit {
+    if result is some(lowest) and lowest <= limit {
+      overworks_no_day(days, HeavyDay { day, limit })
     }
   }
 

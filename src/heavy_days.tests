@@ -19,3 +19,10 @@ test "a heavy day can't fill the day off that a later one relies on" {
 test "only the limits of this day and later ones matter" {
   expect lowest_limit(at_limit(1, [9]), 10) == 2
 }
+
+test "a run that's too long already can't be added to, and doesn't matter after a day off" {
+  overworked = at_limit(2, [7, 8, 9])
+  expect lowest_limit(overworked, 6) is none
+  expect lowest_limit(overworked, 10) == 4
+  expect lowest_limit(overworked, 11) == 1
+}

@@ -7,7 +7,7 @@ import ./accounts
 import ./attendance { Attendance }
 import ./fitness { ShiftDays, Skill }
 import ./floor { Floor, Worker }
-import ./heavy_days { HeavyDay }
+import ./heavy_days { HeavyDay, reach }
 import ./shifts { OpenShift, Shift }
 
 // A worker who has no row yet is expected, and has no station.
@@ -79,9 +79,7 @@ fn load_skills(edit tx: Tx, ids: [AccountId]) -> Map<AccountId, List<Skill>> {
 
 data HeavyDayRow is Row { worker_id: AccountId, day: Date, heavy_day_limit: heavy_days.Limit? }
 
-// No run of heavy days is longer than the highest limit, so those further from `day` can't matter.
 fn load_heavy_days(edit tx: Tx, ids: [AccountId], day: Date) -> Map<AccountId, List<HeavyDay>> {
-  reach = heavy_days.max_limit
   rows = tx.all<HeavyDayRow>("""
     select work.worker_id, shift.day, station.heavy_day_limit
     from (
