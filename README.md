@@ -87,7 +87,9 @@ These are proved of the code that decides, for any data that it's given:
 - A chain is refused if anyone's count of moves differs from the proposal's, and accepted if the
   station is empty and every move still holds.
 - The search finds a chain whenever there is one, none is shorter, and it moves nobody twice.
-- A worker is listed for their own station's risk exactly when no chain could fill it without them.
+- A worker is listed for their own station's risk exactly when no chain could fill it without them,
+  and never for a station that someone else is at. An empty station is listed as uncovered exactly
+  when no chain could fill it.
 
 The database checks these on every write: nobody has two stations on a shift, no station has two
 people, shifts don't overlap or change their times, and each change of station is counted as a move.

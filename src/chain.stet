@@ -41,7 +41,7 @@ pub spec fn is_chain(floor: Floor, station: StationId, moves: [Move]) -> Bool {
   is_linked(station, moves) and every move in moves { is_possible(floor, move) }
 }
 
-spec fn is_staffed(floor: Floor, station: StationId) -> Bool {
+pub spec fn is_staffed(floor: Floor, station: StationId) -> Bool {
   any _, worker in floor.workers { worker.attendance.station_id == station }
 }
 

@@ -162,7 +162,7 @@ fn follow(floor: Floor, covers: Covers, station: StationId) -> List<Move> {
   }
 }
 
-// ## People whom no chain could replace
+// ## Stations that no chain could fill
 
 // Unlike a List, this has no limit on its size.
 spec data Candidate { moves: List<Move> }
@@ -177,7 +177,11 @@ spec fn is_chain_without(
     and every move in candidate.moves { move.worker != absent }
 }
 
-spec fn can_cover_without(floor: Floor, station: StationId, absent: AccountId) -> Bool {
+pub spec fn can_cover(floor: Floor, station: StationId) -> Bool {
+  any candidate: Candidate { is_chain(floor, station, candidate.moves) }
+}
+
+pub spec fn can_cover_without(floor: Floor, station: StationId, absent: AccountId) -> Bool {
   any candidate: Candidate { is_chain_without(floor, station, absent, candidate) }
 }
 
@@ -204,6 +208,20 @@ spec fn chain_of(floor: Floor, covers: Covers, station: StationId, length: Int) 
   [first] + chain_of(floor, covers, from, length - 1)
 }
 
+proof fn has_cover_if_any_chain(floor: Floor, covers: Covers, station: StationId) {
+  require is_sound(floor, covers), is_complete(floor, covers)
+  claim covers.has(station) == can_cover(floor, station)
+
+  if covers.get(station) is some(cover) {
+    moves = chain_of(floor, covers, station, cover.length)
+    prove is_chain(floor, station, Candidate { moves }.moves)
+  } else {
+    prove every candidate: Candidate { not is_chain(floor, station, candidate.moves) } by {
+      no_chain_is_shorter(floor, covers, station, candidate.moves)
+    }
+  }
+}
+
 // A station's shortest chain never uses the person who's at it, so one search does for everyone.
 proof fn holder_is_not_needed(floor: Floor, covers: Covers, id: AccountId) {
   require is_sound(floor, covers), is_complete(floor, covers)
@@ -223,29 +241,29 @@ proof fn holder_is_not_needed(floor: Floor, covers: Covers, id: AccountId) {
   }
 }
 
-// Returns the workers whose station no chain could fill if they were absent.
-pub fn irreplaceable(floor: Floor) -> Set<AccountId> {
-  claim every id: AccountId {
-    result.has(id)
-      == (floor.workers.get(id) is some(worker)
-        and worker.attendance.station_id is some(station)
-        and not can_cover_without(floor, station, id))
+// Returns the stations that some chain could fill.
+pub fn coverable(floor: Floor) -> Set<StationId> {
+  claim every station: StationId { result.has(station) == can_cover(floor, station) }
+
+  // For a station that's filled, that's also whether one could if its worker were absent.
+  claim every id, worker in floor.workers {
+    if worker.attendance.station_id is some(station) {
+      result.has(station) == can_cover_without(floor, station, id)
+    }
   }
 
   covers = find_covers(floor)
-  var found = Set<AccountId>()
-  for id, worker in floor.workers {
-    if worker.station() is some(station) and not covers.has(station) { found.add(id) }
+  prove every station: StationId { covers.has(station) == can_cover(floor, station) } by {
+    has_cover_if_any_chain(floor, covers, station)
   }
 
-  prove every id: AccountId {
-    found.has(id)
-      == (floor.workers.get(id) is some(worker)
-        and worker.attendance.station_id is some(station)
-        and not can_cover_without(floor, station, id))
+  prove every id, worker in floor.workers {
+    if worker.attendance.station_id is some(station) {
+      covers.has(station) == can_cover_without(floor, station, id)
+    }
   } by {
     holder_is_not_needed(floor, covers, id)
   }
 
-  found
+  Set.of(covers.keys())
 }

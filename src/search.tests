@@ -33,20 +33,22 @@ test "the search agrees with trying every order" (sketches: List<Sketch>) {
   }
 }
 
-test "someone is irreplaceable if no chain leads to their station" {
+test "a filled station can be covered only if a chain leads to it" {
   floor = floor_of([
     Sketch { at: 0, skills: [0, 1] },
     Sketch { at: 1, skills: [1] },
     Sketch { at: 2, skills: [1, 2] },
     Sketch { at: none, skills: [2] },
   ])
-  expect irreplaceable(floor).keys() == [AccountId(0)]
+  expect coverable(floor) == Set.of([StationId(1), StationId(2)])
 }
 
-test "the irreplaceable are those whom trying every order can't cover" (sketches: List<Sketch>) {
+test "a worker's station can be covered if some order of the others would do" (
+  sketches: List<Sketch>,
+) {
   floor = floor_of(sketches)
   for id, worker in floor.workers {
-    is_lost = worker.station() is some(station) and fewest_moves(floor, station, [id]) is none
-    expect irreplaceable(floor).has(id) == is_lost
+    station = worker.station() else continue
+    expect coverable(floor).has(station) == (fewest_moves(floor, station, [id]) is not none)
   }
 }
