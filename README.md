@@ -82,6 +82,8 @@ These are proved of the code that decides, for any data that it's given:
 - Heavy days that are over 31 days from a shift, which the server doesn't load, make no difference.
 - A placement or a chain only sends people to stations where they're allowed, and never puts two
   at one.
+- Whichever route saves it, a new station is only saved for a supervisor, and for a worker who's
+  allowed there.
 - Applying a chain fills exactly one more station and empties none. Each mover ends at the station
   that the proposal named, and everyone else stays as they were.
 - A chain is refused if anyone's count of moves differs from the proposal's, and accepted if the

@@ -8,4 +8,5 @@ limits src/main.stet
   // One file says which rows a statement can reach. Plain SQL can reach any (stet doc POSTGRES).
   only src/access may use server/tables
   only src/roster may use src/access.attendances, src/access.qualifications, src/access.stints
+  only src/roster may use src/access.Permit.rows
   nobody may use db.unchecked

@@ -177,24 +177,25 @@ pub fn attendances() -> sql.Rows<Attendances> { Attendances.rows().read_only() }
 
 pub fn attendances_for(_: Office) -> sql.Rows<Attendances> { attendances() }
 
-pub fn edit_attendance_of(
-  user: User,
-  worker: AccountId,
-) -> sql.Writable<Attendances, sql.Everyone> {
+// The attendances that a caller may change. Only roster can get at them (package.stet), so no route
+// can go round its rules.
+pub type Permit { writable: sql.Writable<Attendances, sql.Everyone> }
+
+pub fn Permit.rows(self) -> sql.Writable<Attendances, sql.Everyone> { @writable }
+
+pub fn edit_attendance_of(user: User, worker: AccountId) -> Permit {
   if user.role is not :supervisor and user.id != worker {
     fail error.forbidden("only the worker or a supervisor may do that")
   }
 
-  Attendances.rows().restrict_to("worker_id = {worker}")
+  Permit { writable: Attendances.rows().restrict_to("worker_id = {worker}") }
 }
 
-pub fn edit_attendances(_: Supervisor) -> sql.Writable<Attendances, sql.Everyone> {
-  Attendances.rows()
-}
+pub fn edit_attendances(_: Supervisor) -> Permit { Permit { writable: Attendances.rows() } }
 
 // For taking people off the stations that they're no longer qualified for.
-pub fn vacate_attendances(_: Trainer) -> sql.Writable<Attendances, sql.Everyone> {
-  Attendances.rows()
+pub fn vacate_attendances(_: Trainer) -> Permit {
+  Permit { writable: Attendances.rows().restrict_to("true", after_write: "station_id is null") }
 }
 
 pub type Stints {}

@@ -2,7 +2,7 @@
 import server/access_test { Customer }
 import server/request_search
 import server/scenarios
-import ./helpers { Plant, add_person, admin, with_plant }
+import ./helpers { Person, Plant, add_person, admin, with_plant }
 
 with scenarios
 
@@ -34,10 +34,19 @@ fn set_up_crew(name: Str) -> Customer {
 
   (supervisor, trainer, worker) = (plant.supervisor.client, plant.trainer.client, spare.client)
   Customer {
-    people: [admin(), supervisor, trainer, worker],
+    people: [admin(), supervisor, trainer, worker, painter.client],
     never_changes: [
       ([admin(), supervisor, worker], "select * from qualification"),
       ([admin(), worker], "select * from attendance where worker_id <> {spare.id}"),
+      // The painter has no station now, and can't take one.
+      ([painter.client], "select * from attendance where station_id is not null"),
+      // A trainer may only take someone off a station. That adds a move, so this sum stays put.
+      (
+        [trainer],
+        """
+          select shift_id, worker_id, status, moves + (station_id is not null)::int from attendance
+          """,
+      ),
       ([admin(), trainer, worker], "select * from chain"),
       ([admin(), trainer, worker], "select * from shift"),
       ([supervisor, trainer, worker], "select id, name, role, token_hash::text from account"),
@@ -50,6 +59,26 @@ fn set_up_crew(name: Str) -> Customer {
 test "each role changes and sees only what it should" {
   set_time_limit(5m)
   access_test.run(with_shift, set_up_crew, [:shared("/*")], read_rows: helpers.rows)
+}
+
+test "only a supervisor places people, takes them off, or proposes or applies a chain" {
+  with_plant(plant => {
+    (weld, trim) = (plant.add_station("Weld"), plant.add_station("Trim"))
+    expect plant.add_shift() == shift
+    ana = plant.hire("Ana", [weld, trim])
+    _ = ana.check_in(shift)
+    chain = plant.propose(shift, weld).int_at("id")
+
+    for client in [ana.client, plant.trainer.client, admin()] {
+      posing = Plant { ..plant, supervisor: Person { id: 0, client } }
+      expect posing.place(shift, ana, trim).status() == 403
+      expect posing.take_off(shift, ana).status() == 403
+      expect posing.propose(shift, trim).status() == 403
+      expect posing.apply(chain).status() == 403
+    }
+
+    expect plant.apply(chain).status() == 200
+  })
 }
 
 test "no run of requests breaks one of the database's rules, or gets a 500" (

@@ -108,6 +108,15 @@ pub fn apply(floor: Floor, station: StationId, moves: [Move]) -> Floor {
     }
   }
 
+  // Each attendance is still for the same worker and shift.
+  claim if succeeds {
+    every id, after in result.workers {
+      floor.workers.get(id) is some(before)
+        and after.attendance.worker_id == before.attendance.worker_id
+        and after.attendance.shift_id == before.attendance.shift_id
+    }
+  }
+
   // Whoever ends up at another station is checked in and allowed there, and their move is counted.
   claim if succeeds {
     every id, after in result.workers {

@@ -24,26 +24,26 @@ fn show(user: User, edit tx: Tx, id: ShiftId, worker: AccountId) -> Attendance {
 }
 
 fn check_in(user: User, edit tx: Tx, id: ShiftId, worker: AccountId) -> Attendance {
-  rows = access.edit_attendance_of(user, worker)
+  permit = access.edit_attendance_of(user, worker)
   open = shifts.find_open(edit tx, id)
   if open.shift.starts_at - open.now > check_in_lead {
     fail error.conflict("check-in opens two hours before the shift", code: "too_early")
   }
 
   before = roster.find(edit tx, open.shift, worker)
-  roster.save(edit tx, rows, open, before, before.checked_in())
+  roster.save(edit tx, permit, open, before, before.checked_in())
 }
 
 fn report_absence(user: User, edit tx: Tx, id: ShiftId, worker: AccountId) -> Attendance {
-  rows = access.edit_attendance_of(user, worker)
+  permit = access.edit_attendance_of(user, worker)
   open = shifts.find_open(edit tx, id)
   before = roster.find(edit tx, open.shift, worker)
-  roster.save(edit tx, rows, open, before, before.reported_absent())
+  roster.save(edit tx, permit, open, before, before.reported_absent())
 }
 
 fn withdraw_absence(user: User, edit tx: Tx, id: ShiftId, worker: AccountId) -> Attendance {
-  rows = access.edit_attendance_of(user, worker)
+  permit = access.edit_attendance_of(user, worker)
   open = shifts.find_open(edit tx, id)
   before = roster.find(edit tx, open.shift, worker)
-  roster.save(edit tx, rows, open, before, before.expected_again())
+  roster.save(edit tx, permit, open, before, before.expected_again())
 }

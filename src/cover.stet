@@ -75,15 +75,9 @@ fn apply(supervisor: Supervisor, edit tx: Tx, id: ChainId) -> ChainView {
   }
 
   // In the chain's order, each station has been left by the time that it's taken.
-  rows = access.edit_attendances(supervisor)
-  for mover in movers {
-    _ = roster.save(
-      edit tx,
-      rows,
-      open,
-      before.workers[mover].attendance,
-      after.workers[mover].attendance,
-    )
+  for move in moves {
+    moved = after.workers[move.worker].attendance
+    _ = roster.save_move(edit tx, supervisor, open, before.workers[move.worker], moved)
   }
 
   tx.must_change("""

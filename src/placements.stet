@@ -32,7 +32,7 @@ fn place(
 
   involved = roster.load_move(edit tx, open.shift, [worker], station)
   after = involved.place(worker, station) catch Refusal(refusal) { fail refusals.to_error(refusal) }
-  roster.save(edit tx, access.edit_attendances(supervisor), open, before, after)
+  roster.save_move(edit tx, supervisor, open, involved.workers[worker], after)
 }
 
 fn take_off(supervisor: Supervisor, edit tx: Tx, id: ShiftId, worker: AccountId) -> Attendance {

@@ -2,7 +2,7 @@
 import sql { Row }
 import time { Date }
 import server/db { Tx }
-import ./access { AccountId, Attendances, ShiftId, StationId, Trainer }
+import ./access { AccountId, Permit, ShiftId, StationId, Supervisor, Trainer }
 import ./accounts
 import ./attendance { Attendance }
 import ./fitness { ShiftDays, Skill }
@@ -100,11 +100,41 @@ fn load_heavy_days(edit tx: Tx, ids: [AccountId], day: Date) -> Map<AccountId, L
   histories
 }
 
-// Every change to an attendance is saved here. Someone who leaves a station that they were working
-// at has that recorded as a stint, so that it still counts as a heavy day. Returns `after`.
+// Saves a change that doesn't give the worker a station, and returns `after`.
 pub fn save(
   edit tx: Tx,
-  rows: sql.Writable<Attendances, sql.Everyone>,
+  permit: Permit,
+  open: OpenShift,
+  before: Attendance,
+  after: Attendance,
+) -> Attendance {
+  proved require after.worker_id == before.worker_id, after.shift_id == before.shift_id
+  proved require after.station_id is none or after.station_id == before.station_id
+
+  write(edit tx, permit, open, before, after)
+}
+
+// This is the only way to give someone a station. It takes a supervisor, and each caller has to
+// prove that the worker is allowed there.
+pub fn save_move(
+  edit tx: Tx,
+  supervisor: Supervisor,
+  open: OpenShift,
+  worker: Worker,
+  after: Attendance,
+) -> Attendance {
+  proved require after.worker_id == worker.attendance.worker_id
+  proved require after.shift_id == worker.attendance.shift_id
+  proved require after.station_id is some(station) and worker.fitness.allowed.has(station)
+
+  write(edit tx, access.edit_attendances(supervisor), open, worker.attendance, after)
+}
+
+// Every change to an attendance is saved here. Someone who leaves a station that they were working
+// at has that recorded as a stint, so that it still counts as a heavy day.
+fn write(
+  edit tx: Tx,
+  permit: Permit,
   open: OpenShift,
   before: Attendance,
   after: Attendance,
@@ -120,7 +150,7 @@ pub fn save(
   }
 
   tx.execute("""
-    insert into {rows} (shift_id, worker_id, status, station_id, moves)
+    insert into {permit.rows()} (shift_id, worker_id, status, station_id, moves)
     values ({after.shift_id}, {after.worker_id}, {after.status}, {after.station_id}, {after.moves})
     on conflict (shift_id, worker_id) do update set
       status = excluded.status, station_id = excluded.station_id, moves = excluded.moves
