@@ -83,7 +83,7 @@ These are proved of the code that decides, for any data that it's given:
 - A placement or a chain only sends people to stations where they're allowed, and never puts two
   at one.
 - Whichever route saves it, a new station is only saved for a supervisor, and for a worker who's
-  allowed there.
+  allowed there. Each change of station and each absence is counted as a move.
 - Applying a chain fills exactly one more station and empties none. Each mover ends at the station
   that the proposal named, and everyone else stays as they were.
 - A chain is refused if anyone's count of moves differs from the proposal's, and accepted if the

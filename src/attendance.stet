@@ -19,6 +19,18 @@ pub data Attendance {
 pub Attendance is Json { writes_null = true }
 pub Attendance is Row
 
+// It's for the same worker and shift, and any change of station or new absence is counted. So once
+// someone has moved, their count never again equals the one that a chain saw.
+pub spec fn follows(before: Attendance, after: Attendance) -> Bool {
+  after.worker_id == before.worker_id
+    and after.shift_id == before.shift_id
+    and after.moves >= before.moves
+    and if after.station_id != before.station_id
+        or (after.status is :absent and before.status is not :absent) {
+          after.moves > before.moves
+        }
+}
+
 pub fn Attendance.checked_in(self) -> Attendance { Attendance { ..self, status: :present } }
 
 pub fn Attendance.moved_to(self, station: StationId?) -> Attendance {

@@ -2,6 +2,7 @@
 // the station that the one before it leaves, and the last is by a spare.
 import sql { Row }
 import ./access { AccountId, StationId }
+import ./attendance { follows }
 import ./floor { Floor, Refusal, Worker }
 
 // `moves_seen` is how often the worker had moved when this was proposed.
@@ -108,12 +109,10 @@ pub fn apply(floor: Floor, station: StationId, moves: [Move]) -> Floor {
     }
   }
 
-  // Each attendance is still for the same worker and shift.
+  // Each attendance can be saved in place of the one that it came from.
   claim if succeeds {
     every id, after in result.workers {
-      floor.workers.get(id) is some(before)
-        and after.attendance.worker_id == before.attendance.worker_id
-        and after.attendance.shift_id == before.attendance.shift_id
+      floor.workers.get(id) is some(before) and follows(before.attendance, after.attendance)
     }
   }
 

@@ -4,7 +4,7 @@ import time { Date }
 import server/db { Tx }
 import ./access { AccountId, Permit, ShiftId, StationId, Supervisor, Trainer }
 import ./accounts
-import ./attendance { Attendance }
+import ./attendance { Attendance, follows }
 import ./fitness { ShiftDays, Skill }
 import ./floor { Floor, Worker }
 import ./heavy_days { HeavyDay, reach }
@@ -108,7 +108,7 @@ pub fn save(
   before: Attendance,
   after: Attendance,
 ) -> Attendance {
-  proved require after.worker_id == before.worker_id, after.shift_id == before.shift_id
+  proved require follows(before, after)
   proved require after.station_id is none or after.station_id == before.station_id
 
   write(edit tx, permit, open, before, after)
@@ -123,8 +123,7 @@ pub fn save_move(
   worker: Worker,
   after: Attendance,
 ) -> Attendance {
-  proved require after.worker_id == worker.attendance.worker_id
-  proved require after.shift_id == worker.attendance.shift_id
+  proved require follows(worker.attendance, after)
   proved require after.station_id is some(station) and worker.fitness.allowed.has(station)
 
   write(edit tx, access.edit_attendances(supervisor), open, worker.attendance, after)
