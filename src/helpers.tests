@@ -88,6 +88,10 @@ pub fn Person.call_in_sick(self, shift: Int) -> Reply {
   @client.post("/shifts/{shift}/workers/{@id}/absence", "")
 }
 
+pub fn Person.withdraw_absence(self, shift: Int) -> Reply {
+  @client.delete("/shifts/{shift}/workers/{@id}/absence")
+}
+
 // Adds a worker who is qualified for these stations.
 pub fn Plant.hire(self, name: Str, stations: [Int]) -> Person {
   worker = add_person(name)

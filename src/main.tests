@@ -1,204 +1,155 @@
 // Tests of the whole server: generated actions, which a plain model of the brief also takes.
+import json
 import server/scenarios { Reply, wait }
-import ./helpers { Person, Plant, add_person, admin, with_plant, with_server }
+import ./helpers { Person, Plant, add_person, refusal, with_plant }
+import ./model { Day, Model, Slot, Spot, Who, limits, people, starts }
 
 with scenarios
 
-// The model has one shift on each of three days. Only the first is open for check-in.
-
-type Who = Int where 0 <= it < 4
-type Spot = Int where 0 <= it < 3
-type Day = Int where 0 <= it < 3
-
-const limits: [Int?; 3] = [some(1), some(2), none]
+// The current shift is the latest whose check-in has opened.
+type When = current | shift(Slot)
+type Hours = Int where 1 <= it <= 4
+type Age = Int where 0 <= it < 3  // The newest proposal's is 0.
 
 type Action =
   | qualify(Who, Spot, Day)
   | revoke(Who, Spot)
-  | place(Day, Who, Spot)
-  | take_off(Day, Who)
-  | check_in(Who)
-  | call_in_sick(Who)
-  | propose(Spot)
-  | apply_oldest
-  | start_shift
+  | place(When, Who, Spot)
+  | take_off(When, Who)
+  | check_in(When, Who)
+  | call_in_sick(When, Who)
+  | withdraw_absence(When, Who)
+  | propose(When, Spot)
+  | apply(Age)
+  | cancel(Slot)
+  | pass(Hours)
 
-type Actions = List<Action> where it.size <= 14
+type Actions = List<Action> where it.size <= 20
 
-data Proposal { id: Int, moves: List<(Who, Spot)>, has_moved: Bool = false }
+// A server, and the model that it has to agree with. The ids of stations, shifts and chains count
+// from 1.
+data Site { plant: Plant, workers: List<Person>, model: Model = Model {} }
 
-data Model {
-  through: Map<(Who, Spot), Day> = Map(),
-  at: Map<(Day, Who), Spot> = Map(),
-  worked: List<(Who, Spot)> = [],  // The stations that were left during the first shift.
-  is_here: Map<Who, Bool> = Map(),
-  proposals: List<Proposal> = [],
-  has_started: Bool = false,
+fn Site.new(plant: Plant) -> Site {
+  for spot, limit in limits { _ = plant.add_station("Station {spot}", limit) }
+  for hour in starts { _ = plant.add_shift(hour: hour) }
+  Site { plant, workers: List.filled_by(people, who => add_person("Worker {who}")) }
 }
 
-fn Model.is_filled(self, day: Day, spot: Spot) -> Bool {
-  @at.any((key, at) => key.0 == day and at == spot)
-}
-
-// Goes through their days as they would be, and counts the heavy ones in a row.
-fn Model.may_work(self, day: Day, who: Who, spot: Spot) -> Bool {
-  if not (@through.get((who, spot)) is some(last) and last >= day) { return false }
-  var in_a_row = 0
-  for today in 0..3 {
-    var spots = List<Spot>()
-    if today == day {
-      spots.push(spot)
-    } else if @at.get((today, who)) is some(at) {
-      spots.push(at)
-    }
-
-    if today == 0 {
-      spots.extend(@worked.filter(left => left.0 == who).map(left => left.1))
-    }
-
-    heavy = spots.filter_map(at => limits[at])
-    in_a_row = if heavy.is_empty() { 0 } else { in_a_row + 1 }
-    if heavy.any(limit => in_a_row > limit) { return false }
-  }
-
-  true
-}
-
-fn Model.fewest_moves(self, spot: Spot, used: List<Who>) -> Int? {
-  var lengths = List<Int>()
-  for who, is_here in @is_here {
-    if not is_here or used.has(who) or not @may_work(0, who, spot) { continue }
-    left = @at.get((0, who)) else return 1
-    if @fewest_moves(left, used + [who]) is some(rest) { lengths.push(rest + 1) }
-  }
-
-  lengths.min()
-}
-
-fn Model.spoil_proposals(edit self, who: Who) {
-  for edit proposal in @proposals {
-    if proposal.moves.any(move => move.0 == who) { proposal.has_moved = true }
+fn Site.slot(self, when: When) -> Slot {
+  match when {
+    :current => @model.current()
+    :shift(slot) => slot
   }
 }
 
-fn Model.move(edit self, day: Day, who: Who, to: Spot?) {
-  if @at.get((day, who)) == to { return }
-  if day == 0 { @spoil_proposals(who) }
-  if @at.swap_remove((day, who)) is some(left)
-      and day == 0
-      and @has_started
-      and @is_here.get(who) == true {
-    @worked.push((who, left))
-  }
-
-  if to is some(spot) { @at[(day, who)] = spot }
-}
-
-fn Model.vacate_from(edit self, first: Int, who: Who, spot: Spot) {
-  for day in first..3 {
-    if @at.get((day, who)) == spot { @move(day, who, none) }
-  }
-}
-
-// The server's side. The ids of its stations and shifts count from 1.
-data Site { plant: Plant, people: List<Person> }
-
-fn Site.act(self, edit model: Model, action: Action) {
+fn Site.act(edit self, action: Action) {
   match action {
     :qualify(who, spot, day) => {
-      expect @plant.qualify(@people[who], spot + 1, "2027-03-0{day + 1}").status() == 200
-      model.through[(who, spot)] = day
-      model.vacate_from(day + 1, who, spot)
+      reply = @plant.qualify(@workers[who], spot + 1, "2027-03-0{day + 1}")
+      expect_vacated(reply, @model.set_qualification(who, spot, day))
     }
     :revoke(who, spot) => {
-      was_held = model.through.swap_remove((who, spot)) is not none
-      expect @plant.revoke(@people[who], spot + 1).status() == if was_held { 200 } else { 404 }
-      model.vacate_from(0, who, spot)
+      reply = @plant.revoke(@workers[who], spot + 1)
+      if @model.through.has((who, spot)) {
+        expect_vacated(reply, @model.set_qualification(who, spot, none))
+      } else {
+        expect reply.status() == 404
+      }
     }
-    :place(day, who, spot) => {
-      is_absent = day == 0 and model.is_here.get(who) == false
-      is_allowed = model.at.get((day, who)) == spot
-        or (not is_absent and not model.is_filled(day, spot) and model.may_work(day, who, spot))
-      expect @plant.place(day + 1, @people[who], spot + 1).status()
-        == if is_allowed { 200 } else { 409 }
-      if is_allowed { model.move(day, who, spot) }
+    :place(when, who, spot) => {
+      slot = @slot(when)
+      expect refusal(@plant.place(slot + 1, @workers[who], spot + 1))
+        == @model.place(slot, who, spot)
     }
-    :take_off(day, who) => {
-      expect @plant.take_off(day + 1, @people[who]).status() == 200
-      model.move(day, who, none)
+    :take_off(when, who) => {
+      slot = @slot(when)
+      expect refusal(@plant.take_off(slot + 1, @workers[who])) == @model.take_off(slot, who)
     }
-    :check_in(who) => {
-      expect @people[who].check_in(1).status() == 200
-      model.is_here[who] = true
+    :check_in(when, who) => {
+      slot = @slot(when)
+      expect refusal(@workers[who].check_in(slot + 1)) == @model.check_in(slot, who)
     }
-    :call_in_sick(who) => {
-      expect @people[who].call_in_sick(1).status() == 200
-      model.move(0, who, none)
-      model.spoil_proposals(who)
-      model.is_here[who] = false
+    :call_in_sick(when, who) => {
+      slot = @slot(when)
+      expect refusal(@workers[who].call_in_sick(slot + 1)) == @model.call_in_sick(slot, who)
     }
-    :propose(spot) => @propose(edit model, spot)
-    :apply_oldest => @apply_oldest(edit model)
-    :start_shift => if not model.has_started {
-      wait(1h)
-      model.has_started = true
+    :withdraw_absence(when, who) => {
+      slot = @slot(when)
+      expect refusal(@workers[who].withdraw_absence(slot + 1)) == @model.withdraw_absence(slot, who)
     }
+    :propose(when, spot) => @propose(@slot(when), spot)
+    :apply(age) => @apply(max(@model.proposals.size - 1 - age, 0))
+    :cancel(slot) => {
+      expect refusal(@plant.supervisor.client.delete("/shifts/{slot + 1}")) == @model.cancel(slot)
+    }
+    :pass(hours) => @wait_until(@model.hour + hours)
   }
+
+  @compare_rows()
 }
 
-fn Site.propose(self, edit model: Model, spot: Spot) {
-  reply = @plant.propose(1, spot + 1)
-  fewest = if model.is_filled(0, spot) { none } else { model.fewest_moves(spot, []) }
-  expect reply.status() == if fewest is none { 409 } else { 201 }
-  size = fewest else return
-  expect reply.int_at("moves.size") == size
-  moves = List.filled_by(size, i => @read_move(reply, i))
-  model.proposals.push(Proposal { id: reply.int_at("id"), moves })
+fn expect_vacated(reply: Reply, slots: [Slot]) {
+  expect reply.json_at("vacated_shift_ids") == json.encode(slots.map(slot => slot + 1))
 }
 
-fn Site.read_move(self, reply: Reply, i: Int) -> (Who, Spot) {
-  (reply.int_at("moves.{i}.worker_id") - @people[0].id, reply.int_at("moves.{i}.to_station_id") - 1)
+fn Site.wait_until(edit self, hour: Int) {
+  wait(1h * (hour - @model.hour))
+  @model.hour = hour
 }
 
-fn Site.apply_oldest(self, edit model: Model) {
-  if model.proposals.is_empty() { return }
-  proposal = model.proposals.remove(0)
-  is_allowed = not proposal.has_moved
-    and not model.is_filled(0, proposal.moves[0].1)
-    and proposal.moves.all(((who, spot)) => model.may_work(0, who, spot))
-  expect @plant.apply(proposal.id).status() == if is_allowed { 200 } else { 409 }
-  if not is_allowed { return }
-  for (who, spot) in proposal.moves { model.move(0, who, spot) }
+fn Site.propose(edit self, slot: Slot, spot: Spot) {
+  reply = @plant.propose(slot + 1, spot + 1)
+  expect refusal(reply) == @model.propose(slot, spot)
+  if reply.status() != 201 { return }
+  moves = List.filled_by(reply.int_at("moves.size"), i => {
+    (reply.int_at("moves.{i}.worker_id"), reply.int_at("moves.{i}.to_station_id"))
+  })
+
+  steps = @model.proposals[@model.proposals.size - 1].steps
+  expect moves == steps.map(step => (@workers[step.who].id, step.to + 1))
 }
 
-// This leaves a vacancy, and a proposal of three moves for it.
+fn Site.apply(edit self, index: Int) {
+  expect refusal(@plant.apply(index + 1)) == @model.apply(index)
+}
+
+fn Site.compare_rows(self) {
+  first = @workers[0].id
+  saved = helpers.rows("""
+    select concat_ws(' ', shift_id - 1, worker_id - {first}, 'at', station_id - 1)
+      from attendance where station_id is not null
+    union all select concat_ws(' ', shift_id - 1, worker_id - {first}, status) from attendance
+    union all select concat_ws(' ', shift_id - 1, worker_id - {first}, 'left', station_id - 1)
+      from stint
+    """)
+  expected = @model.at.map((key, spot) => "{key.0} {key.1} at {spot}")
+    + @model.status.map((key, status) => "{key.0} {key.1} {status.name}")
+    + @model.worked.map(job => "{job.0} {job.1} left {job.2}")
+  expect saved.filter_map(row => row[0]).sorted() == expected.sorted()
+}
+
+// This leaves a vacancy on the current shift, and a proposal of three moves for it.
 fn opening() -> List<Action> {
   var actions = List<Action>()
-  for who in 0..4 {
+  for who in 0..people {
     for spot in max(who - 1, 0)..=min(who, 2) { actions.push(:qualify(who, spot, 2)) }
-    if who < 3 { actions.push(:place(0, who, who)) }
-    actions.push(:check_in(who))
+    if who < 3 { actions.push(:place(:current, who, who)) }
+    actions.push(:check_in(:current, who))
   }
 
-  actions + [:call_in_sick(0), :propose(0)]
+  actions + [:call_in_sick(:current, 0), :propose(:current, 0)]
 }
 
-test "the server agrees with a plain model" (actions: Actions) {
+test "the server agrees with a plain model" (first: Slot, actions: Actions) {
   set_time_limit(5m)
   with_plant(plant => {
-    for spot, limit in limits { _ = plant.add_station("Station {spot}", limit) }
-    for day in 1..=3 { _ = plant.add_shift(day) }
-    site = Site { plant, people: ["Ana", "Beto", "Caro", "Dani"].map(name => add_person(name)) }
-
-    var model = Model {}
-    for action in opening() + actions + [:apply_oldest] {
-      site.act(edit model, action)
-      placed = helpers.rows("""
-        select concat_ws(' ', shift_id - 1, worker_id - {site.people[0].id}, station_id - 1)
-        from attendance where station_id is not null
-        """)
-      expect placed.filter_map(row => row[0]).sorted()
-        == model.at.map((key, spot) => "{key.0} {key.1} {spot}").sorted()
+    var site = Site(plant)
+    site.wait_until(starts[first] - 1)
+    for action in opening() + actions { site.act(action) }
+    for index in 0..site.model.proposals.size {
+      site.apply(index)
+      site.compare_rows()
     }
   })
 }
