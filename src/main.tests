@@ -1,5 +1,6 @@
 // Tests of the whole server: generated actions, which a plain model of the brief also takes.
 import json
+import random { Rng }
 import server/scenarios { Reply, wait }
 import ./helpers { Person, Plant, add_person, refusal, with_plant }
 import ./model { Day, Model, Slot, Spot, Who, limits, people, starts }
@@ -87,6 +88,7 @@ fn Site.act(edit self, action: Action) {
   }
 
   @compare_rows()
+  @compare_reports(@model.current())
 }
 
 fn expect_vacated(reply: Reply, slots: [Slot]) {
@@ -129,6 +131,53 @@ fn Site.compare_rows(self) {
   expect saved.filter_map(row => row[0]).sorted() == expected.sorted()
 }
 
+fn ids(spots: [Spot]) -> Text { json.encode(spots.map(spot => spot + 1)) }
+
+fn Site.compare_reports(self, slot: Slot) {
+  @compare_board(slot)
+  @compare_risks(slot)
+}
+
+fn Site.compare_board(self, slot: Slot) {
+  board = @plant.trainer.client.get("/shifts/{slot + 1}")
+  expect board.status() == if @model.canceled.has(slot) { 404 } else { 200 }
+  if board.status() != 200 { return }
+
+  var members = List<Text>(), spares = List<Int>()
+  for who, worker in @workers {
+    status = @model.status.get((slot, who)) else continue
+    station = @model.at.get((slot, who)).map(spot => spot + 1)
+    members.push("{worker.id} Worker {who} {status.name} {json.encode(station)}")
+    if status is :present and station is none { spares.push(worker.id) }
+  }
+
+  expect read_list(board, "workers", ["id", "name", "status", "station_id"]) == members
+  expect board.json_at("spare_ids") == json.encode(spares)
+  expect board.json_at("empty_station_ids") == ids(@model.empty_spots(slot))
+}
+
+fn Site.compare_risks(self, slot: Slot) {
+  risks = @plant.supervisor.client.get("/shifts/{slot + 1}/risks")
+  expect refusal(risks) == (@model.why_closed(slot) else "200")
+  if risks.status() != 200 { return }
+
+  var key_workers = List<Text>()
+  for who, worker in @workers {
+    spots = @model.at_stake(slot, who)
+    if not spots.is_empty() { key_workers.push("{worker.id} Worker {who} {ids(spots)}") }
+  }
+
+  expect read_list(risks, "key_workers", ["id", "name", "station_ids"]) == key_workers
+  expect risks.json_at("uncovered_station_ids") == ids(@model.uncovered(slot))
+}
+
+// Returns a line for each of the list's objects, with these fields' values.
+fn read_list(reply: Reply, list: Str, fields: [Str]) -> List<Text> {
+  List.filled_by(reply.int_at("{list}.size"), i => {
+    fields.map(field => reply.json_at("{list}.{i}.{field}").replace("\"", "")).join(" ")
+  })
+}
+
 // This leaves a vacancy on the current shift, and a proposal of three moves for it.
 fn opening() -> List<Action> {
   var actions = List<Action>()
@@ -150,6 +199,43 @@ test "the server agrees with a plain model" (first: Slot, actions: Actions) {
     for index in 0..site.model.proposals.size {
       site.apply(index)
       site.compare_rows()
+    }
+
+    for slot in 0..starts.size { site.compare_reports(slot) }
+  })
+}
+
+// Short lists of actions seldom build up a history. These weights keep the line mostly staffed, so
+// that there are chains to find and limits to reach.
+fn likely_action(edit rng: Rng, model: Model) -> Action {
+  (who, spot) = (rng.below(people), rng.below(limits.size))
+  when: When = if rng.below(4) == 0 { :shift(rng.below(starts.size)) } else { :current }
+  vacancy = rng.choice(model.empty_spots(model.current())) else spot
+  match rng.below(100) {
+    0..=9 => :qualify(who, spot, 2)
+    10..=13 => :qualify(who, spot, rng.below(2))
+    14..=17 => :revoke(who, spot)
+    18..=32 => :place(when, who, spot)
+    33..=38 => :take_off(when, who)
+    39..=58 => :check_in(when, who)
+    59..=63 => :call_in_sick(when, who)
+    64..=67 => :withdraw_absence(when, who)
+    68..=82 => :propose(:current, vacancy)
+    83..=94 => :apply(if rng.below(3) == 0 { rng.below(3) } else { 0 })
+    else => :pass(1 + rng.below(4))
+  }
+}
+
+test "the server agrees with the model from the first shift to the last" {
+  set_time_limit(5m)
+  var rng = random.new(each(0..12))
+  with_plant(plant => {
+    var site = Site(plant)
+    for action in opening() { site.act(action) }
+    for start in starts {
+      site.wait_until(max(start - 2, site.model.hour))
+      for _ in 0..30 { site.act(likely_action(edit rng, site.model)) }
+      site.compare_reports(rng.below(starts.size))
     }
   })
 }

@@ -217,3 +217,22 @@ pub fn Model.apply(edit self, index: Int) -> Text {
   @proposals[index].is_applied = true
   "200"
 }
+
+// ## Reports
+
+fn spots() -> List<Spot> { List.filled_by(limits.size, spot => spot) }
+
+pub fn Model.empty_spots(self, slot: Slot) -> List<Spot> {
+  spots().filter(spot => not @is_filled(slot, spot))
+}
+
+pub fn Model.uncovered(self, slot: Slot) -> List<Spot> {
+  @empty_spots(slot).filter(spot => @best_chain(slot, spot) is none)
+}
+
+// Sends them home, and sees which more stations are then left with no chain.
+pub fn Model.at_stake(self, slot: Slot, who: Who) -> List<Spot> {
+  var without = copy self
+  _ = without.call_in_sick(slot, who)
+  without.uncovered(slot).filter(spot => not @uncovered(slot).has(spot))
+}
