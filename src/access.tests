@@ -1,8 +1,9 @@
 // These find each route by themselves, including any that's added later.
 import server/access_test { Customer }
 import server/request_search
-import server/scenarios
-import ./helpers { Person, Plant, add_person, admin, with_plant }
+import server/scenarios { anonymous }
+import server/two_worlds
+import ./helpers { Person, Plant, add_person, admin, with_plant, with_server }
 
 with scenarios
 
@@ -78,6 +79,37 @@ test "only a supervisor places people, takes them off, or proposes or applies a 
     }
 
     expect plant.apply(chain).status() == 200
+  })
+}
+
+type Secret = absence | check_in | qualification | placement
+
+test "a worker can't tell anything about another's attendance or qualifications" {
+  set_time_limit(5m)
+  secret = each(Secret.all)
+  two_worlds.run(with_server, worlds => {
+    plant = Plant {
+      supervisor: add_person("Sara", "supervisor"),
+      trainer: add_person("Toño", "trainer"),
+    }
+
+    (weld, trim) = (plant.add_station("Weld"), plant.add_station("Trim"))
+    expect plant.add_shift() == shift
+    (ana, beto) = (plant.hire("Ana", [weld]), plant.hire("Beto", [weld]))
+    _ = worlds.secretly(owner: ana.client, outsiders: [beto.client, anonymous()], () => {
+      match secret {
+        :absence => ana.call_in_sick(shift)
+        :check_in => ana.check_in(shift)
+        :qualification => plant.qualify(ana, trim)
+        :placement => plant.place(shift, ana, weld)
+      }
+    })
+
+    // The test changes one id at a time, and these need two to agree.
+    worlds.also_get(["/shifts/{shift}/workers/{ana.id}", "/workers/{ana.id}/qualifications"])
+    _ = beto.client.post("/shifts/{shift}/workers/{ana.id}/check-in", "")
+    _ = beto.client.post("/shifts/{shift}/workers/{ana.id}/absence", "")
+    _ = beto.client.delete("/shifts/{shift}/workers/{ana.id}/absence")
   })
 }
 
