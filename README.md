@@ -75,32 +75,50 @@ a 409, whose `code` is `no_chain`, `moved`, `already_applied`, `station_filled`,
 `name_taken`.
 
 ## What's proved, and what isn't
+### Proved
 These are proved of the code that decides, for any data that it's given:
 - A worker is allowed at a station exactly when their qualification lasts the shift and the day
-  would keep all of their heavy days within limits, given that those were within limits before.
-  Even if they weren't, an allowed station never takes another day past its limit.
-- Heavy days that are over 31 days from a shift, which the server doesn't load, make no difference.
+  would keep all of their heavy days within limits, given that those were within limits before. The
+  days that are over 31 days off, which the server doesn't load, then make no difference.
+- Even if some heavy day is past its limit already, an allowed station takes no other past its own.
 - A placement or a chain only sends people to stations where they're allowed, and never puts two
   at one.
-- Whichever route saves it, a new station is only saved for a supervisor, and for a worker who's
-  allowed there. Each change of station and each absence is counted as a move.
 - Applying a chain fills exactly one more station and empties none. Each mover ends at the station
   that the proposal named, and everyone else stays as they were.
 - A chain is refused if anyone's count of moves differs from the proposal's, and accepted if the
   station is empty and every move still holds.
 - The search finds a chain whenever there is one, none is shorter, and it moves nobody twice.
-- A worker is listed for their own station's risk exactly when no chain could fill it without them,
-  and never for a station that someone else is at. An empty station is listed as uncovered exactly
-  when no chain could fill it.
+- In the risks, a worker is listed for their own station exactly when no chain could fill it without
+  them, and never for a station that someone else is at. An empty station is listed as uncovered
+  exactly when no chain could fill it.
 
-The database checks these on every write: nobody has two stations on a shift, no station has two
-people, shifts don't overlap or change their times, and each change of station is counted as a move.
-Nobody can be placed without a qualification, and none can be deleted or shortened under someone
-whose shift isn't over. No placement or stint can put someone past a limit on heavy days, and the
-rows from before that check are checked once, at startup. A stored chain's shape is checked on every call that applies it.
+These are proved of every route that saves an attendance, including any that's added later:
+- It only gives someone a station if it has a supervisor as its caller, and they're allowed there.
+- It counts each change of station and each absence as a move, and never lowers that count.
 
-The rest is only tested. That covers loading and saving the data for those decisions, building the
-replies, which people an *empty* station's cover depends on, taking people off a station when a
-qualification is revoked, dates, roles, and what happens under races, crashes and retries. The tests
-compare the server with a plain model, and run two real copies on a plant of 2,000 stations and
-3,000 workers. There, proposing or applying a chain of 2,000 moves took under a second.
+The proofs stop at the database and at the reply. They trust that the rows which a route loaded are
+the right ones, that SQL saves what it's given, and that the caller's role was read correctly.
+
+### Checked as it runs
+The database refuses a write that would break one of these:
+- Nobody has two stations on a shift, no station has two people, and shifts don't overlap.
+- Nobody is placed without a qualification that lasts the shift, and none is deleted or shortened
+  under someone whose shift isn't over.
+- The saved placements and stints keep the limits on heavy days. A stint is a station that someone
+  left during a shift. Rows from before this check are checked once, when it's added. Another
+  program's writes could race past it, unless they're serializable as the server's are.
+- Each change of station is counted as a move.
+- A shift's times and a station's limit never change.
+
+A stored chain's shape is checked on every call that applies it.
+
+### Only tested
+That's the rest: loading and saving, building the replies, which people an *empty* station's cover
+depends on, ties between chains, recording stints, taking people off a station when a qualification
+is revoked, dates, who has which role, and what happens under races, crashes and retries.
+- The server is compared with a plain model (src/model.tests) over six shifts on three dates, one of
+  them a night. That covers each refusal, the saved rows, the board and the risks.
+- Every route is tried as every role, and no reply may tell a worker about another's attendance or
+  qualifications.
+- Two real copies run a plant of 2,000 stations and 3,000 workers. There, proposing a chain of 2,000
+  moves took about a second, and applying it under two.
