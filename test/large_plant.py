@@ -82,10 +82,14 @@ def fill_plant(shift):
           select starts_at - n * interval '24 hours', ends_at - n * interval '24 hours', day - n, last_day - n
           from shift, generate_series(1, 30) n;
         analyze account, station, qualification, shift;
+        -- It's far quicker to check each worker's heavy days once than for each of their rows.
+        alter table attendance disable trigger placed_within_limits;
         insert into attendance
           select shift.id, {FIRST_WORKER} + n, case when shift.id = {shift} then 'expected' else 'present' end, n + 1, 1
           from shift, generate_series(1, {STATIONS} - 1) n;
-        analyze attendance
+        alter table attendance enable trigger placed_within_limits;
+        analyze attendance;
+        select check_heavy_days(id, '-infinity', 'infinity') from account
         """)
 
 
