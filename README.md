@@ -121,4 +121,4 @@ is revoked, dates, who has which role, and what happens under races, crashes and
 - Every route is tried as every role, and no reply may tell a worker about another's attendance or
   qualifications.
 - Two real copies run a plant of 2,000 stations and 3,000 workers. There, proposing a chain of 2,000
-  moves took about a second, and applying it under two.
+  moves took about a second, and applying it about two.

@@ -61,6 +61,13 @@ pub fn main() {
   // Transactions behave as if they ran one at a time, across all copies of the server. So what a
   // handler has checked is still true when it commits.
   var opened = db.open_from_settings(db.all_serializable())
+
+  // Writes to attendance take turns for the database's rules, so in a rush of check-ins one can
+  // lose more often than the usual 16 times. The request's time limit still ends it.
+  opened.max_attempts = 100
+
+  // A proposal may compute for 5 s inside its transaction, and share its core with others that do.
+  opened.idle_transaction_timeout = 15s
   opened.migrate<database.Migrations>()
 
   // Up to four cores serve requests. They share what's created above, and the database's
