@@ -1,4 +1,5 @@
-import server/scenarios { anonymous }
+import tasks
+import server/scenarios { anonymous, wait }
 import ./helpers { add_person, admin, with_server }
 
 with scenarios
@@ -32,5 +33,22 @@ test "a worker sees only their own account" {
     (ana, sara) = (add_person("Ana"), add_person("Sara", "supervisor"))
     expect sara.client.get("/accounts").int_at("items.size") == 3
     expect ana.client.get("/accounts").json_at("items") == `[{"id":2,"name":"Ana","role":"worker"}]`
+  })
+}
+
+test "an admin whose token is withdrawn can't get another with a request that was on its way" {
+  with_server(() => {
+    leaver = add_person("Luis", "admin")
+    path = "/accounts/{leaver.id}/token"
+    statuses = tasks.map_index(2, i => {
+      if i == 0 {
+        return leaver.client.with_slow_body(1s).post(path, "\{}").status()
+      }
+
+      wait(500ms)
+      admin().delete(path).status()
+    })
+
+    expect statuses == [401, 204]
   })
 }
