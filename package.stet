@@ -10,3 +10,6 @@ limits src/main.stet
   only src/roster may use src/access.attendances, src/access.qualifications, src/access.stints
   only src/roster may use src/access.Permit.rows
   nobody may use db.unchecked
+
+  // These would let in a caller whose token has ended since the request arrived.
+  nobody may use http.SignedIn.admit, http.Staff.admit

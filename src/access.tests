@@ -1,7 +1,8 @@
 // These find each route by themselves, including any that's added later.
+import tasks
 import server/access_test { Customer }
 import server/request_search
-import server/scenarios { anonymous }
+import server/scenarios { anonymous, wait }
 import server/two_worlds
 import ./helpers { Person, Plant, add_person, admin, with_plant, with_server }
 
@@ -79,6 +80,58 @@ test "only a supervisor places people, takes them off, or proposes or applies a 
     }
 
     expect plant.apply(chain).status() == 200
+  })
+}
+
+// Every route that writes, with a role that may use it and a request that works in
+// `ready_to_write`.
+const writes: List<(Str, Str, Str, Str)> = [
+  ("admin", "POST", "/accounts", `{"name":"Eva","role":"admin"}`),
+  ("admin", "POST", "/accounts/2/token", "\{}"),
+  ("admin", "DELETE", "/accounts/2/token", "\{}"),
+  ("admin", "POST", "/stations", `{"name":"Trim"}`),
+  ("trainer", "PUT", "/workers/4/qualifications/1", `{"valid_through":"2030-01-01"}`),
+  ("trainer", "DELETE", "/workers/4/qualifications/1", "\{}"),
+  (
+    "supervisor",
+    "POST",
+    "/shifts",
+    `{"starts_at":"2027-04-01T06:00:00Z","ends_at":"2027-04-01T14:00:00Z"}`,
+  ),
+  ("supervisor", "DELETE", "/shifts/1", "\{}"),
+  ("supervisor", "PUT", "/shifts/1/workers/4/station", `{"station_id":1}`),
+  ("supervisor", "DELETE", "/shifts/1/workers/4/station", "\{}"),
+  ("supervisor", "POST", "/shifts/1/chains", `{"station_id":1}`),
+  ("supervisor", "POST", "/chains/1/apply", "\{}"),
+  ("worker", "POST", "/shifts/1/workers/4/check-in", "\{}"),
+  ("worker", "POST", "/shifts/1/workers/4/absence", "\{}"),
+  ("worker", "DELETE", "/shifts/1/workers/4/absence", "\{}"),
+]
+
+// Returns someone who has this role.
+fn ready_to_write(plant: Plant, role: Str) -> Person {
+  weld = plant.add_station("Weld")
+  expect plant.add_shift() == shift
+  ana = plant.hire("Ana", [weld])
+  _ = ana.check_in(shift)
+  _ = plant.propose(shift, weld)
+  if role == "worker" { ana } else { add_person("Luis", role) }
+}
+
+test "a write is only saved if its token is still its account's by then" {
+  (role, method, path, body) = each(writes)
+  with_plant(plant => {
+    caller = ready_to_write(plant, role)
+    slowly = caller.client.with_slow_body(1s)
+    token_path = "/accounts/{caller.id}/token"
+    meanwhile = each("GET", "POST", "DELETE")  // Only the last two end the token.
+    statuses = tasks.map_index(2, i => {
+      if i == 0 { return slowly.call(method, path, body).status() }
+      wait(500ms)
+      admin().call(meanwhile, token_path, "").status()
+    })
+
+    expect if meanwhile == "GET" { statuses[0] < 300 } else { statuses[0] == 401 }
   })
 }
 
