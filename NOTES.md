@@ -18,6 +18,7 @@ The brief is silent on these. Each has the answer that the program gives today.
 5. A chain is refused if anyone in it has moved since it was proposed.
 6. If any chain could fill a station, the supervisor is offered one, and no other is shorter.
 7. Only trainers record qualifications, and only supervisors move people.
+8. Once a token has been withdrawn or replaced, no write that hasn't begun is saved with it.
 
 ## Other rules
 - A qualification is current for a shift if its `valid_through` is no earlier than the date on which

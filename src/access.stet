@@ -6,6 +6,7 @@ import json { Json }
 import keys
 import sql { Row }
 import server/auth
+import server/db { Tx }
 import server/http { SignedIn, Staff }
 import server/row_ids { Id }
 import server/tables
@@ -18,45 +19,70 @@ pub type Role = worker | trainer | supervisor | admin
 pub Role is Json
 pub Role is Row
 
-pub type Admin = Staff<Text>
+// Whose token a request came with. ADMIN_TOKEN isn't stored, so it has no hash.
+pub type Bearer { id: AccountId, token_hash: [u8; 32]? }
+
+pub type Router = http.Router<Bearer>
+
+// A token can be withdrawn or replaced after `sign_in`, while the request's body is on its way or
+// its transaction is waiting. So each kind of caller is admitted by this, in that transaction.
+fn admit_bearer(edit tx: Tx, by: SignedIn<Bearer>) -> User {
+  if by.id.token_hash is some(hash) {
+    _ = tx.one<Int>("select 1 from {Accounts.rows()} where id = {by.id.id} and token_hash = {hash}")
+      else fail error.new(401, code: "token_ended")
+  }
+
+  User { id: by.id.id, role: Role.all[by.role] }
+}
 
 // Anyone who is signed in. An account's role never changes, so the one from `sign_in` is current.
 pub check User { pub readonly id: AccountId, role: Role }
 
-pub User is verbs.Caller<Text> {
+pub User is verbs.Caller<Bearer> {
   checks = []
-  fn admit(take by: SignedIn<Text>, _given: (), edit _tx: verbs.NoDatabase) -> User {
-    User { id: account_of(by), role: role_of(by) }
+  fn admit(take by: SignedIn<Bearer>, _given: (), edit tx: Tx) -> User { admit_bearer(edit tx, by) }
+}
+
+pub check Admin {}
+
+pub Admin is verbs.Caller<Bearer> {
+  checks = []
+  fn admit(take by: Staff<Bearer>, _given: (), edit tx: Tx) -> Admin {
+    _ = admit_bearer(edit tx, http.caller_of_staff(by))
+    Admin {}
   }
 }
 
 pub check Supervisor { pub readonly id: AccountId }
 
-pub Supervisor is verbs.Caller<Text> {
+pub Supervisor is verbs.Caller<Bearer> {
   checks = ["not worker", "not trainer", "not admin"]
-  fn admit(take by: SignedIn<Text>, _given: (), edit _tx: verbs.NoDatabase) -> Supervisor {
-    if role_of(by) is not :supervisor { fail error.forbidden("only a supervisor may do that") }
-    Supervisor { id: account_of(by) }
+  fn admit(take by: SignedIn<Bearer>, _given: (), edit tx: Tx) -> Supervisor {
+    user = admit_bearer(edit tx, by)
+    if user.role is not :supervisor { fail error.forbidden("only a supervisor may do that") }
+    Supervisor { id: user.id }
   }
 }
 
 pub check Trainer { pub readonly id: AccountId }
 
-pub Trainer is verbs.Caller<Text> {
+pub Trainer is verbs.Caller<Bearer> {
   checks = ["not worker", "not supervisor", "not admin"]
-  fn admit(take by: SignedIn<Text>, _given: (), edit _tx: verbs.NoDatabase) -> Trainer {
-    if role_of(by) is not :trainer { fail error.forbidden("only a trainer may do that") }
-    Trainer { id: account_of(by) }
+  fn admit(take by: SignedIn<Bearer>, _given: (), edit tx: Tx) -> Trainer {
+    user = admit_bearer(edit tx, by)
+    if user.role is not :trainer { fail error.forbidden("only a trainer may do that") }
+    Trainer { id: user.id }
   }
 }
 
 // Anyone but a worker.
 pub check Office {}
 
-pub Office is verbs.Caller<Text> {
+pub Office is verbs.Caller<Bearer> {
   checks = ["not worker"]
-  fn admit(take by: SignedIn<Text>, _given: (), edit _tx: verbs.NoDatabase) -> Office {
-    if role_of(by) is :worker { fail error.forbidden("a worker sees only their own records") }
+  fn admit(take by: SignedIn<Bearer>, _given: (), edit tx: Tx) -> Office {
+    user = admit_bearer(edit tx, by)
+    if user.role is :worker { fail error.forbidden("a worker sees only their own records") }
     Office {}
   }
 }
@@ -67,32 +93,29 @@ pub fn User.check_may_see(self, worker: AccountId) {
   }
 }
 
-fn role_of(by: SignedIn<Text>) -> Role { Role.all[by.role] }
-
-fn account_of(by: SignedIn<Text>) -> AccountId {
-  AccountId(by.id.to_int() else panic("sign_in only returns the ids of accounts"))
-}
-
 // The first migration adds this account.
-const admin_id: Str = "1"
+const first_admin = AccountId(1)
 
 data TokenOwner is Row { id: Int, role: Role }
 
-// The admin's token is a setting. Every other is stored, as its hash.
-pub fn sign_in(request: http.SignInRequest, admin_token: keys.Key) -> auth.SignIn<Text> {
+// The first admin's token is a setting. Every other is stored, as its hash.
+pub fn sign_in(request: http.SignInRequest, admin_token: keys.Key) -> auth.SignIn<Bearer> {
   proof = auth.verify_key("ADMIN_TOKEN", request.bearer(), admin_token) catch e {
     return auth.key_unavailable(e)
   }
 
   if proof is not none {
-    return auth.by_proof_lookup(proof, _ => :found(copy admin_id, Int(Role.admin)))
+    admin = Bearer { id: first_admin, token_hash: none }
+    return auth.by_proof_lookup_with_id(proof, _ => :found(admin, Int(Role.admin)), account_of)
   }
 
-  auth.by_hash(request.bearer(), hash => {
+  auth.by_hash_with_id(request.bearer(), hash => {
     owner = Accounts.whole().find_by_token<TokenOwner>("token_hash", hash) else return :unknown
-    :found("{owner.id}", Int(owner.role))
-  })
+    :found(Bearer { id: AccountId(owner.id), token_hash: hash }, Int(owner.role))
+  }, account_of)
 }
+
+fn account_of(bearer: Bearer) -> Text { "{bearer.id}" }
 
 // ## Tables
 

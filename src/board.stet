@@ -2,7 +2,6 @@
 import json { Json }
 import sql { Row }
 import server/db { Tx }
-import server/http
 import server/verbs { Verbs }
 import ./access { AccountId, Office, ShiftId, StationId }
 import ./attendance { Status }
@@ -10,7 +9,7 @@ import ./risks
 import ./roster
 import ./shifts { Shift }
 
-pub fn add_routes(edit router: http.Router<Text>) {
+pub fn add_routes(edit router: access.Router) {
   router.query("GET /shifts/:id", show_board)
   router.query("GET /shifts/:id/risks", show_risks)
 }

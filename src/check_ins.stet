@@ -1,14 +1,13 @@
 // Workers check in or call in sick, or a supervisor records that for them.
 import error
 import server/db { Tx }
-import server/http
 import server/verbs { Verbs }
 import ./access { AccountId, ShiftId, User }
 import ./attendance { Attendance }
 import ./roster
 import ./shifts
 
-pub fn add_routes(edit router: http.Router<Text>) {
+pub fn add_routes(edit router: access.Router) {
   router.query("GET /shifts/:id/workers/:worker", show)
   router.change("POST /shifts/:id/workers/:worker/check-in", check_in)
   router.change("POST /shifts/:id/workers/:worker/absence", report_absence)

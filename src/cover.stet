@@ -15,7 +15,7 @@ import ./search
 import ./shifts
 import ./stations
 
-pub fn add_routes(edit router: http.Router<Text>) {
+pub fn add_routes(edit router: access.Router) {
   router.change("POST /shifts/:id/chains", propose)
   router.query("GET /chains/:id", show)
   router.change("POST /chains/:id/apply", apply)

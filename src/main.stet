@@ -23,7 +23,7 @@ import ./qualifications
 import ./shifts
 import ./stations
 
-fn add_routes(edit router: http.Router<Text>) {
+fn add_routes(edit router: access.Router) {
   accounts.add_routes(edit router)
   stations.add_routes(edit router)
   shifts.add_routes(edit router)

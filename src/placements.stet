@@ -1,7 +1,6 @@
 // Supervisors plan a shift by putting people at stations, one at a time.
 import json { Json }
 import server/db { Tx }
-import server/http
 import server/verbs { Verbs }
 import ./access { AccountId, ShiftId, StationId, Supervisor }
 import ./attendance { Attendance }
@@ -11,7 +10,7 @@ import ./roster
 import ./shifts
 import ./stations
 
-pub fn add_routes(edit router: http.Router<Text>) {
+pub fn add_routes(edit router: access.Router) {
   router.change("PUT /shifts/:id/workers/:worker/station", place)
   router.change("DELETE /shifts/:id/workers/:worker/station", take_off)
 }

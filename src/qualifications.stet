@@ -3,7 +3,6 @@ import json { Json }
 import sql { Row }
 import time { Date }
 import server/db { Page, Tx }
-import server/http
 import server/owned
 import server/verbs { Verbs }
 import ./access { AccountId, ShiftId, StationId, Trainer, User }
@@ -11,7 +10,7 @@ import ./accounts
 import ./roster
 import ./stations
 
-pub fn add_routes(edit router: http.Router<Text>) {
+pub fn add_routes(edit router: access.Router) {
   router.query("GET /workers/:worker/qualifications", list_qualifications)
   router.change("PUT /workers/:worker/qualifications/:station", record)
   router.change("DELETE /workers/:worker/qualifications/:station", revoke)

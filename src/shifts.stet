@@ -13,7 +13,7 @@ import server/row
 import server/verbs { Verbs }
 import ./access { ShiftId, Supervisor, User }
 
-pub fn add_routes(edit router: http.Router<Text>) {
+pub fn add_routes(edit router: access.Router) {
   router.read("GET /shifts", list_shifts)
   router.change("POST /shifts", add_shift)
   router.change("DELETE /shifts/:id", cancel_shift)

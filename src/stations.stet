@@ -9,7 +9,7 @@ import server/verbs { Verbs }
 import ./access { Admin, StationId, User }
 import ./heavy_days
 
-pub fn add_routes(edit router: http.Router<Text>) {
+pub fn add_routes(edit router: access.Router) {
   router.read("GET /stations", list_stations)
   router.change("POST /stations", add_station)
 }
