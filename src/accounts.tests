@@ -1,6 +1,6 @@
 import tasks
 import server/scenarios { anonymous, wait }
-import ./helpers { add_person, admin, with_server }
+import ./helpers { add_person, admin, refusal, with_server }
 
 with scenarios
 
@@ -50,5 +50,13 @@ test "an admin whose token is withdrawn can't get another with a request that wa
     })
 
     expect statuses == [401, 204]
+  })
+}
+
+test "ADMIN_TOKEN is a setting, so a request to replace or withdraw it is refused" {
+  with_server(() => {
+    expect refusal(admin().call(each("POST", "DELETE"), "/accounts/1/token", ""))
+      == "token_is_a_setting"
+    expect admin().get("/accounts").status() == 200
   })
 }
