@@ -1,6 +1,6 @@
 import tasks
 import server/scenarios { anonymous, wait }
-import ./helpers { add_person, admin, refusal, with_server }
+import ./helpers { Person, add_person, admin, refusal, with_server }
 
 with scenarios
 
@@ -58,5 +58,15 @@ test "ADMIN_TOKEN is a setting, so a request to replace or withdraw it is refuse
     expect refusal(admin().call(each("POST", "DELETE"), "/accounts/1/token", ""))
       == "token_is_a_setting"
     expect admin().get("/accounts").status() == 200
+  })
+}
+
+test "for any account, a request to end its token succeeds exactly if the token then stops working" {
+  with_server(() => {
+    people =
+      [Person { id: 1, client: admin() }] + Role.all.map(role => add_person("Luis", role.name))
+    person = people[each(0..people.size)]
+    reply = admin().call(each("POST", "DELETE"), "/accounts/{person.id}/token", "")
+    expect (reply.status() < 300) == (person.client.get("/accounts").status() == 401)
   })
 }
