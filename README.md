@@ -51,7 +51,7 @@ Callers send a bearer token. "Office" is anyone but a worker.
 | Route | Who | What it does |
 |-|-|-|
 | `POST /accounts` | Admin | Takes a `name` and a `role`: worker, trainer, supervisor or admin |
-| `POST`, `DELETE /accounts/:id/token` | Admin | Replaces or withdraws the account's token |
+| `POST`, `DELETE /accounts/:id/token` | Admin | Replaces or withdraws the account's token. Account 1's is `ADMIN_TOKEN`, so change that instead |
 | `GET /accounts` | Anyone | Lists accounts. A worker gets only their own |
 | `POST /stations` | Admin | Takes a `name`, and for a heavy one a `heavy_day_limit` of 1 to 31 |
 | `GET /stations`, `GET /shifts` | Anyone | Lists the stations, or the shifts that aren't over |
@@ -71,8 +71,8 @@ Callers send a bearer token. "Office" is anyone but a worker.
 A list is paged: pass its `next` as `?after=`. A write that's sent again with the same
 `idempotency-key` header gets the first reply, except that a token is always new. A rule's refusal is
 a 409, whose `code` is `no_chain`, `moved`, `already_applied`, `station_filled`, `not_qualified`,
-`heavy_day_limit`, `absent`, `too_early`, `shift_over`, `shift_started`, `shift_overlaps` or
-`name_taken`.
+`heavy_day_limit`, `absent`, `too_early`, `shift_over`, `shift_started`, `shift_overlaps`,
+`name_taken` or `token_is_a_setting`.
 
 ## What's proved, and what isn't
 ### Proved

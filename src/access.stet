@@ -94,7 +94,7 @@ pub fn User.check_may_see(self, worker: AccountId) {
 }
 
 // The first migration adds this account.
-const first_admin = AccountId(1)
+pub const first_admin = AccountId(1)
 
 data TokenOwner is Row { id: Int, role: Role }
 

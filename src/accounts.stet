@@ -42,6 +42,7 @@ fn list_accounts(user: User, paging: owned.Wanted<500>) -> Page<Account> {
 
 // The account's last token stops working.
 fn replace_token(admin: Admin, edit tx: Tx, id: AccountId) -> http.Response {
+  check_token_is_stored(id)
   token = auth.new_token()
   tx.must_change(
     "update {access.edit_accounts(admin)} set token_hash = {token.hash} where id = {id}"
@@ -50,5 +51,15 @@ fn replace_token(admin: Admin, edit tx: Tx, id: AccountId) -> http.Response {
 }
 
 fn withdraw_token(admin: Admin, edit tx: Tx, id: AccountId) {
+  check_token_is_stored(id)
   tx.must_change("update {access.edit_accounts(admin)} set token_hash = null where id = {id}")
+}
+
+fn check_token_is_stored(id: AccountId) {
+  if id == access.first_admin {
+    fail error.conflict(
+      "to end this account's token, change ADMIN_TOKEN",
+      code: "token_is_a_setting",
+    )
+  }
 }

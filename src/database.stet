@@ -233,5 +233,14 @@ pub Migrations is db.Schema {
       "check_saved_heavy_days",
       "select check_heavy_days(id, '-infinity', 'infinity') from account",
     ),
+    // A stored token would still sign the first admin in after ADMIN_TOKEN had been changed.
+    db.step(
+      "first_admin_has_no_stored_token",
+      """
+        update account set token_hash = null where id = 1;
+        alter table account add constraint first_admin_has_no_stored_token
+          check (id <> 1 or token_hash is null)
+        """,
+    ),
   ]
 }

@@ -162,3 +162,17 @@ test "the server starts on an older database only if its heavy days are within t
     )
   }
 }
+
+test "an upgrade ends a token that was stored for the first admin, and no other" {
+  old_tokens: Sql = """
+    insert into account (name, role) values ('Luis', 'admin');
+    update account set token_hash = sha256(name::bytea)
+    """
+  with Keys, keys.KeyChecks = helpers.fake_keys() {
+    test_db.run(main.main, Migrations.steps[..first_steps], inserts: [old_tokens], () => {
+      expect helpers.rows("select name from account where token_hash is not null")
+        == [[some("Luis")]]
+      expect not is_accepted("update account set token_hash = 'x' where id = 1")
+    })
+  }
+}
