@@ -148,6 +148,12 @@ def run():
     assert Counter(reply.get("code") for _, reply in replies) == {None: 1, "moved": 6}, replies
     assert len(empty_stations()) == 7
 
+    # Many supervisors ask for cover at once. Few chains are stored, so Postgres reads them by scans,
+    # and every proposal's save conflicts with the others'.
+    sql("analyze chain, chain_move")
+    asked = timed("64 proposals, 32 at once", lambda: at_once(lambda n: propose(STATIONS, n), range(64)))
+    assert Counter(status for status, _ in asked) == {201: 64}, [status for status, _ in asked]
+
     # A later shift is planned by many calls at once, with two people sent to each station.
     later = add_shift(timedelta(days=3))
 
