@@ -16,7 +16,7 @@ import ./shifts
 import ./stations
 
 pub fn add_routes(edit router: access.Router) {
-  router.change("POST /shifts/:id/chains", propose)
+  router.change_after("POST /shifts/:id/chains", find_chain, propose)
   router.query("GET /chains/:id", show)
   router.change("POST /chains/:id/apply", apply)
 }
@@ -27,27 +27,32 @@ data MoveRow is Row { chain_id: ChainId, position: Int, move: Move }
 
 data Vacancy is Json { station_id: StationId }
 
-fn propose(
-  supervisor: Supervisor,
-  edit tx: Tx,
-  id: ShiftId,
-  vacancy: Vacancy,
-) -> Created<ChainView> {
-  shift = shifts.find_open(edit tx, id).shift
-  station = stations.find(edit tx, vacancy.station_id).id
-  everyone = roster.load_floor(edit tx, shift)
+data Found { shift: ShiftId, station: StationId, moves: List<Move> }
+
+// This reads a snapshot, so it's only done once however often the save has to be tried. The shift
+// may have changed by then, but a chain is judged again when it's applied.
+fn find_chain(_: Supervisor, take _key: http.CallKey, id: ShiftId, vacancy: Vacancy) -> Found {
+  (station, everyone) = db.snapshot(tx => {
+    shift = shifts.find_open(edit tx, id).shift
+    (stations.find(edit tx, vacancy.station_id).id, roster.load_floor(edit tx, shift))
+  })
+
   if everyone.is_filled(station) { fail refusals.to_error(:station_filled) }
   moves = search.shortest_chain(everyone, station)
     else fail error.conflict("no chain of moves ends with a spare worker", code: "no_chain")
+  Found { shift: id, station, moves }
+}
 
+fn propose(supervisor: Supervisor, edit tx: Tx, found: Found) -> Created<ChainView> {
+  shift = shifts.find_open(edit tx, found.shift).shift  // It may have ended or been canceled.
   proposed = row.required(tx.execute_one<Chain>("""
     insert into {access.chains(supervisor)} (shift_id, station_id, proposed_by, proposed_at)
-    values ({id}, {station}, {supervisor.id}, now()) returning *
+    values ({shift.id}, {found.station}, {supervisor.id}, now()) returning *
     """))
-  rows = List.filled_by(moves.size, position => MoveRow {
+  rows = List.filled_by(found.moves.size, position => MoveRow {
     chain_id: proposed.id,
     position,
-    move: moves[position],
+    move: found.moves[position],
   })
 
   _ = tx.insert_all(access.chain_moves(supervisor), rows)

@@ -77,6 +77,17 @@ test "applying a chain moves everyone in it, once" {
   })
 }
 
+test "a proposal that's sent again gets the first reply, even once its station is filled" {
+  with_plant(plant => {
+    line = set_up(plant)
+    client = plant.supervisor.client.with_header("idempotency-key", "k")
+    (path, body) = ("/shifts/{line.shift}/chains", "\{\"station_id\":{line.weld}}")
+    first = client.post(path, body)
+    expect plant.apply(first.int_at("id")).status() == 200
+    expect client.post(path, body).body == first.body
+  })
+}
+
 test "a chain is refused if anyone in it has moved, even if they're back" {
   with_plant(plant => {
     line = set_up(plant)

@@ -70,7 +70,7 @@ pub fn main() {
   // lose more often than the usual 16 times. The request's time limit still ends it.
   opened.max_attempts = 100
 
-  // A proposal may compute for 5 s inside its transaction, and share its core with others that do.
+  // Reading a whole shift may compute for 5 s inside its snapshot, on a core with others that do.
   opened.idle_transaction_timeout = 15s
   opened.migrate<database.Migrations>()
 
