@@ -1,66 +1,111 @@
 #!/usr/bin/env python3
-"""Overlaps two transactions on the server's database, to see which can both commit.
+"""Overlaps two transactions on the server's database, to see which can commit.
 
-They're sent by psql, which can hold one open at any isolation level.
+They're sent by psql, as another program's might be, at each isolation level.
 """
 import itertools
 import os
 import subprocess
 
 PSQL = ["psql", "-qAt", "-v", "ON_ERROR_STOP=1", os.environ["DATABASE_URL"]]
-TODAY, TOMORROW = 1, 2  # The ids of two shifts that aren't over.
+LEVELS = ["read committed", "repeatable read", "serializable"]
 ids = itertools.count(100)
 
+# Each is a write for the worker {0}. Shifts 1 and 2 are on consecutive days, and aren't over.
+CHECK_IN = "update attendance set status = 'present' where worker_id = {0} and shift_id = 1"
+MOVE = "update attendance set station_id = {0}, moves = 1 where worker_id = {0} and shift_id = 1"
+PLAN = "insert into attendance values (2, {0}, 'expected', {0}, 1)"
+STINT = "insert into stint values (1, {0}, {0})"
+REVOKE = "delete from qualification where worker_id = {0}"
+SHORTEN = "update qualification set valid_through = '2000-01-01' where worker_id = {0}"
 
-def sql(statements):
-    return subprocess.run(PSQL, input=statements, text=True, check=True, stdout=subprocess.PIPE).stdout
+# Either write of a pair keeps the rules, but the two together don't.
+CLASHES = list(itertools.product([MOVE, PLAN], [REVOKE, SHORTEN]))
 
 
-class Transaction:
-    """It has taken its snapshot by the time that it's made."""
-
-    def __init__(self, level):
+class Session:
+    def __init__(self):
         pipe = subprocess.PIPE
         self.psql = subprocess.Popen(PSQL, stdin=pipe, stdout=pipe, stderr=pipe, text=True, bufsize=1)
-        self.run(f"begin isolation level {level}")
+
+    def ask(self, statements):
+        """Returns the one line that they print."""
+        self.psql.stdin.write(f"{statements};\n")
+        line = self.psql.stdout.readline()
+        assert line, self.psql.stderr.read()
+        return line.strip()
+
+
+observer = Session()
+
+
+class Transaction(Session):
+    def __init__(self, level):
+        super().__init__()
+        self.pid = self.ask(f"begin isolation level {level}; select pg_backend_pid()")
+        self.sent = 0
+        self.has_waited = False
 
     def send(self, statement):
-        self.psql.stdin.write(f"{statement};\n")
+        """Returns once it has ended, failed, or begun to wait for a lock."""
+        self.sent += 1
+        marker = f"select {self.sent};"
+        try:
+            os.write(self.psql.stdin.fileno(), f"{statement};\n{marker}\n".encode())
+        except BrokenPipeError:
+            return  # An earlier statement failed.
+        while self.psql.poll() is None:
+            if observer.ask(f"select pg_blocking_pids({self.pid})") != "{}":
+                self.has_waited = True
+                return
+            if observer.ask(f"select max(query) from pg_stat_activity where pid = {self.pid}") == marker:
+                return
 
-    def run(self, statement):
-        """Sends it, waits for it to end, and returns what it printed."""
-        self.send(f"{statement};\nselect 'done'")
-        return "".join(itertools.takewhile(lambda line: line != "done\n", self.psql.stdout)).strip()
-
-    def commit(self):
-        """Returns the error that ended the transaction, or "" if it's saved."""
-        return self.psql.communicate("commit;\n", timeout=60)[1]
+    def error(self):
+        """Returns "" if it committed."""
+        return self.psql.communicate(timeout=60)[1]
 
 
 def add_worker():
     """They can take the station that has their id, which has a limit of one heavy day."""
     who = next(ids)
-    sql(f"""
+    observer.ask(f"""
         insert into account (id, name, role) values ({who}, 'Worker', 'worker');
         insert into station values ({who}, 'Station {who}', 1);
         insert into qualification values ({who}, {who}, '9999-01-01', 1, now());
-        insert into attendance values ({TODAY}, {who}, 'expected', null, 0)
+        insert into attendance values (1, {who}, 'expected', null, 0) returning 1
         """)
     return who
 
 
-# Each is a write for the worker {0}.
-CHECK_IN = "update attendance set status = 'present' where worker_id = {0}"
-MOVE = f"update attendance set station_id = {{0}}, moves = 1 where worker_id = {{0}} and shift_id = {TODAY}"
+def overlap(levels, writes, is_first_done_early):
+    """Both take their snapshots first, so the second may miss even a write that has committed."""
+    first, second = map(Transaction, levels)
+    first.send(writes[0])
+    if is_first_done_early:
+        first.send("commit")
+    second.send(writes[1])
+    if not is_first_done_early:
+        first.send("commit")
+    second.send("commit")
+    return [first.error(), second.error()], first.has_waited or second.has_waited
 
 
-def check_in_leaves_a_move_alone():
-    ana, beto = add_worker(), add_worker()
-    move = Transaction("repeatable read")
-    move.run(MOVE.format(ana))
-    sql(CHECK_IN.format(beto))
-    error = move.commit()
-    assert error == "", error
+def different_workers_never_hold_each_other_up():
+    # Serializable is left out, since there Postgres also sees conflicts within a small table.
+    kinds = [CHECK_IN, MOVE, PLAN, STINT, REVOKE, SHORTEN]
+    for pair, level in itertools.product(itertools.product(kinds, kinds), LEVELS[:2]):
+        writes = [write.format(add_worker()) for write in pair]
+        outcome = overlap([level, level], writes, is_first_done_early=False)
+        assert outcome == (["", ""], False), (writes, level, outcome)
+
+
+def only_one_of_a_clash_commits():
+    pairs = CLASHES + [pair[::-1] for pair in CLASHES]
+    for pair, levels, is_early in itertools.product(pairs, itertools.product(LEVELS, LEVELS), [False, True]):
+        who = add_worker()
+        errors, _ = overlap(levels, [write.format(who) for write in pair], is_early)
+        assert errors.count("") == 1, (pair, levels, is_early, errors)
 
 
 def migrate():
@@ -72,10 +117,11 @@ def migrate():
 
 
 migrate()
-sql(f"""
+observer.ask("""
     insert into shift
-      select n, now() + n * interval '1 day', now() + n * interval '1 day' + interval '8 hours',
-        current_date + n, current_date + n + 1
-      from generate_series({TODAY}, {TOMORROW}) n
+      select n, starts_at, starts_at + interval '8 hours', current_date + n, current_date + n + 1
+      from generate_series(1, 2) n, lateral (select now() + n * interval '1 day' as starts_at) times;
+    select 1
     """)
-check_in_leaves_a_move_alone()
+only_one_of_a_clash_commits()
+different_workers_never_hold_each_other_up()
