@@ -242,5 +242,84 @@ pub Migrations is db.Schema {
           check (id <> 1 or token_hash is null)
         """,
     ),
+    // Call this before checking a rule about a worker. Of two overlapping transactions that do, at
+    // any isolation level, the second either waits and sees the first one's writes, or conflicts.
+    db.step(
+      "create_worker_turn",
+      """
+        create table worker_turn (
+          worker_id bigint primary key references account,
+          turns bigint not null);
+        create function take_turn(worker bigint) returns void language plpgsql as $$
+        begin
+          insert into worker_turn values (worker, 1)
+          on conflict (worker_id) do update set turns = worker_turn.turns + 1;
+        end $$
+        """,
+    ),
+    // This and the next step replace the db_rules about qualifications, under which every write to
+    // an attendance took turns with every other.
+    db.step(
+      "placements_are_qualified",
+      """
+        create function check_placement() returns trigger language plpgsql as $$
+        begin
+          perform take_turn(new.worker_id);
+          if not exists (
+            select 1 from qualification, shift
+            where qualification.worker_id = new.worker_id and qualification.station_id = new.station_id
+              and shift.id = new.shift_id and qualification.valid_through >= shift.last_day)
+          then
+            raise check_violation using
+              message = format('worker %s is not qualified for station %s', new.worker_id, new.station_id);
+          end if;
+          return null;
+        end $$;
+
+        create trigger placed_if_qualified after insert on attendance for each row
+          when (new.station_id is not null) execute function check_placement();
+        create trigger moved_if_qualified after update on attendance for each row
+          when (new.station_id is not null and (new.worker_id, new.shift_id, new.station_id)
+            is distinct from (old.worker_id, old.shift_id, old.station_id))
+          execute function check_placement()
+        """,
+    ),
+    // This is checked at the commit, since a route revokes first and then vacates.
+    db.step(
+      "qualifications_outlast_placements",
+      """
+        create function check_lost_qualification() returns trigger language plpgsql as $$
+        begin
+          if tg_op = 'TRUNCATE' then
+            raise check_violation using message = 'delete qualifications, so that each is checked';
+          end if;
+
+          perform take_turn(old.worker_id);
+          if exists (
+            select 1 from attendance join shift on shift.id = attendance.shift_id
+            where attendance.worker_id = old.worker_id and attendance.station_id = old.station_id
+              and shift.ends_at > now()
+              and not exists (
+                select 1 from qualification
+                where qualification.worker_id = old.worker_id
+                  and qualification.station_id = old.station_id
+                  and qualification.valid_through >= shift.last_day))
+          then
+            raise check_violation using
+              message = format('worker %s is still placed at station %s', old.worker_id, old.station_id);
+          end if;
+          return null;
+        end $$;
+
+        create constraint trigger lost_after_vacating after update or delete on qualification
+          initially deferred for each row execute function check_lost_qualification();
+        create trigger never_truncated before truncate on qualification
+          execute function check_lost_qualification()
+        """,
+    ),
+    db_rules.drop("placed_with_qualification"),
+    db_rules.drop("moved_with_qualification"),
+    db_rules.drop("revoked_after_vacating"),
+    db_rules.drop("shortened_after_vacating"),
   ]
 }

@@ -59,6 +59,7 @@ test "the database refuses to take a qualification from under a placed worker" {
     expect not is_accepted("update qualification set worker_id = {beto.id}")
     expect not is_accepted("update qualification set station_id = {trim}")
     expect not is_accepted("delete from qualification")
+    expect not is_accepted("truncate qualification")
     expect not is_accepted("update shift set last_day = '2027-03-03'")
 
     // Once the shift is over, it's only a record of who worked where.

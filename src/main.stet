@@ -66,8 +66,8 @@ pub fn main() {
   // handler has checked is still true when it commits.
   var opened = db.open_from_settings(db.all_serializable())
 
-  // Writes to attendance take turns for the database's rules, so in a rush of check-ins one can
-  // lose more often than the usual 16 times. The request's time limit still ends it.
+  // Postgres sees conflicts between neighboring rows too, so in a rush of check-ins one may lose
+  // more often than the usual 16 times. The request's time limit still ends it.
   opened.max_attempts = 100
 
   // Reading a whole shift may compute for 5 s inside its snapshot, on a core with others that do.
