@@ -7,7 +7,7 @@ import itertools
 import os
 import subprocess
 
-PSQL = ["psql", "-qAt", "-v", "ON_ERROR_STOP=1", os.environ["DATABASE_URL"]]
+PSQL = ["psql", "-qAt", os.environ["DATABASE_URL"]]
 LEVELS = ["read committed", "repeatable read", "serializable"]
 ids = itertools.count(100)
 
@@ -16,54 +16,48 @@ CHECK_IN = "update attendance set status = 'present' where worker_id = {0} and s
 MOVE = "update attendance set station_id = {0}, moves = 1 where worker_id = {0} and shift_id = 1"
 PLAN = "insert into attendance values (2, {0}, 'expected', {0}, 1)"
 STINT = "insert into stint values (1, {0}, {0})"
+NEXT_STINT = "insert into stint values (2, {0}, {0})"
 REVOKE = "delete from qualification where worker_id = {0}"
 SHORTEN = "update qualification set valid_through = '2000-01-01' where worker_id = {0}"
 
 # Either write of a pair keeps the rules, but the two together don't.
-CLASHES = list(itertools.product([MOVE, PLAN], [REVOKE, SHORTEN]))
+CLASHES = [
+    *itertools.product([MOVE, PLAN], [REVOKE, SHORTEN]),  # no qualification
+    *itertools.product([MOVE, STINT], [PLAN, NEXT_STINT]),  # two heavy days in a row
+]
 
 
 class Session:
-    def __init__(self):
+    def __init__(self, *options, errors=None):
         pipe = subprocess.PIPE
-        self.psql = subprocess.Popen(PSQL, stdin=pipe, stdout=pipe, stderr=pipe, text=True, bufsize=1)
+        self.psql = subprocess.Popen([*PSQL, *options], stdin=pipe, stdout=pipe, stderr=errors, text=True, bufsize=1)
+        self.pid = self.ask("select pg_backend_pid()")
 
     def ask(self, statements):
         """Returns the one line that they print."""
         self.psql.stdin.write(f"{statements};\n")
         line = self.psql.stdout.readline()
-        assert line, self.psql.stderr.read()
+        assert line, statements
         return line.strip()
 
 
-observer = Session()
-
-
-class Transaction(Session):
-    def __init__(self, level):
-        super().__init__()
-        self.pid = self.ask(f"begin isolation level {level}; select pg_backend_pid()")
-        self.sent = 0
+class Transaction:
+    def __init__(self, session, level):
+        self.session = session
+        self.id = session.ask(f"begin isolation level {level}; select pg_current_xact_id()")
         self.has_waited = False
 
     def send(self, statement):
-        """Returns once it has ended, failed, or begun to wait for a lock."""
-        self.sent += 1
-        marker = f"select {self.sent};"
-        try:
-            os.write(self.psql.stdin.fileno(), f"{statement};\n{marker}\n".encode())
-        except BrokenPipeError:
-            return  # An earlier statement failed.
-        while self.psql.poll() is None:
-            if observer.ask(f"select pg_blocking_pids({self.pid})") != "{}":
+        """Returns once it has ended, or begun to wait for a lock."""
+        marker, pid = f"set test.sent = {next(ids)};", self.session.pid
+        self.session.psql.stdin.write(f"{statement};\n{marker}\n")
+        while observer.ask(f"select query = '{marker}' from pg_stat_activity where pid = {pid}") == "f":
+            if observer.ask(f"select pg_blocking_pids({pid})") != "{}":
                 self.has_waited = True
                 return
-            if observer.ask(f"select max(query) from pg_stat_activity where pid = {self.pid}") == marker:
-                return
 
-    def error(self):
-        """Returns "" if it committed."""
-        return self.psql.communicate(timeout=60)[1]
+    def has_committed(self):
+        return self.session.ask(f"select pg_xact_status('{self.id}')") == "committed"
 
 
 def add_worker():
@@ -80,7 +74,7 @@ def add_worker():
 
 def overlap(levels, writes, is_first_done_early):
     """Both take their snapshots first, so the second may miss even a write that has committed."""
-    first, second = map(Transaction, levels)
+    first, second = map(Transaction, writers, levels)
     first.send(writes[0])
     if is_first_done_early:
         first.send("commit")
@@ -88,24 +82,24 @@ def overlap(levels, writes, is_first_done_early):
     if not is_first_done_early:
         first.send("commit")
     second.send("commit")
-    return [first.error(), second.error()], first.has_waited or second.has_waited
+    return [first.has_committed(), second.has_committed()], first.has_waited or second.has_waited
 
 
 def different_workers_never_hold_each_other_up():
     # Serializable is left out, since there Postgres also sees conflicts within a small table.
-    kinds = [CHECK_IN, MOVE, PLAN, STINT, REVOKE, SHORTEN]
+    kinds = [CHECK_IN, MOVE, PLAN, STINT, NEXT_STINT, REVOKE, SHORTEN]
     for pair, level in itertools.product(itertools.product(kinds, kinds), LEVELS[:2]):
         writes = [write.format(add_worker()) for write in pair]
         outcome = overlap([level, level], writes, is_first_done_early=False)
-        assert outcome == (["", ""], False), (writes, level, outcome)
+        assert outcome == ([True, True], False), (writes, level, outcome)
 
 
 def only_one_of_a_clash_commits():
     pairs = CLASHES + [pair[::-1] for pair in CLASHES]
     for pair, levels, is_early in itertools.product(pairs, itertools.product(LEVELS, LEVELS), [False, True]):
         who = add_worker()
-        errors, _ = overlap(levels, [write.format(who) for write in pair], is_early)
-        assert errors.count("") == 1, (pair, levels, is_early, errors)
+        committed, _ = overlap(levels, [write.format(who) for write in pair], is_early)
+        assert committed.count(True) == 1, (pair, levels, is_early, committed)
 
 
 def migrate():
@@ -117,6 +111,8 @@ def migrate():
 
 
 migrate()
+observer = Session("-v", "ON_ERROR_STOP=1")
+writers = [Session(errors=subprocess.DEVNULL) for _ in range(2)]
 observer.ask("""
     insert into shift
       select n, starts_at, starts_at + interval '8 hours', current_date + n, current_date + n + 1
