@@ -100,13 +100,12 @@ The proofs stop at the database and at the reply. They trust that the rows which
 the right ones, that SQL saves what it's given, and that the caller's role was read correctly.
 
 ### Checked as it runs
-The database refuses a write that would break one of these:
+The database refuses a write that would break one of these, even from another program:
 - Nobody has two stations on a shift, no station has two people, and shifts don't overlap.
 - Nobody is placed without a qualification that lasts the shift, and none is deleted or shortened
   under someone whose shift isn't over.
 - The saved placements and stints keep the limits on heavy days. A stint is a station that someone
-  left during a shift. Rows from before this check are checked once, when it's added. Another
-  program's writes could race past it, unless they're serializable as the server's are.
+  left during a shift. Rows from before this check are checked once, when it's added.
 - Each change of station is counted as a move.
 - A shift's times and a station's limit never change.
 

@@ -84,7 +84,8 @@ pub Migrations is db.Schema {
           primary key (worker_id, shift_id, station_id))
         """,
     ),
-    // The routes keep these rules themselves. If one had a bug, its write would be refused.
+    // The routes keep these rules themselves. If one had a bug, its write would be refused. Later
+    // steps replace those about qualifications.
     db_rules.on_insert(
       "placed_with_qualification",
       "attendance",
@@ -182,8 +183,7 @@ pub Migrations is db.Schema {
       "new.heavy_day_limit is not distinct from old.heavy_day_limit",
     ),
     // No heavy day may have only heavy days before it, for as far back as its limit. This is a
-    // plain trigger, because db_rules would slow every check-in. So two writers can only be kept
-    // from breaking it together if both are serializable, as the server is.
+    // plain trigger, because db_rules would slow every check-in. A later step has it take turns.
     db.step(
       "heavy_days_within_limits",
       """
@@ -321,5 +321,18 @@ pub Migrations is db.Schema {
     db_rules.drop("moved_with_qualification"),
     db_rules.drop("revoked_after_vacating"),
     db_rules.drop("shortened_after_vacating"),
+    db.step(
+      "heavy_days_take_turns",
+      """
+        create or replace function check_new_heavy_day() returns trigger language plpgsql as $$
+        begin
+          perform take_turn(new.worker_id);
+          perform check_heavy_days(new.worker_id, day - 31, day + 31) from shift, station
+          where shift.id = new.shift_id and station.id = new.station_id
+            and heavy_day_limit is not null;
+          return null;
+        end $$
+        """,
+    ),
   ]
 }
