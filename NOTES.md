@@ -9,6 +9,16 @@ The brief is silent on these. Each has the answer that the program gives today.
   whose own station couldn't be covered, and the people whom an empty station's cover depends on.
 - **May shifts overlap at a handover?** No. The service runs one plant with one set of stations, so
   one shift ends before the next begins.
+- **Should the risks count vacancies that compete?** They judge each station alone. If two are empty
+  and one spare could fill either, neither is listed as uncovered, though only one can be filled.
+- **Which day is a night shift's heavy work?** The date on which it starts. So nights that start on
+  Monday at 23:30 and on Wednesday at 00:00 aren't in a row. Counting every date that a shift touches
+  would catch that, but would make a single night two heavy days.
+- **Should a mistake in a shift or a station be correctable?** A shift that has started can't be
+  ended, so it blocks others for up to 24 hours. A station can't be renamed or retired, and its name
+  is compared exactly, so "Weld " is a second station that stays empty on every board.
+- **Should a caller's requests be limited?** They aren't. One who sends a new `idempotency-key` each
+  time can store gigabytes in a day, until their token is withdrawn.
 
 ## Rules that must always hold
 1. Nobody is placed at a station without a current qualification for it.
@@ -25,7 +35,7 @@ The brief is silent on these. Each has the answer that the program gives today.
   the shift ends, at the plant. One that runs out at midnight doesn't cover that night's shift.
 - Revoking or shortening a qualification takes the worker off that station on every shift that isn't
   over and that it no longer covers, including one that's running.
-- A shift's heavy work counts toward the date on which it starts. Two shifts on one date are one day.
+- Two heavy shifts that start on one date are one heavy day.
 - Planned heavy days count as well as past ones, so a move is refused if it would push a day that's
   already planned past its limit.
 - Someone who is taken off a heavy station keeps that heavy day if the shift had started and they had
@@ -42,4 +52,6 @@ The brief is silent on these. Each has the answer that the program gives today.
 - Between equally short chains, each station goes to the worker with the lowest id.
 - A shift lasts at most 24 hours. Once it's over, nothing on it can be changed.
 - An account's role and a station's limit can't be changed, and accounts and stations can't be
-  deleted. To shut out someone who has left, withdraw their token and take them off their shifts.
+  deleted. To shut out someone who has left, withdraw their token and report them absent on their
+  shifts. If they've checked in and are only taken off their station, they become a spare.
+- Account 1 signs in by `ADMIN_TOKEN` alone. An upgrade ends any token that was stored for it.

@@ -69,10 +69,10 @@ Callers send a bearer token. "Office" is anyone but a worker.
 | `GET /shifts/:id/risks` | Office | Lists `key_workers`, each with the stations that their absence would leave with no chain, and `uncovered_station_ids`, which have none already |
 
 A list is paged: pass its `next` as `?after=`. A write that's sent again with the same
-`idempotency-key` header gets the first reply, except that a token is always new. A rule's refusal is
-a 409, whose `code` is `no_chain`, `moved`, `already_applied`, `station_filled`, `not_qualified`,
-`heavy_day_limit`, `absent`, `too_early`, `shift_over`, `shift_started`, `shift_overlaps`,
-`name_taken` or `token_is_a_setting`.
+`idempotency-key` header within a day gets the first reply, except that a token is always new. A
+rule's refusal is a 409, whose `code` is `no_chain`, `moved`, `already_applied`, `station_filled`,
+`not_qualified`, `heavy_day_limit`, `absent`, `too_early`, `shift_over`, `shift_started`,
+`shift_overlaps`, `name_taken` or `token_is_a_setting`.
 
 ## What's proved, and what isn't
 ### Proved
@@ -92,15 +92,16 @@ These are proved of the code that decides, for any data that it's given:
   them, and never for a station that someone else is at. An empty station is listed as uncovered
   exactly when no chain could fill it.
 
-These are proved of every route that saves an attendance, including any that's added later:
+These are proved of every route that saves an attendance, including any that's added later, unless
+it's given a new way to save inside src/roster.stet:
 - It only gives someone a station if it has a supervisor as its caller, and they're allowed there.
 - It counts each change of station and each absence as a move, and never lowers that count.
 
 The proofs stop at the database and at the reply. They trust that the rows which a route loaded are
-the right ones, that SQL saves what it's given, and that the caller's role was read correctly.
+the right ones, that it saves all that was decided, and that the caller's role was read correctly.
 
 ### Checked as it runs
-The database refuses a write that would break one of these, even from another program:
+The database refuses a write that would break one of these:
 - Nobody has two stations on a shift, no station has two people, and shifts don't overlap.
 - Nobody is placed without a qualification that lasts the shift, and none is deleted or shortened
   under someone whose shift isn't over.
@@ -109,7 +110,8 @@ The database refuses a write that would break one of these, even from another pr
 - Each change of station is counted as a move.
 - A shift's times and a station's limit never change.
 
-A stored chain's shape is checked on every call that applies it.
+A stored chain's shape is checked on every call that applies it, and a caller's token is checked again
+in each write's transaction.
 
 ### Only tested
 That's the rest: loading and saving, building the replies, which people an *empty* station's cover
@@ -119,5 +121,13 @@ is revoked, dates, who has which role, and what happens under races, crashes and
   them a night. That covers each refusal, the saved rows, the board and the risks.
 - Every route is tried as every role, and no reply may tell a worker about another's attendance or
   qualifications.
+- Every write is tried with a token that ends while the request is on its way.
+- Another program's writes can't race past the database's checks on qualifications and heavy days, at
+  any isolation level. Those checks only make a write wait for others about the same worker.
 - Two real copies run a plant of 2,000 stations and 3,000 workers. There, proposing a chain of 2,000
-  moves took about a second, and applying it about two.
+  moves took under a second, and applying it under two.
+
+## Limits
+- A proposal or the risks load the qualifications of everyone on the shift. With 775,000 they worked,
+  and with 1.3 million they ran out of the request's memory.
+- If a copy freezes during a write, the workers in that write can't be changed for about 15 seconds.
