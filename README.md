@@ -131,3 +131,5 @@ is revoked, dates, who has which role, and what happens under races, crashes and
 - A proposal or the risks load the qualifications of everyone on the shift. With 775,000 they worked,
   and with 1.3 million they ran out of the request's memory.
 - If a copy freezes during a write, the workers in that write can't be changed for about 15 seconds.
+- Callers aren't limited. One who sends a new `idempotency-key` each time can store gigabytes in a
+  day, until their token is withdrawn.
