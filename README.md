@@ -58,6 +58,7 @@ Callers send a bearer token. "Office" is anyone but a worker.
 | `PUT`, `DELETE /workers/:id/qualifications/:station` | Trainer | Sets `valid_through`, or revokes it. Replies with `vacated_shift_ids` |
 | `GET /workers/:id/qualifications` | Office, that worker | Lists them |
 | `POST /shifts` | Supervisor | Takes `starts_at` and `ends_at` |
+| `PATCH /shifts/:id` | Supervisor | Brings `ends_at` forward. A time that has passed ends a running shift now |
 | `DELETE /shifts/:id` | Supervisor | Cancels one that hasn't started |
 | `GET /shifts/:id` | Office | Shows who is where, the empty stations and the spares |
 | `GET /shifts/:id/workers/:worker` | Office, that worker | Shows their status and station |
@@ -108,7 +109,8 @@ The database refuses a write that would break one of these:
 - The saved placements and stints keep the limits on heavy days. A stint is a station that someone
   left during a shift. Rows from before this check are checked once, when it's added.
 - Each change of station is counted as a move.
-- A shift's times and a station's limit never change.
+- A shift's start and a station's limit never change. A shift's end only comes forward, and never into
+  the past.
 
 A stored chain's shape is checked on every call that applies it, and a caller's token is checked again
 in each write's transaction.

@@ -164,7 +164,7 @@ pub type ShiftId = Id<Shifts>
 
 Shifts is tables.Shared {
   name = "shift"
-  fixed = ["starts_at", "ends_at", "day", "last_day"]
+  fixed = ["starts_at", "day"]
 }
 
 pub Shifts is row_ids.Table {

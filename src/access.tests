@@ -98,6 +98,7 @@ const writes: List<(Str, Str, Str, Str)> = [
     "/shifts",
     `{"starts_at":"2027-04-01T06:00:00Z","ends_at":"2027-04-01T14:00:00Z"}`,
   ),
+  ("supervisor", "PATCH", "/shifts/1", `{"ends_at":"2027-03-01T12:00:00Z"}`),
   ("supervisor", "DELETE", "/shifts/1", "\{}"),
   ("supervisor", "PUT", "/shifts/1/workers/4/station", `{"station_id":1}`),
   ("supervisor", "DELETE", "/shifts/1/workers/4/station", "\{}"),

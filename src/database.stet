@@ -168,7 +168,7 @@ pub Migrations is db.Schema {
                 and qualification.valid_through >= shift.last_day))
         """,
     ),
-    // Placements have been judged by a shift's dates.
+    // Placements have been judged by a shift's dates. A later step lets its end come forward.
     db_rules.on_update(
       "shift_times_are_final",
       "shift",
@@ -334,5 +334,17 @@ pub Migrations is db.Schema {
         end $$
         """,
     ),
+    // A shorter shift asks no more of anyone's qualification, and is the same heavy day.
+    db_rules.on_update(
+      "shift_only_ends_earlier",
+      "shift",
+      """
+        new.starts_at = old.starts_at and new.day = old.day
+          and ((new.ends_at = old.ends_at and new.last_day = old.last_day)
+            or (new.ends_at < old.ends_at and new.ends_at >= now()
+              and new.last_day between old.day and old.last_day))
+        """,
+    ),
+    db_rules.drop("shift_times_are_final"),
   ]
 }

@@ -69,6 +69,25 @@ test "the database refuses to take a qualification from under a placed worker" {
   })
 }
 
+test "the database lets a shift's end come forward, as far as now, and changes no other time" {
+  with_plant(plant => {
+    _ = plant.add_shift(hour: 22)
+    wait(20h)  // It has run for an hour.
+    earlier: Sql = "ends_at = ends_at - interval '1 hour'"
+
+    expect not is_accepted("update shift set ends_at = ends_at + interval '1 second'")
+    expect not is_accepted("update shift set ends_at = now() - interval '1 second'")
+    expect not is_accepted("update shift set last_day = day")
+    expect not is_accepted("update shift set {earlier}, starts_at = now()")
+    expect not is_accepted("update shift set {earlier}, day = last_day")
+    expect not is_accepted("update shift set {earlier}, last_day = last_day + 1")
+    expect not is_accepted("update shift set {earlier}, last_day = day - 1")
+    expect is_accepted("update shift set {earlier}")
+    expect is_accepted("update shift set ends_at = now(), last_day = day")
+    expect not is_accepted("update shift set ends_at = now() + interval '1 hour'")
+  })
+}
+
 fn can_insert_stint(shift: Int, worker: Int, station: Int) -> Bool {
   is_accepted("insert into stint values ({shift}, {worker}, {station})")
 }

@@ -70,15 +70,29 @@ pub fn Plant.revoke(self, worker: Person, station: Int) -> Reply {
   @trainer.client.delete("/workers/{worker.id}/qualifications/{station}")
 }
 
-// Adds an eight-hour shift on a day that's counted from 1 March 2027, at an hour on the plant's
-// clock. A scene begins just after 03:00 on the 1st, so by default check-in is open and the shift
-// hasn't started.
-pub fn Plant.add_shift(self, day: Int = 1, hour: Int = 4) -> Int {
+// Counts hours on the plant's clock, from the start of 1 March 2027. A scene begins just after 3.
+pub fn at_hour(hour: Int) -> Moment {
   midnight = time.parse("2027-03-01T00:00:00-06:00") else panic("that's a valid time")
-  starts_at = midnight + 24h * (day - 1) + 1h * hour
-  body = json.object().put("starts_at", starts_at).put("ends_at", starts_at + 8h).finish()
-  @supervisor.client.post("/shifts", body).int_at("id")
+  midnight + 1h * hour
 }
+
+pub fn Plant.schedule(self, starts_at: Moment, ends_at: Moment) -> Reply {
+  body = json.object().put("starts_at", starts_at).put("ends_at", ends_at).finish()
+  @supervisor.client.post("/shifts", body)
+}
+
+// Adds an eight-hour shift on a day that's counted from 1 March. By default check-in is open and
+// the shift hasn't started.
+pub fn Plant.add_shift(self, day: Int = 1, hour: Int = 4) -> Int {
+  starts_at = at_hour(24 * (day - 1) + hour)
+  @schedule(starts_at, starts_at + 8h).int_at("id")
+}
+
+pub fn Plant.end_shift(self, shift: Int, ends_at: Moment) -> Reply {
+  @supervisor.client.patch("/shifts/{shift}", json.object().put("ends_at", ends_at).finish())
+}
+
+pub fn Plant.board(self, shift: Int) -> Reply { @supervisor.client.get("/shifts/{shift}") }
 
 pub fn Person.check_in(self, shift: Int) -> Reply {
   @client.post("/shifts/{shift}/workers/{@id}/check-in", "")

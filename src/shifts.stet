@@ -16,6 +16,7 @@ import ./access { ShiftId, Supervisor, User }
 pub fn add_routes(edit router: access.Router) {
   router.read("GET /shifts", list_shifts)
   router.change("POST /shifts", add_shift)
+  router.change("PATCH /shifts/:id", correct_end)
   router.change("DELETE /shifts/:id", cancel_shift)
 }
 
@@ -35,13 +36,14 @@ pub fn find(edit tx: Tx, id: ShiftId) -> Shift { error.found(tx.find<Shift>(acce
 
 // A shift that isn't over, so that people can still be moved on it.
 pub type OpenShift { pub readonly shift: Shift, pub readonly now: Moment }
+  claim @now < @shift.ends_at
 
 pub fn OpenShift.has_started(self) -> Bool { @shift.starts_at <= @now }
 
 pub fn find_open(edit tx: Tx, id: ShiftId) -> OpenShift {
-  open = OpenShift { shift: find(edit tx, id), now: now(edit tx) }
-  if open.shift.ends_at <= open.now { fail error.conflict("the shift is over", code: "shift_over") }
-  open
+  (shift, moment) = (find(edit tx, id), now(edit tx))
+  if shift.ends_at <= moment { fail error.conflict("the shift is over", code: "shift_over") }
+  OpenShift { shift, now: moment }
 }
 
 // These bounds keep a shift's dates within what both Postgres and a Date can hold.
@@ -54,15 +56,53 @@ fn add_shift(supervisor: Supervisor, edit tx: Tx, new: NewShift) -> Created<Shif
   error.check(new.ends_at - new.starts_at <= 24h, "a shift can't be longer than a day")
   error.check(new.ends_at > now(edit tx), "a shift can't be over already")
 
-  plant_zone = settings.Given<Zone>.get()
-  day = plant_zone.to_local(new.starts_at).date
-  last_day = plant_zone.to_local(new.ends_at - 1us).date
+  (day, last_day) = (date_at_plant(new.starts_at), date_at_plant(new.ends_at - 1us))
   added = tx.execute_one<Shift>("""
     insert into {access.edit_shifts(supervisor)} (starts_at, ends_at, day, last_day)
     values ({new.starts_at}, {new.ends_at}, {day}, {last_day})
     on conflict do nothing returning *
     """)
   Created(added else fail error.conflict("it overlaps another shift", code: "shift_overlaps"))
+}
+
+fn date_at_plant(moment: Moment) -> Date { settings.Given<Zone>.get().to_local(moment).date }
+
+data Correction is Json { ends_at: ShiftTime }
+
+fn correct_end(supervisor: Supervisor, edit tx: Tx, id: ShiftId, correction: Correction) -> Shift {
+  open = find_open(edit tx, id)
+  ends_at = open.earlier_end(correction.ends_at)
+  if ends_at == open.shift.ends_at { return open.shift }
+
+  // Placements were judged by the shift's dates, so it stays within them even if PLANT_ZONE has
+  // changed since it was added.
+  last_day = max(open.shift.day, min(date_at_plant(ends_at - 1us), open.shift.last_day))
+  corrected = Shift { ..open.shift, ends_at, last_day }
+  tx.save(access.edit_shifts(supervisor), open.shift, corrected)
+  corrected
+}
+
+// Returns when the shift ends if a supervisor asks for `wanted`.
+fn OpenShift.earlier_end(self, wanted: Moment) -> Moment {
+  claim succeeds == (@shift.starts_at < wanted <= @shift.ends_at)
+  claim if succeeds {
+    result == if wanted < @now { @now } else { wanted }
+  }
+
+  // The shift never gains time, loses any that has been worked, or is left with none.
+  claim if succeeds {
+    @shift.starts_at < result <= @shift.ends_at and result >= @now
+  }
+
+  if wanted <= @shift.starts_at {
+    fail error.bad_request("a shift has to start before it ends")
+  }
+
+  if wanted > @shift.ends_at {
+    fail error.bad_request("a shift's end can only be brought forward")
+  }
+
+  max(wanted, @now)
 }
 
 // Lists those that aren't over.
