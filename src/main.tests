@@ -2,7 +2,7 @@
 import json
 import random { Rng }
 import server/scenarios { Reply, wait }
-import ./helpers { Person, Plant, add_person, refusal, with_plant }
+import ./helpers { Person, Plant, add_person, at_hour, refusal, with_plant }
 import ./model { Day, Model, Slot, Spot, Who, limits, people, starts }
 
 with scenarios
@@ -10,7 +10,8 @@ with scenarios
 // The current shift is the latest whose check-in has opened.
 type When = current | shift(Slot)
 type Hours = Int where 1 <= it <= 4
-type Age = Int where 0 <= it < 3  // The newest proposal's is 0.
+type Length = Int where 0 <= it <= 9  // A shift's hours, from too few to too many.
+type Age = Int where 0 <= it < 3      // The newest proposal's is 0.
 
 type Action =
   | qualify(Who, Spot, Day)
@@ -23,6 +24,7 @@ type Action =
   | propose(When, Spot)
   | apply(Age)
   | cancel(Slot)
+  | end_shift(When, Length)
   | pass(Hours)
 
 type Actions = List<Action> where it.size <= 20
@@ -83,6 +85,11 @@ fn Site.act(edit self, action: Action) {
     :apply(age) => @apply(max(@model.proposals.size - 1 - age, 0))
     :cancel(slot) => {
       expect refusal(@plant.supervisor.client.delete("/shifts/{slot + 1}")) == @model.cancel(slot)
+    }
+    :end_shift(when, length) => {
+      slot = @slot(when)
+      hour = starts[slot] + length
+      expect refusal(@plant.end_shift(slot + 1, at_hour(hour))) == @model.end_shift(slot, hour)
     }
     :pass(hours) => @wait_until(@model.hour + hours)
   }
@@ -211,7 +218,7 @@ fn likely_action(edit rng: Rng, model: Model) -> Action {
   (who, spot) = (rng.below(people), rng.below(limits.size))
   when: When = if rng.below(4) == 0 { :shift(rng.below(starts.size)) } else { :current }
   vacancy = rng.choice(model.empty_spots(model.current())) else spot
-  match rng.below(100) {
+  match rng.below(103) {
     0..=9 => :qualify(who, spot, 2)
     10..=13 => :qualify(who, spot, rng.below(2))
     14..=17 => :revoke(who, spot)
@@ -222,6 +229,7 @@ fn likely_action(edit rng: Rng, model: Model) -> Action {
     64..=67 => :withdraw_absence(when, who)
     68..=82 => :propose(:current, vacancy)
     83..=94 => :apply(if rng.below(3) == 0 { rng.below(3) } else { 0 })
+    95..=97 => :end_shift(when, rng.below(10))
     else => :pass(1 + rng.below(4))
   }
 }

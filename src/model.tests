@@ -16,7 +16,6 @@ const days = 3
 pub type Day = Int where 0 <= it < days
 
 fn first_day(slot: Slot) -> Int { starts[slot] / 24 }
-fn last_day(slot: Slot) -> Int { (starts[slot] + 7) / 24 }
 
 pub type Status = expected | present | absent
 
@@ -32,6 +31,7 @@ pub data Proposal {
 // The methods that stand for a request return its status, or the code of its 409.
 pub data Model {
   hour: Int = 3,
+  ends: List<Int> = starts.map(start => start + 8),
   canceled: Set<Slot> = Set(),
   through: Map<(Who, Spot), Day> = Map(),
   status: Map<(Slot, Who), Status> = Map(),
@@ -42,8 +42,9 @@ pub data Model {
 
 // ## Time
 
+fn Model.last_day(self, slot: Slot) -> Int { (@ends[slot] - 1) / 24 }
 fn Model.has_started(self, slot: Slot) -> Bool { starts[slot] <= @hour }
-fn Model.is_over(self, slot: Slot) -> Bool { starts[slot] + 8 <= @hour }
+fn Model.is_over(self, slot: Slot) -> Bool { @ends[slot] <= @hour }
 fn Model.has_check_in_opened(self, slot: Slot) -> Bool { starts[slot] - 2 <= @hour }
 
 pub fn Model.current(self) -> Slot {
@@ -68,6 +69,13 @@ pub fn Model.cancel(edit self, slot: Slot) -> Text {
   "204"
 }
 
+pub fn Model.end_shift(edit self, slot: Slot, hour: Int) -> Text {
+  if @why_closed(slot) is some(why) { return why }
+  if hour <= starts[slot] or hour > @ends[slot] { return "400" }
+  @ends[slot] = max(hour, @hour)
+  "200"
+}
+
 // ## Stations
 
 pub fn Model.is_filled(self, slot: Slot, spot: Spot) -> Bool {
@@ -75,7 +83,7 @@ pub fn Model.is_filled(self, slot: Slot, spot: Spot) -> Bool {
 }
 
 fn Model.is_qualified(self, slot: Slot, who: Who, spot: Spot) -> Bool {
-  @through.get((who, spot)) is some(last) and last >= last_day(slot)
+  @through.get((who, spot)) is some(last) and last >= @last_day(slot)
 }
 
 // Goes through their dates, and counts the heavy ones in a row.
