@@ -9,6 +9,7 @@ import server/owned
 import server/row
 import server/verbs { Verbs }
 import ./access { AccountId, Admin, Role, User }
+import ./names { Name }
 
 pub fn add_routes(edit router: access.Router) {
   router.read("GET /accounts", list_accounts)
@@ -18,8 +19,6 @@ pub fn add_routes(edit router: access.Router) {
   router.change("POST /accounts/:id/token", replace_token, key: :ignored)
   router.change("DELETE /accounts/:id/token", withdraw_token)
 }
-
-type Name = Text where 1 <= it.char_count() <= 100
 
 data NewAccount is Json { name: Name, role: Role }
 data Account is Json, Row { id: AccountId, name: Text, role: Role }
@@ -31,7 +30,7 @@ pub fn check_is_worker(edit tx: Tx, id: AccountId) {
 
 fn add_account(admin: Admin, edit tx: Tx, new: NewAccount) -> Created<Account> {
   Created(row.required(tx.execute_one<Account>("""
-    insert into {access.edit_accounts(admin)} (name, role) values ({new.name}, {new.role})
+    insert into {access.edit_accounts(admin)} (name, role) values ({new.name.trimmed}, {new.role})
     returning *
     """)))
 }

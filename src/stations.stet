@@ -8,13 +8,12 @@ import server/owned
 import server/verbs { Verbs }
 import ./access { Admin, StationId, User }
 import ./heavy_days
+import ./names { Name }
 
 pub fn add_routes(edit router: access.Router) {
   router.read("GET /stations", list_stations)
   router.change("POST /stations", add_station)
 }
-
-type Name = Text where 1 <= it.char_count() <= 100
 
 // A station is heavy if it has a limit.
 data NewStation is Json { name: Name, heavy_day_limit: heavy_days.Limit? }
@@ -27,7 +26,7 @@ pub fn find(edit tx: Tx, id: StationId) -> Station {
 fn add_station(admin: Admin, edit tx: Tx, new: NewStation) -> Created<Station> {
   added = tx.execute_one<Station>("""
     insert into {access.edit_stations(admin)} (name, heavy_day_limit)
-    values ({new.name}, {new.heavy_day_limit})
+    values ({new.name.trimmed}, {new.heavy_day_limit})
     on conflict (name) do nothing returning *
     """)
   Created(added else fail error.conflict("another station has that name", code: "name_taken"))
