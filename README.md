@@ -54,6 +54,7 @@ Callers send a bearer token. "Office" is anyone but a worker.
 | `POST`, `DELETE /accounts/:id/token` | Admin | Replaces or withdraws the account's token. Account 1's is `ADMIN_TOKEN`, so change that instead |
 | `GET /accounts` | Anyone | Lists accounts. A worker gets only their own |
 | `POST /stations` | Admin | Takes a `name`, and for a heavy one a `heavy_day_limit` of 1 to 31 |
+| `PATCH /stations/:id` | Admin | Takes a new `name` |
 | `GET /stations`, `GET /shifts` | Anyone | Lists the stations, or the shifts that aren't over |
 | `PUT`, `DELETE /workers/:id/qualifications/:station` | Trainer | Sets `valid_through`, or revokes it. Replies with `vacated_shift_ids` |
 | `GET /workers/:id/qualifications` | Office, that worker | Lists them |

@@ -90,6 +90,7 @@ const writes: List<(Str, Str, Str, Str)> = [
   ("admin", "POST", "/accounts/2/token", "\{}"),
   ("admin", "DELETE", "/accounts/2/token", "\{}"),
   ("admin", "POST", "/stations", `{"name":"Trim"}`),
+  ("admin", "PATCH", "/stations/1", `{"name":"Trim"}`),
   ("trainer", "PUT", "/workers/4/qualifications/1", `{"valid_through":"2030-01-01"}`),
   ("trainer", "DELETE", "/workers/4/qualifications/1", "\{}"),
   (

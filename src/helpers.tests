@@ -61,6 +61,10 @@ pub fn Plant.add_station(self, name: Str, heavy_day_limit: Int? = none) -> Int {
   admin().post("/stations", body).int_at("id")
 }
 
+pub fn Plant.rename(self, station: Int, name: Str) -> Reply {
+  admin().patch("/stations/{station}", json.object().put("name", name).finish())
+}
+
 pub fn Plant.qualify(self, worker: Person, station: Int, through: Str = "2027-12-31") -> Reply {
   body = json.object().put("valid_through", through).finish()
   @trainer.client.put("/workers/{worker.id}/qualifications/{station}", body)
