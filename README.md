@@ -54,7 +54,7 @@ Callers send a bearer token. "Office" is anyone but a worker.
 | `POST`, `DELETE /accounts/:id/token` | Admin | Replaces or withdraws the account's token. Account 1's is `ADMIN_TOKEN`, so change that instead |
 | `GET /accounts` | Anyone | Lists accounts. A worker gets only their own |
 | `POST /stations` | Admin | Takes a `name`, and for a heavy one a `heavy_day_limit` of 1 to 31 |
-| `PATCH /stations/:id` | Admin | Takes a new `name` |
+| `PATCH /stations/:id` | Admin | Takes a `name`, `retired` (true or false), or both |
 | `GET /stations`, `GET /shifts` | Anyone | Lists the stations, or the shifts that aren't over |
 | `PUT`, `DELETE /workers/:id/qualifications/:station` | Trainer | Sets `valid_through`, or revokes it. Replies with `vacated_shift_ids` |
 | `GET /workers/:id/qualifications` | Office, that worker | Lists them |
@@ -73,8 +73,8 @@ Callers send a bearer token. "Office" is anyone but a worker.
 A list is paged: pass its `next` as `?after=`. A write that's sent again with the same
 `idempotency-key` header within a day gets the first reply, except that a token is always new. A
 rule's refusal is a 409, whose `code` is `no_chain`, `moved`, `already_applied`, `station_filled`,
-`not_qualified`, `heavy_day_limit`, `absent`, `too_early`, `shift_over`, `shift_started`,
-`shift_overlaps`, `name_taken` or `token_is_a_setting`.
+`station_retired`, `station_in_use`, `not_qualified`, `heavy_day_limit`, `absent`, `too_early`,
+`shift_over`, `shift_started`, `shift_overlaps`, `name_taken` or `token_is_a_setting`.
 
 ## What's proved, and what isn't
 ### Proved

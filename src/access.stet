@@ -157,6 +157,7 @@ pub Stations is row_ids.Table {
 }
 
 pub fn stations() -> sql.Rows<Stations> { Stations.rows().read_only() }
+pub fn stations_in_service() -> sql.Rows<Stations> { stations().where("not retired") }
 pub fn edit_stations(_: Admin) -> sql.Writable<Stations, sql.Everyone> { Stations.rows() }
 
 pub type Shifts {}

@@ -60,5 +60,5 @@ fn members(edit tx: Tx, office: Office, shift: ShiftId) -> List<Member> {
 }
 
 fn station_ids(edit tx: Tx) -> List<StationId> {
-  tx.all<StationId>("select id from {access.stations()} order by id")
+  tx.all<StationId>("select id from {access.stations_in_service()} order by id")
 }

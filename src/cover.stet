@@ -34,7 +34,7 @@ data Found { shift: ShiftId, station: StationId, moves: List<Move> }
 fn find_chain(_: Supervisor, take _key: http.CallKey, id: ShiftId, vacancy: Vacancy) -> Found {
   (station, everyone) = db.snapshot(tx => {
     shift = shifts.find_open(edit tx, id).shift
-    (stations.find(edit tx, vacancy.station_id).id, roster.load_floor(edit tx, shift))
+    (stations.find_in_service(edit tx, vacancy.station_id), roster.load_floor(edit tx, shift))
   })
 
   if everyone.is_filled(station) { fail refusals.to_error(:station_filled) }
@@ -44,10 +44,12 @@ fn find_chain(_: Supervisor, take _key: http.CallKey, id: ShiftId, vacancy: Vaca
 }
 
 fn propose(supervisor: Supervisor, edit tx: Tx, found: Found) -> Created<ChainView> {
-  shift = shifts.find_open(edit tx, found.shift).shift  // It may have ended or been canceled.
+  // Since the search, the shift may have ended or been canceled, or the station been retired.
+  shift = shifts.find_open(edit tx, found.shift).shift
+  station = stations.find_in_service(edit tx, found.station)
   proposed = row.required(tx.execute_one<Chain>("""
     insert into {access.chains(supervisor)} (shift_id, station_id, proposed_by, proposed_at)
-    values ({shift.id}, {found.station}, {supervisor.id}, now()) returning *
+    values ({shift.id}, {station}, {supervisor.id}, now()) returning *
     """))
   rows = List.filled_by(found.moves.size, position => MoveRow {
     chain_id: proposed.id,
@@ -70,12 +72,13 @@ fn apply(supervisor: Supervisor, edit tx: Tx, id: ChainId) -> ChainView {
   }
 
   open = shifts.find_open(edit tx, stored.shift_id)
+  station = stations.find_in_service(edit tx, stored.station_id)
   moves = tx.all<Move>(
     "select * from {access.chain_moves(supervisor)} where chain_id = {id} order by position"
   )
   movers = moves.map(move => move.worker)
-  before = roster.load_move(edit tx, open.shift, movers, stored.station_id)
-  after = chain.apply(before, stored.station_id, moves) catch Refusal(refusal) {
+  before = roster.load_move(edit tx, open.shift, movers, station)
+  after = chain.apply(before, station, moves) catch Refusal(refusal) {
     fail refusals.to_error(refusal)
   }
 

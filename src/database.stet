@@ -346,5 +346,9 @@ pub Migrations is db.Schema {
         """,
     ),
     db_rules.drop("shift_times_are_final"),
+    db.step(
+      "add_station_retired",
+      "alter table station add column retired boolean not null default false",
+    ),
   ]
 }

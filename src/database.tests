@@ -5,7 +5,7 @@ import sql
 import server/scenarios { checkpoint, start, wait }
 import server/test_db
 import ./heavy_days
-import ./helpers { add_person, with_plant }
+import ./helpers { add_person, admin, with_plant }
 import ./main
 
 with scenarios
@@ -193,6 +193,21 @@ test "an upgrade ends a token that was stored for the first admin, and no other"
       expect helpers.rows("select name from account where token_hash is not null")
         == [[some("Luis")]]
       expect not is_accepted("update account set token_hash = 'x' where id = 1")
+    })
+  }
+}
+
+test "an upgrade keeps the stored names, and leaves every station in service" {
+  old_names: Sql = """
+    insert into account (name, role) values (' Ana', 'worker');
+    insert into station (name) values ('Weld'), ('Weld '), ('  ')
+    """
+  with Keys, keys.KeyChecks = helpers.fake_keys() {
+    test_db.run(main.main, Migrations.steps[..first_steps], inserts: [old_names], () => {
+      expect admin().get("/accounts").text_at("items.1.name") == " Ana"
+      expect admin().patch("/stations/2", `{"retired":true}`).status() == 200
+      expect admin().get("/stations").json_at("items")
+        == `[{"id":1,"name":"Weld","retired":false},{"id":2,"name":"Weld ","retired":true},{"id":3,"name":"  ","retired":false}]`
     })
   }
 }

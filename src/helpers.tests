@@ -65,6 +65,10 @@ pub fn Plant.rename(self, station: Int, name: Str) -> Reply {
   admin().patch("/stations/{station}", json.object().put("name", name).finish())
 }
 
+pub fn Plant.set_retired(self, station: Int, retired: Bool) -> Reply {
+  admin().patch("/stations/{station}", json.object().put("retired", retired).finish())
+}
+
 pub fn Plant.qualify(self, worker: Person, station: Int, through: Str = "2027-12-31") -> Reply {
   body = json.object().put("valid_through", through).finish()
   @trainer.client.put("/workers/{worker.id}/qualifications/{station}", body)
@@ -97,6 +101,8 @@ pub fn Plant.end_shift(self, shift: Int, ends_at: Moment) -> Reply {
 }
 
 pub fn Plant.board(self, shift: Int) -> Reply { @supervisor.client.get("/shifts/{shift}") }
+
+pub fn Plant.risks(self, shift: Int) -> Reply { @supervisor.client.get("/shifts/{shift}/risks") }
 
 pub fn Person.check_in(self, shift: Int) -> Reply {
   @client.post("/shifts/{shift}/workers/{@id}/check-in", "")

@@ -26,7 +26,7 @@ fn place(
 ) -> Attendance {
   open = shifts.find_open(edit tx, id)
   before = roster.find(edit tx, open.shift, worker)
-  station = stations.find(edit tx, placement.station_id).id
+  station = stations.find_in_service(edit tx, placement.station_id)
   if before.station_id == station { return before }
 
   involved = roster.load_move(edit tx, open.shift, [worker], station)

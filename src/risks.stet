@@ -19,7 +19,8 @@ spec fn is_listed(at_stake: Stakes, id: AccountId, station: StationId) -> Bool {
   at_stake.get(id) is some(stations) and stations.has(station)
 }
 
-// `stations` has every station of the plant.
+// `stations` has every station that isn't retired. Nobody on the floor is at another, or allowed
+// there.
 pub fn assess(floor: Floor, stations: [StationId]) -> Risks {
   // A filled station is listed for the person at it exactly when no chain could fill it without
   // them, and is never listed for anyone else.

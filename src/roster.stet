@@ -19,6 +19,15 @@ pub fn find(edit tx: Tx, shift: Shift, worker: AccountId) -> Attendance {
     else Attendance { shift_id: shift.id, worker_id: worker }
 }
 
+// Returns true if anyone has the station on a shift that isn't over.
+pub fn is_in_use(edit tx: Tx, station: StationId) -> Bool {
+  tx.one<Int>("""
+    select 1 from {access.attendances()} join {access.shifts()} on shift.id = attendance.shift_id
+    where attendance.station_id = {station} and shift.ends_at > now() limit 1
+    """)
+    is not none
+}
+
 // Loads everyone who has an attendance, in the order that breaks a tie between chains.
 pub fn load_floor(edit tx: Tx, shift: Shift) -> Floor {
   stored = tx.all<Attendance>(
@@ -58,11 +67,13 @@ data SkillRow is Row {
   heavy_day_limit: heavy_days.Limit?,
 }
 
+// Leaves out retired stations, so that nobody is allowed at one.
 fn load_skills(edit tx: Tx, ids: [AccountId]) -> Map<AccountId, List<Skill>> {
   rows = tx.all<SkillRow>("""
     select qualification.worker_id, qualification.station_id, qualification.valid_through,
       station.heavy_day_limit
-    from {access.qualifications()} join {access.stations()} on station.id = qualification.station_id
+    from {access.qualifications()}
+      join {access.stations_in_service()} on station.id = qualification.station_id
     where qualification.worker_id = any({ids})
     """)
   var skills = Map.of(ids, id => (id, List<Skill>()))

@@ -9,6 +9,7 @@ import server/verbs { Verbs }
 import ./access { Admin, StationId, User }
 import ./heavy_days
 import ./names { Name }
+import ./roster
 
 pub fn add_routes(edit router: access.Router) {
   router.read("GET /stations", list_stations)
@@ -18,10 +19,25 @@ pub fn add_routes(edit router: access.Router) {
 
 // A station is heavy if it has a limit.
 data NewStation is Json { name: Name, heavy_day_limit: heavy_days.Limit? }
-pub data Station is Json, Row { id: StationId, name: Text, heavy_day_limit: heavy_days.Limit? }
+
+pub data Station is Json, Row {
+  id: StationId,
+  name: Text,
+  heavy_day_limit: heavy_days.Limit?,
+  retired: Bool,
+}
 
 pub fn find(edit tx: Tx, id: StationId) -> Station {
   error.found(tx.find<Station>(access.stations(), id))
+}
+
+// Returns the id of a station that people may be sent to.
+pub fn find_in_service(edit tx: Tx, id: StationId) -> StationId {
+  if find(edit tx, id).retired {
+    fail error.conflict("the station has been retired", code: "station_retired")
+  }
+
+  id
 }
 
 fn add_station(admin: Admin, edit tx: Tx, new: NewStation) -> Created<Station> {
@@ -37,20 +53,44 @@ fn name_taken() -> error.Error {
   error.conflict("another station has that name", code: "name_taken")
 }
 
-data Correction is Json { name: Name }
+data Correction { name: Name?, retired: Bool? }
+Correction is Json { null_is_none = false }
 
 fn correct_station(admin: Admin, edit tx: Tx, id: StationId, correction: Correction) -> Station {
-  stored = find(edit tx, id)
-  corrected = Station { ..stored, name: correction.name.trimmed }
+  error.check(
+    correction.name is not none or correction.retired is not none,
+    "give a name, whether it's retired, or both",
+  )
+  var station = find(edit tx, id)
+  if correction.name is some(name) { station = rename(edit tx, admin, station, name) }
+  if correction.retired is some(retired) { station = set_retired(edit tx, admin, station, retired) }
+  station
+}
+
+fn rename(edit tx: Tx, admin: Admin, station: Station, name: Name) -> Station {
+  renamed = Station { ..station, name: name.trimmed }
 
   // An update has no `on conflict`, and only the index sees a name that's being added meanwhile.
   tx.savepoint(
-    same => same.save(access.edit_stations(admin), stored, corrected)
+    same => same.save(access.edit_stations(admin), station, renamed)
   ) catch error.Error { cause: :duplicate(_), .. } {
     fail name_taken()
   }
 
-  corrected
+  renamed
+}
+
+fn set_retired(edit tx: Tx, admin: Admin, station: Station, retired: Bool) -> Station {
+  if retired and roster.is_in_use(edit tx, station.id) {
+    fail error.conflict(
+      "someone has the station on a shift that isn't over",
+      code: "station_in_use",
+    )
+  }
+
+  changed = Station { ..station, retired }
+  tx.save(access.edit_stations(admin), station, changed)
+  changed
 }
 
 fn list_stations(_: User, paging: owned.Wanted<500>) -> Page<Station> {
