@@ -25,6 +25,7 @@ type Action =
   | apply(Age)
   | cancel(Slot)
   | end_shift(When, Length)
+  | set_retired(Spot, Bool)
   | pass(Hours)
 
 type Actions = List<Action> where it.size <= 20
@@ -91,11 +92,25 @@ fn Site.act(edit self, action: Action) {
       hour = starts[slot] + length
       expect refusal(@plant.end_shift(slot + 1, at_hour(hour))) == @model.end_shift(slot, hour)
     }
+    :set_retired(spot, retired) => {
+      expect refusal(@plant.set_retired(spot + 1, retired)) == @model.set_retired(spot, retired)
+    }
     :pass(hours) => @wait_until(@model.hour + hours)
   }
 
+  expect_no_retired_station_in_use()
   @compare_rows()
   @compare_reports(@model.current())
+}
+
+// This doesn't ask the model, which could share a mistake with the server.
+fn expect_no_retired_station_in_use() {
+  in_use = helpers.rows("""
+    select station_id from attendance
+      join shift on shift.id = shift_id join station on station.id = station_id
+    where retired and ends_at > now()
+    """)
+  expect in_use.is_empty()
 }
 
 fn expect_vacated(reply: Reply, slots: [Slot]) {
@@ -218,7 +233,7 @@ fn likely_action(edit rng: Rng, model: Model) -> Action {
   (who, spot) = (rng.below(people), rng.below(limits.size))
   when: When = if rng.below(4) == 0 { :shift(rng.below(starts.size)) } else { :current }
   vacancy = rng.choice(model.empty_spots(model.current())) else spot
-  match rng.below(103) {
+  match rng.below(114) {
     0..=9 => :qualify(who, spot, 2)
     10..=13 => :qualify(who, spot, rng.below(2))
     14..=17 => :revoke(who, spot)
@@ -230,6 +245,8 @@ fn likely_action(edit rng: Rng, model: Model) -> Action {
     68..=82 => :propose(:current, vacancy)
     83..=94 => :apply(if rng.below(3) == 0 { rng.below(3) } else { 0 })
     95..=97 => :end_shift(when, rng.below(10))
+    98..=101 => :set_retired(vacancy, true)
+    102..=108 => :set_retired(rng.choice(model.retired.keys()) else spot, false)
     else => :pass(1 + rng.below(4))
   }
 }
@@ -242,7 +259,7 @@ test "the server agrees with the model from the first shift to the last" {
     for action in opening() { site.act(action) }
     for start in starts {
       site.wait_until(max(start - 2, site.model.hour))
-      for _ in 0..30 { site.act(likely_action(edit rng, site.model)) }
+      for _ in 0..34 { site.act(likely_action(edit rng, site.model)) }
       site.compare_reports(rng.below(starts.size))
     }
   })

@@ -33,6 +33,7 @@ pub data Model {
   hour: Int = 3,
   ends: List<Int> = starts.map(start => start + 8),
   canceled: Set<Slot> = Set(),
+  retired: Set<Spot> = Set(),
   through: Map<(Who, Spot), Day> = Map(),
   status: Map<(Slot, Who), Status> = Map(),
   at: Map<(Slot, Who), Spot> = Map(),
@@ -80,6 +81,17 @@ pub fn Model.end_shift(edit self, slot: Slot, hour: Int) -> Text {
 
 pub fn Model.is_filled(self, slot: Slot, spot: Spot) -> Bool {
   @at.any((key, at) => key.0 == slot and at == spot)
+}
+
+pub fn Model.set_retired(edit self, spot: Spot, retired: Bool) -> Text {
+  if not retired {
+    _ = @retired.swap_remove(spot)
+    return "200"
+  }
+
+  if @at.any((key, at) => at == spot and not @is_over(key.0)) { return "station_in_use" }
+  @retired.add(spot)
+  "200"
 }
 
 fn Model.is_qualified(self, slot: Slot, who: Who, spot: Spot) -> Bool {
@@ -130,6 +142,7 @@ fn Model.move(edit self, slot: Slot, who: Who, to: Spot?) {
 
 pub fn Model.place(edit self, slot: Slot, who: Who, spot: Spot) -> Text {
   if @why_closed(slot) is some(why) { return why }
+  if @retired.has(spot) { return "station_retired" }
   if @at.get((slot, who)) == spot { return "200" }
   if @status.get((slot, who)) == :absent { return "absent" }
   if @is_filled(slot, spot) { return "station_filled" }
@@ -204,6 +217,7 @@ fn Model.best_chain(self, slot: Slot, spot: Spot, used: List<Who> = []) -> List<
 
 pub fn Model.propose(edit self, slot: Slot, spot: Spot) -> Text {
   if @why_closed(slot) is some(why) { return why }
+  if @retired.has(spot) { return "station_retired" }
   if @is_filled(slot, spot) { return "station_filled" }
   steps = @best_chain(slot, spot) else return "no_chain"
   @proposals.push(Proposal { slot, steps })
@@ -215,6 +229,7 @@ pub fn Model.apply(edit self, index: Int) -> Text {
   slot = proposal.slot
   if proposal.is_applied and not @canceled.has(slot) { return "already_applied" }
   if @why_closed(slot) is some(why) { return why }
+  if @retired.has(proposal.steps[0].to) { return "station_retired" }
   if proposal.has_moved { return "moved" }
   if @is_filled(slot, proposal.steps[0].to) { return "station_filled" }
   for step in proposal.steps {
@@ -231,7 +246,7 @@ pub fn Model.apply(edit self, index: Int) -> Text {
 fn spots() -> List<Spot> { List.filled_by(limits.size, spot => spot) }
 
 pub fn Model.empty_spots(self, slot: Slot) -> List<Spot> {
-  spots().filter(spot => not @is_filled(slot, spot))
+  spots().filter(spot => not @is_filled(slot, spot) and not @retired.has(spot))
 }
 
 pub fn Model.uncovered(self, slot: Slot) -> List<Spot> {
