@@ -109,6 +109,7 @@ The database refuses a write that would break one of these:
   under someone whose shift isn't over.
 - The saved placements and stints keep the limits on heavy days. A stint is a station that someone
   left during a shift. Rows from before this check are checked once, when it's added.
+- Nobody has a retired station on a shift that isn't over.
 - Each change of station is counted as a move.
 - A shift's start and a station's limit never change. A shift's end only comes forward, and never into
   the past.
@@ -125,8 +126,9 @@ is revoked, dates, who has which role, and what happens under races, crashes and
 - Every route is tried as every role, and no reply may tell a worker about another's attendance or
   qualifications.
 - Every write is tried with a token that ends while the request is on its way.
-- Another program's writes can't race past the database's checks on qualifications and heavy days, at
-  any isolation level. Those checks only make a write wait for others about the same worker.
+- Another program's writes can't race past the database's checks on qualifications, heavy days and
+  retired stations, at any isolation level. Those checks only make a write wait for others about the
+  same worker, or that fill or retire the same station.
 - Two real copies run a plant of 2,000 stations and 3,000 workers. There, proposing a chain of 2,000
   moves took under a second, and applying it under two.
 

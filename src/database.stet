@@ -350,5 +350,49 @@ pub Migrations is db.Schema {
       "add_station_retired",
       "alter table station add column retired boolean not null default false",
     ),
+    // Retiring a station and placing someone there take turns, as a worker's writes do.
+    db.step(
+      "retired_stations_are_empty",
+      """
+        create table station_turn (
+          station_id bigint primary key references station,
+          turns bigint not null);
+        create function check_retired_is_empty(checked bigint) returns void language plpgsql as $$
+        begin
+          insert into station_turn values (checked, 1)
+          on conflict (station_id) do update set turns = station_turn.turns + 1;
+          if (select retired from station where id = checked) then
+            if exists (
+              select 1 from attendance join shift on shift.id = attendance.shift_id
+              where attendance.station_id = checked and shift.ends_at > now())
+            then
+              raise check_violation using
+                message = format('station %s can not be both retired and in use', checked);
+            end if;
+          end if;
+        end $$;
+
+        create function check_retirement() returns trigger language plpgsql as $$
+        begin
+          perform check_retired_is_empty(new.id);
+          return null;
+        end $$;
+
+        create function check_in_service() returns trigger language plpgsql as $$
+        begin
+          perform check_retired_is_empty(new.station_id);
+          return null;
+        end $$;
+
+        create trigger retired_if_empty after update on station for each row
+          when (new.retired and not old.retired) execute function check_retirement();
+        create trigger placed_in_service after insert on attendance for each row
+          when (new.station_id is not null) execute function check_in_service();
+        create trigger moved_in_service after update on attendance for each row
+          when (new.station_id is not null
+            and (new.shift_id, new.station_id) is distinct from (old.shift_id, old.station_id))
+          execute function check_in_service()
+        """,
+    ),
   ]
 }

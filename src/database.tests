@@ -88,6 +88,27 @@ test "the database lets a shift's end come forward, as far as now, and changes n
   })
 }
 
+test "the database refuses to have anyone at a retired station on a shift that isn't over" {
+  with_plant(plant => {
+    (weld, trim) = (plant.add_station("Weld"), plant.add_station("Trim"))
+    (ana, beto) = (plant.hire("Ana", [weld, trim]).id, plant.hire("Beto", [weld, trim]).id)
+    (today, tomorrow) = (plant.add_shift(1), plant.add_shift(2))
+    if each(false, true) { wait(2h) }  // Today's shift is planned, or running.
+
+    expect can_insert(today, ana, weld)
+    expect not is_accepted("update station set retired = true where id = {weld}")
+    expect is_accepted("update station set retired = true where id = {trim}")
+    expect not can_insert(today, beto, trim)
+    expect not is_accepted("update attendance set station_id = {trim}, moves = 2")
+
+    wait(10h)
+    expect is_accepted("update station set retired = true where id = {weld}")
+    expect not is_accepted("update attendance set shift_id = {tomorrow}")
+    expect is_accepted("update station set retired = false where id = {weld}")
+    expect can_insert(tomorrow, ana, weld)
+  })
+}
+
 fn can_insert_stint(shift: Int, worker: Int, station: Int) -> Bool {
   is_accepted("insert into stint values ({shift}, {worker}, {station})")
 }

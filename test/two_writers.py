@@ -19,11 +19,13 @@ STINT = "insert into stint values (1, {0}, {0})"
 NEXT_STINT = "insert into stint values (2, {0}, {0})"
 REVOKE = "delete from qualification where worker_id = {0}"
 SHORTEN = "update qualification set valid_through = '2000-01-01' where worker_id = {0}"
+RETIRE = "update station set retired = true where id = {0}"
 
 # Either write of a pair keeps the rules, but the two together don't.
 CLASHES = [
     *itertools.product([MOVE, PLAN], [REVOKE, SHORTEN]),  # no qualification
     *itertools.product([MOVE, STINT], [PLAN, NEXT_STINT]),  # two heavy days in a row
+    *itertools.product([MOVE, PLAN], [RETIRE]),  # someone at a retired station
 ]
 
 
@@ -87,7 +89,7 @@ def overlap(levels, writes, is_first_done_early):
 
 def different_workers_never_hold_each_other_up():
     # Serializable is left out, since there Postgres also sees conflicts within a small table.
-    kinds = [CHECK_IN, MOVE, PLAN, STINT, NEXT_STINT, REVOKE, SHORTEN]
+    kinds = [CHECK_IN, MOVE, PLAN, STINT, NEXT_STINT, REVOKE, SHORTEN, RETIRE]
     for pair, level in itertools.product(itertools.product(kinds, kinds), LEVELS[:2]):
         writes = [write.format(add_worker()) for write in pair]
         outcome = overlap([level, level], writes, is_first_done_early=False)
