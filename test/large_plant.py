@@ -35,6 +35,10 @@ def ok(token, method, path, body=None, copy=0):
     return reply
 
 
+def code_or_status(status, reply):
+    return reply["code"] if status == 409 else status
+
+
 def timed(label, action):
     began = time.monotonic()
     result = action()
@@ -177,6 +181,44 @@ def run():
         """)
     risks = timed("the largest report", lambda: ok(sara, "GET", f"/shifts/{later}/risks"))
     assert [len(key["station_ids"]) for key in risks["key_workers"]] == [half] * (half + 1)
+
+    # The first shift is cut to a minute, and its 3,000 people stay as they were.
+    board = ok(sara, "GET", f"/shifts/{shift}")
+    ends_at = datetime.fromisoformat(board["shift"]["starts_at"]) + timedelta(minutes=1)
+    timed("correcting an end", lambda: ok(sara, "PATCH", f"/shifts/{shift}", {"ends_at": ends_at.isoformat()}))
+    assert ok(sara, "GET", f"/shifts/{shift}")["workers"] == board["workers"]
+
+    def retire(station, copy=0):
+        return code_or_status(*call(ADMIN, "PATCH", f"/stations/{station}", {"retired": True}, copy))
+
+    assert timed("retiring a station that's in use", lambda: retire(1)) == "station_in_use"
+    ok(sara, "DELETE", f"/shifts/{shift}")
+    assert timed("retiring one with a month of history", lambda: retire(2)) == 200
+    risks = timed("the largest report without it", lambda: ok(sara, "GET", f"/shifts/{later}/risks"))
+    assert [key["station_ids"] for key in risks["key_workers"]] == [[1, *range(3, half + 1)]] * (half + 1)
+
+    # One copy is asked to retire an empty station, while the other is asked to fill it.
+    def retire_and_fill(n):
+        def retire_soon():
+            time.sleep(n % 30 / 4000)  # It's the quicker request, and would otherwise always win.
+            return retire(n, copy=n)
+
+        def fill():
+            path = f"/shifts/{later}/workers/{FIRST_WORKER + n}/station"
+            return code_or_status(*call(sara, "PUT", path, {"station_id": n}, copy=n + 1))
+
+        return tuple(at_once(lambda send: send(), [retire_soon, fill]))
+
+    races = timed("300 races to retire and fill", lambda: Counter(map(retire_and_fill, range(3, 303))))
+    print(races)
+    assert set(races) <= {(200, "station_retired"), ("station_in_use", 200)}, races
+
+    # A real clock has microseconds, and the next shift still has to fit at the end that's reported.
+    start = datetime.now(timezone.utc) - timedelta(hours=1)
+    times = {"starts_at": start.isoformat(), "ends_at": (start + timedelta(hours=2)).isoformat()}
+    running = ok(sara, "POST", "/shifts", times)["id"]
+    ended = ok(sara, "PATCH", f"/shifts/{running}", {"ends_at": (start + timedelta(minutes=1)).isoformat()})
+    ok(sara, "POST", "/shifts", {**times, "starts_at": ended["ends_at"]})
 
 
 servers = []
