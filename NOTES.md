@@ -61,8 +61,8 @@ Each has the answer that the program gives today.
 - A retired station is never listed as empty, even on a past shift's board, and is never in the risks.
   Its qualifications are kept and can still be recorded. Brought back, it's an ordinary empty station.
 - Placing someone at a retired station, asking for its cover or applying a chain for it gets
-  `station_retired`. Only `shift_over` and `already_applied` come before that. The chain is kept, and
-  can be applied once the station is back.
+  `station_retired`. Of the other 409s, only `shift_over` and `already_applied` come first. The chain
+  is kept, and can be applied once the station is back.
 - An account's role and a station's limit can't be changed, and accounts and stations can't be
   deleted. To shut out someone who has left, withdraw their token and report them absent on their
   shifts. If they've checked in and are only taken off their station, they become a spare.

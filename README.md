@@ -78,7 +78,8 @@ rule's refusal is a 409, whose `code` is `no_chain`, `moved`, `already_applied`,
 
 ## What's proved, and what isn't
 ### Proved
-These are proved of the code that decides, for any data that it's given:
+These are proved of the code that decides, for any data that it's given. Retired stations are kept
+from that code, which is only tested.
 - A worker is allowed at a station exactly when their qualification lasts the shift and the day
   would keep all of their heavy days within limits, given that those were within limits before. The
   days that are over 31 days off, which the server doesn't load, then make no difference.
@@ -93,6 +94,8 @@ These are proved of the code that decides, for any data that it's given:
 - In the risks, a worker is listed for their own station exactly when no chain could fill it without
   them, and never for a station that someone else is at. An empty station is listed as uncovered
   exactly when no chain could fill it.
+- On a shift that isn't over, a new end is accepted exactly when it's after the start and no later
+  than the present end. The shift then ends at that time, or now if that has passed.
 
 These are proved of every route that saves an attendance, including any that's added later, unless
 it's given a new way to save inside src/roster.stet:
@@ -120,9 +123,11 @@ in each write's transaction.
 ### Only tested
 That's the rest: loading and saving, building the replies, which people an *empty* station's cover
 depends on, ties between chains, recording stints, taking people off a station when a qualification
-is revoked, dates, who has which role, and what happens under races, crashes and retries.
+is revoked, dates, names, who has which role, that a correction moves nobody and keeps heavy days,
+and what happens under races, crashes and retries.
 - The server is compared with a plain model (src/model.tests) over six shifts on three dates, one of
-  them a night. That covers each refusal, the saved rows, the board and the risks.
+  them a night. That covers corrected ends, retired stations, each refusal of a move, the saved
+  rows, the board and the risks.
 - Every route is tried as every role, and no reply may tell a worker about another's attendance or
   qualifications.
 - Every write is tried with a token that ends while the request is on its way.
@@ -130,11 +135,13 @@ is revoked, dates, who has which role, and what happens under races, crashes and
   retired stations, at any isolation level. Those checks only make a write wait for others about the
   same worker, or that fill or retire the same station.
 - Two real copies run a plant of 2,000 stations and 3,000 workers. There, proposing a chain of 2,000
-  moves took under a second, and applying it under two.
+  moves took under a second, and applying it under two. They also race to retire and fill a station,
+  300 times.
 
 ## Limits
 - A proposal or the risks load the qualifications of everyone on the shift. With 775,000 they worked,
   and with 1.3 million they ran out of the request's memory.
-- If a copy freezes during a write, the workers in that write can't be changed for about 15 seconds.
+- If a copy freezes during a write, the workers in that write can't be changed for about 15 seconds,
+  and the stations that it fills can't be retired, or filled on another shift.
 - Callers aren't limited. One who sends a new `idempotency-key` each time can store gigabytes in a
   day, until their token is withdrawn.
