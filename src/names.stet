@@ -3,6 +3,7 @@ import unicode
 
 // A name in a request. The spaces at its ends are dropped as it's read.
 pub type Name { pub readonly trimmed: Text }
+  claim 1 <= @trimmed.char_count() <= 100
 
 pub Name is Shown {
   fn text(self) -> Text { @trimmed }
