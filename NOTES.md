@@ -1,12 +1,7 @@
 # Notes
 
 ## Open questions
-Each has the answer that the program gives today.
-
-- **Does a chain "show a station", so that it has to say whether that's retired?** No. A chain, a
-  board and a qualification only refer to stations. `retired` is in the replies under `/stations`.
-- **Does a stored name with spaces at its ends, such as "Weld ", take the name "Weld"?** No. Stored
-  names are compared as they are, so "Weld" can be added beside it. Rename the old one instead.
+There are none.
 
 ## Rules that must always hold
 1. Nobody is placed at a station without a current qualification for it.
@@ -19,6 +14,9 @@ Each has the answer that the program gives today.
 8. Once a token has been withdrawn or replaced, no write that hasn't begun is saved with it.
 9. Nobody has a retired station on a shift that isn't over, even when requests arrive together.
 10. Correcting a shift or a station never moves anyone, and never wipes out a heavy day.
+11. Once a shift has started, no chain moves anyone who hasn't checked in.
+12. A copy never takes anyone off a station, and never makes a placement that would be refused by hand.
+13. Without `ahead`, no chain or risk counts on anyone who hasn't checked in.
 
 ## Other rules
 - A qualification is current for a shift if its `valid_through` is no earlier than the date on which
@@ -37,16 +35,33 @@ Each has the answer that the program gives today.
   which only an edit by hand could undo. If the step `check_saved_heavy_days` is rejected, run its
   statement in psql to see the worker and the day, and correct that row.
 - A station counts as filled by whoever is planned there, until they're reported absent or taken off.
-- Only people who have checked in are used in a chain, or count as spares. So before check-in opens,
-  the risks list everyone who is planned.
+- Someone on standby is planned as a spare. They have no station and aren't absent, and getting a
+  station or being reported absent ends it. Checking in doesn't, and nor does being taken off a station
+  that they don't have. Losing a station or withdrawing an absence doesn't begin one.
+- Without `ahead`, only people who have checked in are used in a chain. So before check-in opens, the
+  risks list everyone who is planned. `spare_ids` never has anyone who hasn't checked in.
+- With `ahead`, everyone who has a station or is on standby counts too. Ties don't favor those who have
+  checked in. Once the shift has started it gets `shift_started`, whatever station was asked for.
+- A chain that was proposed ahead checks nobody in. Once the shift has started, it gets
+  `not_checked_in` until everyone in it has checked in, and is kept. Every other refusal comes first.
+- A move's `checked_in` is as of the reply, so it's false again for someone who has gone home sick.
 - The risks show both the people whose own station couldn't be covered, and the people whom an empty
   station's cover depends on.
 - The risks judge each station alone. If two are empty and one spare could fill either, neither is
   listed as uncovered, though only one can be filled.
 - Someone who was absent and comes back is a spare, and doesn't get their station back.
-- "Moved" means any change of station or any absence on that shift, even one that was later undone.
+- "Moved" means any change of station, any absence or being taken off standby on that shift, even if
+  it was later undone. Being put on standby isn't a move.
 - A proposal reserves nobody. If two share a person, the first to be applied wins.
 - Between equally short chains, each station goes to the worker with the lowest id.
+- A copy gives each person the station that they now have on the source, and is saved whole or not at
+  all. It leaves the stations that are already assigned, and copies no check-ins or absences.
+- A copy skips someone who has another station with `has_station`, and anyone else with the refusal
+  that placing them by hand would get. Someone who's already at their station isn't listed.
+- Whoever a copy skips, or finds on standby on the source, goes on standby unless they're absent or
+  have a station. That includes someone who was taken off standby since an earlier copy.
+- A copy onto its own source is a 400, whatever state that shift is in. `shift_started` and
+  `shift_over` come before an unknown source's 404.
 - Shifts don't overlap, even at a handover. One lasts at most 24 hours, and once it's over, nothing on
   it can be changed.
 - A shift's start never changes. Its end can be brought forward to any time after the start, but never
@@ -54,17 +69,21 @@ Each has the answer that the program gives today.
 - `last_day` follows a corrected end, and the time that's freed can go to another shift. Stations,
   check-ins, proposals and heavy days stay as they were.
 - Spaces at the ends of a station's or an account's name are dropped, including tabs, line breaks and
-  no-break spaces. What's left has to have 1 to 100 characters. Stored names stay as they are.
+  no-break spaces. What's left has to have 1 to 100 characters. Stored names stay as they are,
+  and are compared as they are, so "Weld" can be added beside a stored "Weld ".
 - A station can't take another's name, even a retired one's. A request that renames and retires one
   does both or neither, and `name_taken` comes before `station_in_use`.
 - A station can't be retired while anyone has it on a shift that isn't over.
 - A retired station is never listed as empty, even on a past shift's board, and is never in the risks.
   Its qualifications are kept and can still be recorded. Brought back, it's an ordinary empty station.
+- Only the replies under `/stations` say whether a station is `retired`. A chain, a board and a
+  qualification just refer to stations.
 - Placing someone at a retired station, asking for its cover or applying a chain for it gets
-  `station_retired`. Of the other 409s, only `shift_over` and `already_applied` come first. The chain
-  is kept, and can be applied once the station is back.
+  `station_retired`. Of the other 409s, only `shift_over`, `shift_started` and `already_applied` come
+  first. The chain is kept, and can be applied once the station is back.
 - An account's role and a station's limit can't be changed, and accounts and stations can't be
   deleted. To shut out someone who has left, withdraw their token and report them absent on their
-  shifts. If they've checked in and are only taken off their station, they become a spare.
+  shifts. If they've checked in and are only taken off their station, they become a spare. A copy of
+  a shift on which they still have a station or a standby plans them again.
 - Account 1 signs in by `ADMIN_TOKEN` alone. An upgrade ends any token that was stored for it.
 - Callers' requests aren't limited.
