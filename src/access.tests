@@ -32,6 +32,7 @@ fn set_up_crew(name: Str) -> Customer {
   for worker in [painter, spare] { _ = worker.check_in(shift) }
   _ = plant.apply(plant.propose(shift, weld).int_at("id"))
   _ = plant.take_off(shift, painter)
+  _ = plant.put_on_standby(shift, painter)
   _ = plant.propose(shift, weld)
 
   (supervisor, trainer, worker) = (plant.supervisor.client, plant.trainer.client, spare.client)
@@ -46,7 +47,8 @@ fn set_up_crew(name: Str) -> Customer {
       (
         [trainer],
         """
-          select shift_id, worker_id, status, moves + (station_id is not null)::int from attendance
+          select shift_id, worker_id, status, standby, moves + (station_id is not null)::int
+          from attendance
           """,
       ),
       ([admin(), trainer, worker], "select * from chain"),
@@ -63,7 +65,7 @@ test "each role changes and sees only what it should" {
   access_test.run(with_shift, set_up_crew, [:shared("/*")], read_rows: helpers.rows)
 }
 
-test "only a supervisor places people, takes them off, or proposes or applies a chain" {
+test "only a supervisor plans people, takes them off, or proposes or applies a chain" {
   with_plant(plant => {
     (weld, trim) = (plant.add_station("Weld"), plant.add_station("Trim"))
     expect plant.add_shift() == shift
@@ -75,6 +77,8 @@ test "only a supervisor places people, takes them off, or proposes or applies a 
       posing = Plant { ..plant, supervisor: Person { id: 0, client } }
       expect posing.place(shift, ana, trim).status() == 403
       expect posing.take_off(shift, ana).status() == 403
+      expect posing.put_on_standby(shift, ana).status() == 403
+      expect posing.take_off_standby(shift, ana).status() == 403
       expect posing.propose(shift, trim).status() == 403
       expect posing.apply(chain).status() == 403
     }
@@ -103,6 +107,8 @@ const writes: List<(Str, Str, Str, Str)> = [
   ("supervisor", "DELETE", "/shifts/1", "\{}"),
   ("supervisor", "PUT", "/shifts/1/workers/4/station", `{"station_id":1}`),
   ("supervisor", "DELETE", "/shifts/1/workers/4/station", "\{}"),
+  ("supervisor", "PUT", "/shifts/1/workers/4/standby", "\{}"),
+  ("supervisor", "DELETE", "/shifts/1/workers/4/standby", "\{}"),
   ("supervisor", "POST", "/shifts/1/chains", `{"station_id":1}`),
   ("supervisor", "POST", "/chains/1/apply", "\{}"),
   ("worker", "POST", "/shifts/1/workers/4/check-in", "\{}"),
@@ -137,7 +143,7 @@ test "a write is only saved if its token is still its account's by then" {
   })
 }
 
-type Secret = absence | check_in | qualification | placement
+type Secret = absence | check_in | qualification | placement | standby
 
 test "a worker can't tell anything about another's attendance or qualifications" {
   set_time_limit(5m)
@@ -157,6 +163,7 @@ test "a worker can't tell anything about another's attendance or qualifications"
         :check_in => ana.check_in(shift)
         :qualification => plant.qualify(ana, trim)
         :placement => plant.place(shift, ana, weld)
+        :standby => plant.put_on_standby(shift, ana)
       }
     })
 

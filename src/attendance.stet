@@ -11,22 +11,26 @@ pub data Attendance {
   worker_id: AccountId,
   status: Status = :expected,
   station_id: StationId? = none,
-  // Counts the times that they've changed station or been reported absent. A chain compares this
-  // and not the station, so that it also notices someone who left and came back.
+  // Counts the times that they've changed station, been reported absent or been taken off standby.
+  // A chain compares this and not the station, so that it also notices someone who left and came
+  // back.
   moves: Int = 0,
+  // They're planned as a spare.
+  standby: Bool = false,
 }
 
 pub Attendance is Json { writes_null = true }
 pub Attendance is Row
 
-// It's for the same worker and shift, and any change of station or new absence is counted. So once
-// someone has moved, their count never again equals the one that a chain saw.
+// It's for the same worker and shift, and any change of station, new absence or end of a standby is
+// counted. So once someone has moved, their count never again equals the one that a chain saw.
 pub spec fn follows(before: Attendance, after: Attendance) -> Bool {
   after.worker_id == before.worker_id
     and after.shift_id == before.shift_id
     and after.moves >= before.moves
     and if after.station_id != before.station_id
-        or (after.status is :absent and before.status is not :absent) {
+        or (after.status is :absent and before.status is not :absent)
+        or (before.standby and not after.standby) {
           after.moves > before.moves
         }
 }
@@ -34,22 +38,34 @@ pub spec fn follows(before: Attendance, after: Attendance) -> Bool {
 pub fn Attendance.checked_in(self) -> Attendance { Attendance { ..self, status: :present } }
 
 pub fn Attendance.moved_to(self, station: StationId?) -> Attendance {
-  claim result == Attendance { ..self, station_id: station, moves: result.moves }
+  claim result
+    == Attendance { ..self, station_id: station, moves: result.moves, standby: result.standby }
   claim (result.moves > @moves) == (station != @station_id)
+  claim result.standby == (@standby and station == @station_id)
 
   if station == @station_id { return self }
-  Attendance { ..self, station_id: station, moves: @moves + 1 }
+  Attendance { ..self, station_id: station, moves: @moves + 1, standby: false }
 }
 
 pub fn Attendance.reported_absent(self) -> Attendance {
   claim result.status is :absent
-  claim if @status is not :absent { result.station_id is none and result.moves > @moves }
+  claim if @status is not :absent {
+    result.station_id is none and not result.standby and result.moves > @moves
+  }
 
   if @status is :absent { return self }
-  Attendance { ..self, status: :absent, station_id: none, moves: @moves + 1 }
+  Attendance { ..self, status: :absent, station_id: none, moves: @moves + 1, standby: false }
 }
 
 // They don't get their station back, since it may have been filled.
 pub fn Attendance.expected_again(self) -> Attendance {
   if @status is :absent { Attendance { ..self, status: :expected } } else { self }
+}
+
+pub fn Attendance.taken_off_standby(self) -> Attendance {
+  claim result == Attendance { ..self, standby: false, moves: result.moves }
+  claim (result.moves > @moves) == @standby
+
+  if not @standby { return self }
+  Attendance { ..self, standby: false, moves: @moves + 1 }
 }

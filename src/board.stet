@@ -14,7 +14,7 @@ pub fn add_routes(edit router: access.Router) {
   router.query("GET /shifts/:id/risks", show_risks)
 }
 
-data Member { id: AccountId, name: Text, status: Status, station_id: StationId? }
+data Member { id: AccountId, name: Text, status: Status, station_id: StationId?, standby: Bool }
 Member is Row
 Member is Json { writes_null = true }
 
@@ -53,7 +53,7 @@ fn show_risks(office: Office, edit tx: Tx, id: ShiftId) -> RiskReport {
 
 fn members(edit tx: Tx, office: Office, shift: ShiftId) -> List<Member> {
   tx.all<Member>("""
-    select account.id, account.name, attendance.status, attendance.station_id
+    select account.id, account.name, attendance.status, attendance.station_id, attendance.standby
     from {access.attendances_for(office)} join {access.workers()} on account.id = attendance.worker_id
     where attendance.shift_id = {shift} order by account.id
     """)

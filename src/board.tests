@@ -21,7 +21,8 @@ test "the board and the risks follow an absence and its cover" {
     board = office.get("/shifts/{shift}")
     expect board.json_at("empty_station_ids") == "[{weld}]"
       and board.json_at("spare_ids") == "[{caro.id}]"
-    expect board.json_at("workers.0") == `{"id":4,"name":"Ana","status":"absent","station_id":null}`
+    expect board.json_at("workers.0")
+      == `{"id":4,"name":"Ana","status":"absent","station_id":null,"standby":false}`
     expect office.get("/shifts/{shift}/risks").json_at("key_workers")
       == `[{"id":5,"name":"Beto","station_ids":[1]},{"id":6,"name":"Caro","station_ids":[1]}]`
 

@@ -394,5 +394,18 @@ pub Migrations is db.Schema {
           execute function check_in_service()
         """,
     ),
+    db.step(
+      "add_attendance_standby",
+      """
+        alter table attendance add column standby boolean not null default false,
+          add constraint standby_is_free
+            check (not standby or (station_id is null and status <> 'absent'))
+        """,
+    ),
+    db_rules.on_update(
+      "leaving_standby_is_counted",
+      "attendance",
+      "new.standby or not old.standby or new.moves > old.moves",
+    ),
   ]
 }

@@ -45,6 +45,18 @@ test "the database refuses a placement that's unqualified, doubled or uncounted"
   })
 }
 
+test "the database refuses a standby for someone who's placed or absent, or its uncounted end" {
+  with_plant(plant => {
+    weld = plant.add_station("Weld")
+    _ = plant.put_on_standby(plant.add_shift(), plant.hire("Ana", [weld]))
+
+    expect not is_accepted("update attendance set station_id = {weld}, moves = 1")
+    expect not is_accepted("update attendance set status = 'absent', moves = 1")
+    expect not is_accepted("update attendance set standby = false")
+    expect is_accepted("update attendance set standby = false, moves = 1")
+  })
+}
+
 test "the database refuses to take a qualification from under a placed worker" {
   with_plant(plant => {
     (weld, trim) = (plant.add_station("Weld"), plant.add_station("Trim"))

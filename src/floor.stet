@@ -8,7 +8,7 @@ pub data Worker { attendance: Attendance, fitness: Fitness }
 // To decide on a move, it's enough to hold those who would move and whoever has the station.
 pub data Floor { workers: Map<AccountId, Worker> }
 
-pub type Refusal = absent | not_qualified | heavy_day_limit | station_filled | moved
+pub type Refusal = absent | not_qualified | heavy_day_limit | station_filled | moved | has_station
 
 pub fn Worker.station(self) -> StationId? { @attendance.station_id }
 
@@ -38,4 +38,14 @@ pub fn Floor.place(self, id: AccountId, station: StationId) -> Attendance {
   if @is_filled(station) { fail Refusal.station_filled }
   worker.check_fit_for(station)
   worker.attendance.moved_to(station)
+}
+
+// Plans someone as a spare, and returns their new attendance.
+pub fn put_on_standby(before: Attendance) -> Attendance {
+  claim succeeds == (before.status is not :absent and before.station_id is none)
+  claim if succeeds { result == Attendance { ..before, standby: true } }
+
+  if before.status is :absent { fail Refusal.absent }
+  if before.station_id is not none { fail Refusal.has_station }
+  Attendance { ..before, standby: true }
 }

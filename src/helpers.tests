@@ -132,6 +132,14 @@ pub fn Plant.take_off(self, shift: Int, worker: Person) -> Reply {
   @supervisor.client.delete("/shifts/{shift}/workers/{worker.id}/station")
 }
 
+pub fn Plant.put_on_standby(self, shift: Int, worker: Person) -> Reply {
+  @supervisor.client.put("/shifts/{shift}/workers/{worker.id}/standby", "")
+}
+
+pub fn Plant.take_off_standby(self, shift: Int, worker: Person) -> Reply {
+  @supervisor.client.delete("/shifts/{shift}/workers/{worker.id}/standby")
+}
+
 pub fn Person.station(self, shift: Int) -> Int? {
   @client.get("/shifts/{shift}/workers/{@id}").json_at("station_id").to_int()
 }

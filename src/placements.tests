@@ -116,3 +116,65 @@ test "a heavy day that was begun still counts after the worker is moved or goes 
     }
   })
 }
+
+test "a standby is begun and ended once, however often that's asked, and only its end is a move" {
+  with_plant(plant => {
+    (ana, shift) = (add_person("Ana"), plant.add_shift())
+    unplanned =
+      `{"shift_id":1,"worker_id":4,"status":"expected","station_id":null,"moves":0,"standby":false}`
+    expect plant.take_off_standby(shift, ana).body == unplanned
+    expect plant.board(shift).json_at("workers") == "[]"
+
+    for _ in 0..2 {
+      expect plant.put_on_standby(shift, ana).body == unplanned.replace("false", "true")
+    }
+
+    expect plant.board(shift).json_at("workers.0.standby") == "true"
+    for _ in 0..2 {
+      expect plant.take_off_standby(shift, ana).body == unplanned.replace(":0", ":1")
+    }
+
+    expect plant.board(shift).json_at("workers.0.standby") == "false"
+
+    expect plant.put_on_standby(shift, plant.trainer).status() == 404
+    wait(2h)
+    expect plant.put_on_standby(shift, ana).status() == 200
+    wait(8h)
+    expect refusal(plant.put_on_standby(shift, ana)) == "shift_over"
+    expect refusal(plant.take_off_standby(shift, ana)) == "shift_over"
+  })
+}
+
+test "a station or an absence ends a standby for good, and a check-in doesn't" {
+  with_plant(plant => {
+    (weld, shift) = (plant.add_station("Weld"), plant.add_shift())
+    ana = plant.hire("Ana", [weld])
+    _ = plant.put_on_standby(shift, ana)
+    expect plant.board(shift).json_at("spare_ids") == "[]"
+    expect ana.check_in(shift).json_at("standby") == "true"
+    expect plant.board(shift).json_at("spare_ids") == "[{ana.id}]"
+    expect plant.take_off(shift, ana).json_at("standby") == "true"
+
+    expect plant.place(shift, ana, weld).json_at("standby") == "false"
+    expect refusal(plant.put_on_standby(shift, ana)) == "has_station"
+    expect plant.take_off(shift, ana).json_at("standby") == "false"
+
+    expect plant.put_on_standby(shift, ana).text_at("status") == "present"
+    expect ana.call_in_sick(shift).json_at("standby") == "false"
+    expect refusal(plant.put_on_standby(shift, ana)) == "absent"
+    expect ana.withdraw_absence(shift).json_at("standby") == "false"
+  })
+}
+
+test "someone who's placed and put on standby at once ends up at the station, and off standby" {
+  with_plant(plant => {
+    (weld, shift) = (plant.add_station("Weld"), plant.add_shift())
+    ana = plant.hire("Ana", [weld])
+    replies = simulate(only: [], () => tasks.map_index(2, i => {
+      refusal(if i == 0 { plant.place(shift, ana, weld) } else { plant.put_on_standby(shift, ana) })
+    }))
+
+    expect replies == ["200", "200"] or replies == ["200", "has_station"]
+    expect ana.station(shift) == weld and plant.board(shift).json_at("workers.0.standby") == "false"
+  })
+}

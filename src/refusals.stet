@@ -5,6 +5,7 @@ import ./floor { Refusal }
 pub fn to_error(refusal: Refusal) -> error.Error {
   match refusal {
     :absent => error.conflict("the worker has been reported absent", code: "absent")
+    :has_station => error.conflict("the worker has a station on that shift", code: "has_station")
     :not_qualified => error.conflict(
       "the worker has no qualification for that station that lasts the shift",
       code: "not_qualified",

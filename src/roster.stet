@@ -160,10 +160,12 @@ fn write(
   }
 
   tx.execute("""
-    insert into {permit.rows()} (shift_id, worker_id, status, station_id, moves)
-    values ({after.shift_id}, {after.worker_id}, {after.status}, {after.station_id}, {after.moves})
+    insert into {permit.rows()} (shift_id, worker_id, status, station_id, moves, standby)
+    values ({after.shift_id}, {after.worker_id}, {after.status}, {after.station_id}, {after.moves},
+      {after.standby})
     on conflict (shift_id, worker_id) do update set
-      status = excluded.status, station_id = excluded.station_id, moves = excluded.moves
+      status = excluded.status, station_id = excluded.station_id, moves = excluded.moves,
+      standby = excluded.standby
     """)
   after
 }

@@ -13,6 +13,7 @@ ids = itertools.count(100)
 
 # Each is a write for the worker {0}. Shifts 1 and 2 are on consecutive days, and aren't over.
 CHECK_IN = "update attendance set status = 'present' where worker_id = {0} and shift_id = 1"
+STANDBY = "update attendance set standby = true where worker_id = {0} and shift_id = 1"
 MOVE = "update attendance set station_id = {0}, moves = 1 where worker_id = {0} and shift_id = 1"
 PLAN = "insert into attendance values (2, {0}, 'expected', {0}, 1)"
 STINT = "insert into stint values (1, {0}, {0})"
@@ -89,7 +90,7 @@ def overlap(levels, writes, is_first_done_early):
 
 def different_workers_never_hold_each_other_up():
     # Serializable is left out, since there Postgres also sees conflicts within a small table.
-    kinds = [CHECK_IN, MOVE, PLAN, STINT, NEXT_STINT, REVOKE, SHORTEN, RETIRE]
+    kinds = [CHECK_IN, STANDBY, MOVE, PLAN, STINT, NEXT_STINT, REVOKE, SHORTEN, RETIRE]
     for pair, level in itertools.product(itertools.product(kinds, kinds), LEVELS[:2]):
         writes = [write.format(add_worker()) for write in pair]
         outcome = overlap([level, level], writes, is_first_done_early=False)
