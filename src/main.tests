@@ -18,6 +18,8 @@ type Action =
   | revoke(Who, Spot)
   | place(When, Who, Spot)
   | take_off(When, Who)
+  | put_on_standby(When, Who)
+  | take_off_standby(When, Who)
   | check_in(When, Who)
   | call_in_sick(When, Who)
   | withdraw_absence(When, Who)
@@ -69,6 +71,16 @@ fn Site.act(edit self, action: Action) {
     :take_off(when, who) => {
       slot = @slot(when)
       expect refusal(@plant.take_off(slot + 1, @workers[who])) == @model.take_off(slot, who)
+    }
+    :put_on_standby(when, who) => {
+      slot = @slot(when)
+      expect refusal(@plant.put_on_standby(slot + 1, @workers[who]))
+        == @model.put_on_standby(slot, who)
+    }
+    :take_off_standby(when, who) => {
+      slot = @slot(when)
+      expect refusal(@plant.take_off_standby(slot + 1, @workers[who]))
+        == @model.take_off_standby(slot, who)
     }
     :check_in(when, who) => {
       slot = @slot(when)
@@ -146,10 +158,13 @@ fn Site.compare_rows(self) {
     union all select concat_ws(' ', shift_id - 1, worker_id - {first}, status) from attendance
     union all select concat_ws(' ', shift_id - 1, worker_id - {first}, 'left', station_id - 1)
       from stint
+    union all select concat_ws(' ', shift_id - 1, worker_id - {first}, 'standby')
+      from attendance where standby
     """)
   expected = @model.at.map((key, spot) => "{key.0} {key.1} at {spot}")
     + @model.status.map((key, status) => "{key.0} {key.1} {status.name}")
     + @model.worked.map(job => "{job.0} {job.1} left {job.2}")
+    + @model.standby.map(key => "{key.0} {key.1} standby")
   expect saved.filter_map(row => row[0]).sorted() == expected.sorted()
 }
 
@@ -169,11 +184,12 @@ fn Site.compare_board(self, slot: Slot) {
   for who, worker in @workers {
     status = @model.status.get((slot, who)) else continue
     station = @model.at.get((slot, who)).map(spot => spot + 1)
-    members.push("{worker.id} Worker {who} {status.name} {json.encode(station)}")
+    standby = @model.standby.has((slot, who))
+    members.push("{worker.id} Worker {who} {status.name} {json.encode(station)} {standby}")
     if status is :present and station is none { spares.push(worker.id) }
   }
 
-  expect read_list(board, "workers", ["id", "name", "status", "station_id"]) == members
+  expect read_list(board, "workers", ["id", "name", "status", "station_id", "standby"]) == members
   expect board.json_at("spare_ids") == json.encode(spares)
   expect board.json_at("empty_station_ids") == ids(@model.empty_spots(slot))
 }
@@ -233,7 +249,7 @@ fn likely_action(edit rng: Rng, model: Model) -> Action {
   (who, spot) = (rng.below(people), rng.below(limits.size))
   when: When = if rng.below(4) == 0 { :shift(rng.below(starts.size)) } else { :current }
   vacancy = rng.choice(model.empty_spots(model.current())) else spot
-  match rng.below(114) {
+  match rng.below(127) {
     0..=9 => :qualify(who, spot, 2)
     10..=13 => :qualify(who, spot, rng.below(2))
     14..=17 => :revoke(who, spot)
@@ -247,6 +263,8 @@ fn likely_action(edit rng: Rng, model: Model) -> Action {
     95..=97 => :end_shift(when, rng.below(10))
     98..=101 => :set_retired(vacancy, true)
     102..=108 => :set_retired(rng.choice(model.retired.keys()) else spot, false)
+    109..=117 => :put_on_standby(when, who)
+    118..=121 => :take_off_standby(when, who)
     else => :pass(1 + rng.below(4))
   }
 }
@@ -259,7 +277,7 @@ test "the server agrees with the model from the first shift to the last" {
     for action in opening() { site.act(action) }
     for start in starts {
       site.wait_until(max(start - 2, site.model.hour))
-      for _ in 0..34 { site.act(likely_action(edit rng, site.model)) }
+      for _ in 0..38 { site.act(likely_action(edit rng, site.model)) }
       site.compare_reports(rng.below(starts.size))
     }
   })

@@ -37,6 +37,7 @@ pub data Model {
   through: Map<(Who, Spot), Day> = Map(),
   status: Map<(Slot, Who), Status> = Map(),
   at: Map<(Slot, Who), Spot> = Map(),
+  standby: Set<(Slot, Who)> = Set(),
   worked: Set<(Slot, Who, Spot)> = Set(),  // The stations that were left during a shift.
   proposals: List<Proposal> = [],
 }
@@ -67,6 +68,7 @@ pub fn Model.cancel(edit self, slot: Slot) -> Text {
   @canceled.add(slot)
   @status.retain((key, _) => key.0 != slot)
   @at.retain((key, _) => key.0 != slot)
+  @standby.retain(key => key.0 != slot)
   "204"
 }
 
@@ -137,7 +139,10 @@ fn Model.move(edit self, slot: Slot, who: Who, to: Spot?) {
     @worked.add((slot, who, left))
   }
 
-  if to is some(spot) { @at[(slot, who)] = spot }
+  if to is some(spot) {
+    @at[(slot, who)] = spot
+    _ = @standby.swap_remove((slot, who))
+  }
 }
 
 pub fn Model.place(edit self, slot: Slot, who: Who, spot: Spot) -> Text {
@@ -190,12 +195,29 @@ pub fn Model.call_in_sick(edit self, slot: Slot, who: Who) -> Text {
   @move(slot, who, none)
   @spoil_proposals(slot, who)
   @status[(slot, who)] = :absent
+  _ = @standby.swap_remove((slot, who))
   "200"
 }
 
 pub fn Model.withdraw_absence(edit self, slot: Slot, who: Who) -> Text {
   if @why_closed(slot) is some(why) { return why }
   if @status.get((slot, who)) != :present { @status[(slot, who)] = :expected }
+  "200"
+}
+
+pub fn Model.put_on_standby(edit self, slot: Slot, who: Who) -> Text {
+  if @why_closed(slot) is some(why) { return why }
+  if @status.get((slot, who)) == :absent { return "absent" }
+  if @at.has((slot, who)) { return "has_station" }
+  _ = @status.get_or_insert((slot, who), :expected)
+  @standby.add((slot, who))
+  "200"
+}
+
+pub fn Model.take_off_standby(edit self, slot: Slot, who: Who) -> Text {
+  if @why_closed(slot) is some(why) { return why }
+  if @standby.has((slot, who)) { @spoil_proposals(slot, who) }
+  _ = @standby.swap_remove((slot, who))
   "200"
 }
 
