@@ -2,6 +2,7 @@
 import json { Json }
 import sql { Row }
 import server/db { Tx }
+import server/http
 import server/verbs { Verbs }
 import ./access { AccountId, Office, ShiftId, StationId }
 import ./attendance { Status }
@@ -37,9 +38,12 @@ fn show_board(office: Office, edit tx: Tx, id: ShiftId) -> Board {
 data KeyWorker { id: AccountId, name: Text, station_ids: List<StationId> }
 data RiskReport is Json { key_workers: List<KeyWorker>, uncovered_station_ids: List<StationId> }
 
-fn show_risks(office: Office, edit tx: Tx, id: ShiftId) -> RiskReport {
-  shift = shifts.find_open(edit tx, id).shift
-  found = risks.assess(roster.load_floor(edit tx, shift), station_ids(edit tx))
+data Outlook is http.Query { ahead: Bool = false }
+
+fn show_risks(office: Office, edit tx: Tx, id: ShiftId, outlook: Outlook) -> RiskReport {
+  open = shifts.find_open(edit tx, id)
+  if outlook.ahead { open.check_not_started() }
+  found = risks.assess(roster.load_floor(edit tx, open.shift, outlook.ahead), station_ids(edit tx))
   key_workers = members(edit tx, office, id).filter_map(member => {
     KeyWorker {
       id: member.id,

@@ -1,5 +1,5 @@
-import server/scenarios
-import ./helpers { with_plant }
+import server/scenarios { Reply, wait }
+import ./helpers { read_list, refusal, the_plan, with_crew, with_plant }
 
 with scenarios
 
@@ -34,6 +34,39 @@ test "the board and the risks follow an absence and its cover" {
 
     _ = caro.call_in_sick(shift)
     expect office.get("/shifts/{shift}/risks").json_at("uncovered_station_ids") == "[{paint}]"
+  })
+}
+
+fn key_workers(risks: Reply) -> List<Text> {
+  read_list(risks, "key_workers", ["name", "station_ids"])
+}
+
+test "the risks ahead count on the plan, and the others only on those who have checked in" {
+  with_crew((plant, crew) => {
+    tomorrow = plant.add_planned_shift(crew, day: 2)
+    expect plant.lineup(tomorrow) == the_plan
+    expect plant.board(tomorrow).json_at("spare_ids") == "[]"
+    expect key_workers(plant.risks(tomorrow)) == ["Ana [1]", "Beto [2]", "Dani [3]"]
+    expect key_workers(plant.risks_ahead(tomorrow)) == ["Dani [3]"]
+
+    _ = crew.ana.call_in_sick(tomorrow)
+    expect plant.risks(tomorrow).json_at("uncovered_station_ids") == "[1]"
+    expect key_workers(plant.risks_ahead(tomorrow)) == ["Beto [1]", "Caro [1]", "Dani [3]"]
+    expect plant.risks_ahead(tomorrow).json_at("uncovered_station_ids") == "[]"
+  })
+}
+
+test "the risks can be seen ahead until the shift starts" {
+  with_crew((plant, crew) => {
+    shift = plant.add_planned_shift(crew, day: 1)
+    (office, path) = (plant.trainer.client, "/shifts/{shift}/risks")
+    expect office.get("{path}?ahead=true").status() == 200
+    expect office.get("{path}?ahead=soon").status() == 400
+    wait(1h)
+    expect refusal(plant.risks_ahead(shift)) == "shift_started"
+    expect office.get("{path}?ahead=false").body == plant.risks(shift).body
+    wait(8h)
+    expect refusal(plant.risks_ahead(shift)) == "shift_over"
   })
 }
 

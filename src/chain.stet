@@ -27,19 +27,31 @@ pub spec fn moves_each_once(moves: [Move]) -> Bool {
   }
 }
 
-pub spec fn can_take(worker: Worker, station: StationId) -> Bool {
-  worker.attendance.status is :present and worker.fitness.allowed.has(station)
+// They've checked in, or the floor is looked at ahead and they're in its plan.
+pub spec fn is_available(floor: Floor, worker: Worker) -> Bool {
+  is_planned = worker.attendance.station_id is not none or worker.attendance.standby
+  worker.attendance.status is :present or (floor.ahead and is_planned)
+}
+
+pub spec fn can_take(floor: Floor, worker: Worker, station: StationId) -> Bool {
+  is_available(floor, worker) and worker.fitness.allowed.has(station)
 }
 
 pub spec fn is_possible(floor: Floor, move: Move) -> Bool {
   floor.workers.get(move.worker) is some(worker)
-    and can_take(worker, move.to)
+    and can_take(floor, worker, move.to)
     and worker.attendance.station_id == move.from
     and worker.attendance.moves == move.moves_seen
 }
 
 pub spec fn is_chain(floor: Floor, station: StationId, moves: [Move]) -> Bool {
   is_linked(station, moves) and every move in moves { is_possible(floor, move) }
+}
+
+pub spec fn have_checked_in(floor: Floor, moves: [Move]) -> Bool {
+  every move in moves {
+    floor.workers.get(move.worker) is some(worker) and worker.attendance.status is :present
+  }
 }
 
 pub spec fn is_staffed(floor: Floor, station: StationId) -> Bool {
@@ -58,7 +70,7 @@ spec fn has_one_at_each_station(floor: Floor) -> Bool {
 
 spec fn is_done(floor: Floor, move: Move) -> Bool {
   floor.workers.get(move.worker) is some(worker)
-    and worker.attendance.status is :present
+    and is_available(floor, worker)
     and worker.attendance.station_id == move.to
 }
 
@@ -116,13 +128,13 @@ pub fn apply(floor: Floor, station: StationId, moves: [Move]) -> Floor {
     }
   }
 
-  // Whoever ends up at another station is checked in and allowed there, and their move is counted.
+  // Whoever ends up at another station is available and allowed there, and their move is counted.
   claim if succeeds {
     every id, after in result.workers {
       floor.workers.get(id) is some(before)
         and (after.attendance == before.attendance
           or (after.attendance.station_id is some(to)
-            and can_take(before, to)
+            and can_take(floor, before, to)
             and after.attendance.moves > before.attendance.moves))
     }
   }
@@ -183,7 +195,7 @@ fn check(floor: Floor, station: StationId, moves: [Move]) {
 
 fn is_where_seen(floor: Floor, move: Move) -> Bool {
   worker = floor.workers.get(move.worker) else return false
-  worker.attendance.status is :present
+  floor.counts_on(worker)
     and worker.station() == move.from
     and worker.attendance.moves == move.moves_seen
 }

@@ -34,7 +34,10 @@ data Found { shift: ShiftId, station: StationId, moves: List<Move> }
 fn find_chain(_: Supervisor, take _key: http.CallKey, id: ShiftId, vacancy: Vacancy) -> Found {
   (station, everyone) = db.snapshot(tx => {
     shift = shifts.find_open(edit tx, id).shift
-    (stations.find_in_service(edit tx, vacancy.station_id), roster.load_floor(edit tx, shift))
+    (
+      stations.find_in_service(edit tx, vacancy.station_id),
+      roster.load_floor(edit tx, shift, ahead: false),
+    )
   })
 
   if everyone.is_filled(station) { fail refusals.to_error(:station_filled) }

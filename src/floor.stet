@@ -6,7 +6,11 @@ import ./fitness { Fitness }
 pub data Worker { attendance: Attendance, fitness: Fitness }
 
 // To decide on a move, it's enough to hold those who would move and whoever has the station.
-pub data Floor { workers: Map<AccountId, Worker> }
+pub data Floor {
+  workers: Map<AccountId, Worker>,
+  // Whoever has a station or is on standby counts as though they had checked in.
+  ahead: Bool = false,
+}
 
 pub type Refusal = absent | not_qualified | heavy_day_limit | station_filled | moved | has_station
 
@@ -17,6 +21,12 @@ pub fn Worker.check_fit_for(self, station: StationId) {
 
   if @fitness.allowed.has(station) { return }
   fail if @fitness.qualified.has(station) { Refusal.heavy_day_limit } else { Refusal.not_qualified }
+}
+
+// Returns true if a chain may move this worker.
+pub fn Floor.counts_on(self, worker: Worker) -> Bool {
+  worker.attendance.status is :present
+    or (@ahead and (worker.station() is not none or worker.attendance.standby))
 }
 
 pub fn Floor.is_filled(self, station: StationId) -> Bool {

@@ -104,6 +104,10 @@ pub fn Plant.board(self, shift: Int) -> Reply { @supervisor.client.get("/shifts/
 
 pub fn Plant.risks(self, shift: Int) -> Reply { @supervisor.client.get("/shifts/{shift}/risks") }
 
+pub fn Plant.risks_ahead(self, shift: Int) -> Reply {
+  @supervisor.client.get("/shifts/{shift}/risks?ahead=true")
+}
+
 pub fn Person.check_in(self, shift: Int) -> Reply {
   @client.post("/shifts/{shift}/workers/{@id}/check-in", "")
 }
@@ -154,3 +158,65 @@ pub fn Plant.propose(self, shift: Int, station: Int) -> Reply {
 pub fn Plant.apply(self, chain: Int) -> Reply {
   @supervisor.client.post("/chains/{chain}/apply", "")
 }
+
+// Returns a line for each of the list's objects, with these fields' values.
+pub fn read_list(reply: Reply, list: Str, fields: [Str]) -> List<Text> {
+  List.filled_by(reply.int_at("{list}.size"), i => {
+    fields.map(field => reply.json_at("{list}.{i}.{field}").replace("\"", "")).join(" ")
+  })
+}
+
+// ## A crew to plan with
+
+// The ids of the crew's stations, if they're the plant's first. Weld's limit is 3.
+pub const weld = 1
+pub const paint = 2
+pub const trim = 3
+
+// Ana and Beto can both weld and paint, Caro can only paint, and Dani can only trim.
+pub data Crew { ana: Person, beto: Person, caro: Person, dani: Person }
+
+pub fn with_crew(scene: fn(Plant, Crew)) {
+  with_plant(plant => {
+    expect plant.add_station("Weld", 3) == weld
+    expect plant.add_station("Paint") == paint
+    expect plant.add_station("Trim") == trim
+    scene(plant, Crew {
+      ana: plant.hire("Ana", [weld, paint]),
+      beto: plant.hire("Beto", [weld, paint]),
+      caro: plant.hire("Caro", [paint]),
+      dani: plant.hire("Dani", [trim]),
+    })
+  })
+}
+
+// Adds a shift that has Ana at Weld, Beto at Paint, Dani at Trim and Caro on standby.
+pub fn Plant.add_planned_shift(self, crew: Crew, day: Int) -> Int {
+  shift = @add_shift(day)
+  expect @place(shift, crew.ana, weld).status() == 200
+  expect @place(shift, crew.beto, paint).status() == 200
+  expect @place(shift, crew.dani, trim).status() == 200
+  expect @put_on_standby(shift, crew.caro).status() == 200
+  shift
+}
+
+// Returns a line for each worker on the board, such as "Ana expected at Weld".
+pub fn Plant.lineup(self, shift: Int) -> List<Text> {
+  board = @board(shift)
+  List.filled_by(board.int_at("workers.size"), i => {
+    var line = board.text_at("workers.{i}.name") + " " + board.text_at("workers.{i}.status")
+    if board.json_at("workers.{i}.station_id").to_int() is some(station) {
+      line.add(" at {["Weld", "Paint", "Trim"][station - 1]}")
+    }
+
+    if board.json_at("workers.{i}.standby") == "true" { line.add(" on standby") }
+    line
+  })
+}
+
+pub const the_plan: List<Text> = [
+  "Ana expected at Weld",
+  "Beto expected at Paint",
+  "Caro expected on standby",
+  "Dani expected at Trim",
+]

@@ -25,7 +25,7 @@ import ./shifts
 import ./stations
 
 // A whole shift is only loaded in a snapshot. A change would load it again at every conflict.
-claim before roster.load_floor(_, _) inside db.snapshot { true }
+claim before roster.load_floor(_, _, _) inside db.snapshot { true }
 
 fn add_routes(edit router: access.Router) {
   accounts.add_routes(edit router)

@@ -2,7 +2,7 @@
 import json
 import random { Rng }
 import server/scenarios { Reply, wait }
-import ./helpers { Person, Plant, add_person, at_hour, refusal, with_plant }
+import ./helpers { Person, Plant, add_person, at_hour, read_list, refusal, with_plant }
 import ./model { Day, Model, Slot, Spot, Who, limits, people, starts }
 
 with scenarios
@@ -207,13 +207,6 @@ fn Site.compare_risks(self, slot: Slot) {
 
   expect read_list(risks, "key_workers", ["id", "name", "station_ids"]) == key_workers
   expect risks.json_at("uncovered_station_ids") == ids(@model.uncovered(slot))
-}
-
-// Returns a line for each of the list's objects, with these fields' values.
-fn read_list(reply: Reply, list: Str, fields: [Str]) -> List<Text> {
-  List.filled_by(reply.int_at("{list}.size"), i => {
-    fields.map(field => reply.json_at("{list}.{i}.{field}").replace("\"", "")).join(" ")
-  })
 }
 
 // This leaves a vacancy on the current shift, and a proposal of three moves for it.

@@ -108,7 +108,7 @@ fn Layout.graph_of(self, floor: Floor) -> Graph {
   for at, station in @stations { nodes[station] = @station_node(at) }
   for at, id in @workers {
     worker = floor.workers[id]
-    if worker.attendance.status is not :present { continue }
+    if not floor.counts_on(worker) { continue }
     edges.push((if worker.station() is some(station) { nodes[station] } else { root }, 1 + at))
     for station in worker.fitness.allowed { edges.push((1 + at, nodes[station])) }
   }

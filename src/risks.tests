@@ -1,4 +1,4 @@
-import ./small_floors { Sketch, fewest_moves, floor_of, station_count }
+import ./small_floors { Sketch, fewest_moves, floor_of, once_checked_in, station_count }
 
 fn all_stations() -> List<StationId> { List.filled_by(station_count, spot => StationId(spot)) }
 
@@ -27,6 +27,13 @@ test "the risks are those found by sending each person home in turn" (sketches: 
     expect (risks.at_stake.get(id) else []).sorted() == lost
     expect risks.at_stake.has(id) == not lost.is_empty()
   }
+}
+
+test "the risks ahead are those once everyone who's planned has checked in" (
+  sketches: List<Sketch>,
+) {
+  floor = floor_of(sketches, ahead: true)
+  expect assess(floor, all_stations()) == assess(once_checked_in(floor), all_stations())
 }
 
 fn without_chain(floor: Floor) -> List<StationId> {

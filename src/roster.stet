@@ -29,11 +29,11 @@ pub fn is_in_use(edit tx: Tx, station: StationId) -> Bool {
 }
 
 // Loads everyone who has an attendance, in the order that breaks a tie between chains.
-pub fn load_floor(edit tx: Tx, shift: Shift) -> Floor {
+pub fn load_floor(edit tx: Tx, shift: Shift, ahead: Bool) -> Floor {
   stored = tx.all<Attendance>(
     "select * from {access.attendances()} where shift_id = {shift.id} order by worker_id"
   )
-  assess_all(edit tx, shift, stored)
+  Floor { ..assess_all(edit tx, shift, stored), ahead }
 }
 
 // Loads the part of the floor that a move depends on: the movers, and whoever is at `station`.

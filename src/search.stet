@@ -1,6 +1,8 @@
 // Finds the shortest chain for every station at once, by a breadth-first search from the spares.
 import ./access { AccountId, StationId }
-import ./chain { Move, can_take, is_chain, is_possible, moves_each_once }
+import ./chain {
+  Move, can_take, have_checked_in, is_available, is_chain, is_possible, moves_each_once,
+}
 import ./floor { Floor, Worker }
 
 // The first mover of a station's shortest chain, and the number of moves in it.
@@ -18,7 +20,7 @@ spec fn is_sound(floor: Floor, covers: Covers) -> Bool {
   every station, cover in covers {
     cover.length >= 1
       and floor.workers.get(cover.worker) is some(worker)
-      and can_take(worker, station)
+      and can_take(floor, worker, station)
       and moves_to_free(covers, worker) is some(rest)
       and rest + 1 == cover.length
   }
@@ -33,7 +35,7 @@ spec fn is_no_shortcut(covers: Covers, worker: Worker, rest: Int) -> Bool {
 
 spec fn is_complete(floor: Floor, covers: Covers) -> Bool {
   every _, worker in floor.workers {
-    if worker.attendance.status is :present and moves_to_free(covers, worker) is some(rest) {
+    if is_available(floor, worker) and moves_to_free(covers, worker) is some(rest) {
       is_no_shortcut(covers, worker, rest)
     }
   }
@@ -47,7 +49,7 @@ fn find_covers(floor: Floor) -> Covers {
     invariant round >= 0, is_sound(floor, covers)
     invariant every _, cover in covers { cover.length <= round }
     invariant every _, worker in floor.workers {
-      if worker.attendance.status is :present
+      if is_available(floor, worker)
           and moves_to_free(covers, worker) is some(rest)
           and rest < round {
         is_no_shortcut(covers, worker, rest)
@@ -80,21 +82,19 @@ fn newly_covered(floor: Floor, covers: Covers, round: Int) -> Map<StationId, Acc
   claim every station, id in result {
     not covers.has(station)
       and floor.workers.get(id) is some(worker)
-      and can_take(worker, station)
+      and can_take(floor, worker, station)
       and moves_to_free(covers, worker) == round
   }
 
   claim every _, worker in floor.workers {
-    if worker.attendance.status is :present and moves_to_free(covers, worker) == round {
+    if is_available(floor, worker) and moves_to_free(covers, worker) == round {
       every station in worker.fitness.allowed { covers.has(station) or result.has(station) }
     }
   }
 
   var found = Map<StationId, AccountId>()
   for id, worker in floor.workers {
-    if worker.attendance.status is not :present or moves_to_free(covers, worker) != round {
-      continue
-    }
+    if not floor.counts_on(worker) or moves_to_free(covers, worker) != round { continue }
 
     for station in worker.fitness.allowed {
       if not covers.has(station) and not found.has(station) { found[station] = id }
@@ -119,6 +119,9 @@ pub fn shortest_chain(floor: Floor, station: StationId) -> List<Move>? {
   claim every other: [Move] {
     if is_chain(floor, station, other) { result is some(moves) and moves.size <= other.size }
   }
+
+  // Unless it looks ahead, it moves nobody who hasn't checked in.
+  claim if result is some(moves) and not floor.ahead { have_checked_in(floor, moves) }
 
   covers = find_covers(floor)
   prove every other: [Move] {

@@ -1,4 +1,4 @@
-import ./small_floors { Sketch, fewest_moves, floor_of, station_count }
+import ./small_floors { Sketch, fewest_moves, floor_of, once_checked_in, station_count }
 
 fn movers(sketches: [Sketch]) -> List<Int>? {
   shortest_chain(floor_of(sketches), StationId(0))
@@ -30,6 +30,16 @@ test "the search agrees with trying every order" (sketches: List<Sketch>) {
   for spot in 0..station_count {
     station = StationId(spot)
     expect shortest_chain(floor, station)?.size == fewest_moves(floor, station)
+  }
+}
+
+test "the chain ahead is the one once everyone who's planned has checked in" (
+  sketches: List<Sketch>,
+) {
+  floor = floor_of(sketches, ahead: true)
+  for spot in 0..station_count {
+    station = StationId(spot)
+    expect shortest_chain(floor, station) == shortest_chain(once_checked_in(floor), station)
   }
 }
 

@@ -40,6 +40,16 @@ pub type OpenShift { pub readonly shift: Shift, pub readonly now: Moment }
 
 pub fn OpenShift.has_started(self) -> Bool { @shift.starts_at <= @now }
 
+pub fn OpenShift.check_not_started(self) {
+  claim succeeds == (@now < @shift.starts_at)
+
+  if @has_started() { fail shift_started() }
+}
+
+fn shift_started() -> error.Error {
+  error.conflict("the shift has started", code: "shift_started")
+}
+
 pub fn find_open(edit tx: Tx, id: ShiftId) -> OpenShift {
   (shift, moment) = (find(edit tx, id), now(edit tx))
   if shift.ends_at <= moment { fail error.conflict("the shift is over", code: "shift_over") }
@@ -111,9 +121,6 @@ fn list_shifts(_: User, paging: owned.Wanted<500>) -> Page<Shift> {
 }
 
 fn cancel_shift(supervisor: Supervisor, edit tx: Tx, id: ShiftId) {
-  if find(edit tx, id).starts_at <= now(edit tx) {
-    fail error.conflict("the shift has started", code: "shift_started")
-  }
-
+  if find(edit tx, id).starts_at <= now(edit tx) { fail shift_started() }
   tx.must_change("delete from {access.edit_shifts(supervisor)} where id = {id}")
 }

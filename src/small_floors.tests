@@ -7,11 +7,11 @@ import ./floor { Floor, Worker }
 pub const station_count = 5
 pub type Spot = Int where 0 <= it < station_count
 
-pub data Sketch { at: Spot?, skills: List<Spot>, status: Status = :present }
+pub data Sketch { at: Spot?, skills: List<Spot>, status: Status = :present, standby: Bool = false }
 
 // Each worker's id is their position. One who can't be at their station is left without.
-pub fn floor_of(sketches: [Sketch]) -> Floor {
-  var floor = Floor { workers: Map() }
+pub fn floor_of(sketches: [Sketch], ahead: Bool = false) -> Floor {
+  var floor = Floor { workers: Map(), ahead }
   for i, sketch in sketches {
     var attendance = Attendance {
       shift_id: ShiftId(1),
@@ -25,6 +25,8 @@ pub fn floor_of(sketches: [Sketch]) -> Floor {
       attendance.station_id = StationId(spot)
     }
 
+    attendance.standby =
+      sketch.standby and sketch.status is not :absent and attendance.station_id is none
     skills = Set.of(sketch.skills.map(spot => StationId(spot)))
     floor.workers[AccountId(i)] = Worker {
       attendance,
@@ -33,6 +35,19 @@ pub fn floor_of(sketches: [Sketch]) -> Floor {
   }
 
   floor
+}
+
+// Returns the floor as it would be if everyone in its plan had checked in.
+pub fn once_checked_in(floor: Floor) -> Floor {
+  var later = Floor { workers: Map() }
+  for id, worker in floor.workers {
+    later.workers[id] = worker
+    if worker.attendance.station_id is not none or worker.attendance.standby {
+      later.workers[id].attendance.status = :present
+    }
+  }
+
+  later
 }
 
 // Tries every order of people apart from those in `used`, and returns the fewest moves that work.
