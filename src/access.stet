@@ -201,6 +201,10 @@ pub fn attendances() -> sql.Rows<Attendances> { Attendances.rows().read_only() }
 
 pub fn attendances_for(_: Office) -> sql.Rows<Attendances> { attendances() }
 
+pub fn check_ins(_: Supervisor) -> sql.Rows<Attendances> {
+  attendances().where("status = 'present'")
+}
+
 // The attendances that a caller may change. Only roster can get at them (package.stet), so no route
 // can go round its rules.
 pub type Permit { writable: sql.Writable<Attendances, sql.Everyone> }
@@ -232,7 +236,7 @@ pub type ChainId = Id<Chains>
 
 Chains is tables.Shared {
   name = "chain"
-  fixed = ["shift_id", "station_id"]
+  fixed = ["shift_id", "station_id", "ahead"]
 }
 
 pub Chains is row_ids.Table {

@@ -41,9 +41,8 @@ data RiskReport is Json { key_workers: List<KeyWorker>, uncovered_station_ids: L
 data Outlook is http.Query { ahead: Bool = false }
 
 fn show_risks(office: Office, edit tx: Tx, id: ShiftId, outlook: Outlook) -> RiskReport {
-  open = shifts.find_open(edit tx, id)
-  if outlook.ahead { open.check_not_started() }
-  found = risks.assess(roster.load_floor(edit tx, open.shift, outlook.ahead), station_ids(edit tx))
+  shift = shifts.find_to_cover(edit tx, id, outlook.ahead)
+  found = risks.assess(roster.load_floor(edit tx, shift, outlook.ahead), station_ids(edit tx))
   key_workers = members(edit tx, office, id).filter_map(member => {
     KeyWorker {
       id: member.id,

@@ -86,9 +86,12 @@ pub fn is_well_formed(station: StationId, moves: [Move]) -> Bool {
 
 // Returns the floor as it is after the moves. They may have been proposed some time ago, so each is
 // judged again.
-pub fn apply(floor: Floor, station: StationId, moves: [Move]) -> Floor {
+pub fn apply(floor: Floor, station: StationId, moves: [Move], has_started: Bool) -> Floor {
   require is_well_formed(station, moves)
-  claim succeeds == (is_chain(floor, station, moves) and not is_staffed(floor, station))
+  claim succeeds
+    == (is_chain(floor, station, moves)
+      and not is_staffed(floor, station)
+      and (not has_started or have_checked_in(floor, moves)))
 
   // It's refused if anyone in it has moved.
   claim every move in moves {
@@ -139,7 +142,24 @@ pub fn apply(floor: Floor, station: StationId, moves: [Move]) -> Floor {
     }
   }
 
+  // It checks nobody in. Once the shift has started, or without `ahead`, it changes nothing for
+  // anyone who hasn't checked in.
+  claim if succeeds {
+    every id, after in result.workers {
+      floor.workers.get(id) is some(before)
+        and after.attendance.status == before.attendance.status
+        and if before.attendance.status is not :present and (has_started or not floor.ahead) {
+          after.attendance == before.attendance
+        }
+    }
+  }
+
   check(floor, station, moves)
+  if has_started
+      and moves.any(move => floor.workers[move.worker].attendance.status is not :present) {
+    fail Refusal.not_checked_in
+  }
+
   var after = floor
   for at, move in moves {
     // The vacancy passes down the chain, and is gone once the spare has moved.

@@ -18,24 +18,35 @@ fn cover() -> List<Move> {
 }
 
 test "each worker moves over, and the same chain can't be applied again" {
-  after = apply(plant(), weld, cover())
+  after = apply(plant(), weld, cover(), has_started: true)
   expect after.workers[painter].station() == weld and after.workers[spare].station() == paint
-  expect apply(after, weld, cover()) fails Refusal.moved
+  expect apply(after, weld, cover(), has_started: true) fails Refusal.moved
 }
 
 test "someone who left and came back has still moved" {
   var floor = plant()
   floor.workers[painter].attendance =
     floor.workers[painter].attendance.moved_to(none).moved_to(paint)
-  expect apply(floor, weld, cover()) fails Refusal.moved
+  expect apply(floor, weld, cover(), has_started: true) fails Refusal.moved
 }
 
 test "a chain is judged by the limits and qualifications that hold when it's applied" {
   var floor = plant()
   floor.workers[spare].fitness.allowed = Set()
-  expect apply(floor, weld, cover()) fails Refusal.heavy_day_limit
+  expect apply(floor, weld, cover(), has_started: true) fails Refusal.heavy_day_limit
   floor.workers[spare].fitness.qualified = Set()
-  expect apply(floor, weld, cover()) fails Refusal.not_qualified
+  expect apply(floor, weld, cover(), has_started: true) fails Refusal.not_qualified
+}
+
+test "a chain ahead waits for check-ins once the shift has started, and that's its last refusal" {
+  var floor = Floor { ..plant(), ahead: true }
+  floor.workers[spare].attendance.status = :expected
+  expect apply(floor, weld, cover(), has_started: false) fails Refusal.moved
+  floor.workers[spare].attendance.standby = true
+  expect apply(floor, weld, cover(), has_started: false).workers[spare].station() == paint
+  expect apply(floor, weld, cover(), has_started: true) fails Refusal.not_checked_in
+  floor.workers[spare].fitness.allowed = Set()
+  expect apply(floor, weld, cover(), has_started: true) fails Refusal.heavy_day_limit
 }
 
 fn filled(floor: Floor) -> List<Int> {
@@ -46,9 +57,10 @@ test "a chain that's found fills its station and no other" (sketches: List<Sketc
   (floor, station) = (floor_of(sketches), StationId(spot))
   moves = search.shortest_chain(floor, station) else return
   if floor.is_filled(station) {
-    expect apply(floor, station, moves) fails Refusal.station_filled
+    expect apply(floor, station, moves, has_started: true) fails Refusal.station_filled
   } else {
-    expect filled(apply(floor, station, moves)) == (filled(floor) + [spot]).sorted()
+    expect filled(apply(floor, station, moves, has_started: true))
+      == (filled(floor) + [spot]).sorted()
   }
 }
 

@@ -21,38 +21,43 @@ pub fn add_routes(edit router: access.Router) {
   router.change("POST /chains/:id/apply", apply)
 }
 
-data Chain is Row { id: ChainId, shift_id: ShiftId, station_id: StationId, applied_at: Moment? }
+data Chain is Row {
+  id: ChainId,
+  shift_id: ShiftId,
+  station_id: StationId,
+  ahead: Bool,
+  applied_at: Moment?,
+}
 
 data MoveRow is Row { chain_id: ChainId, position: Int, move: Move }
 
-data Vacancy is Json { station_id: StationId }
+data Vacancy is Json { station_id: StationId, ahead: Bool = false }
 
-data Found { shift: ShiftId, station: StationId, moves: List<Move> }
+data Found { shift: ShiftId, station: StationId, ahead: Bool, moves: List<Move> }
 
 // This reads a snapshot, so it's only done once however often the save has to be tried. The shift
 // may have changed by then, but a chain is judged again when it's applied.
 fn find_chain(_: Supervisor, take _key: http.CallKey, id: ShiftId, vacancy: Vacancy) -> Found {
   (station, everyone) = db.snapshot(tx => {
-    shift = shifts.find_open(edit tx, id).shift
-    (
-      stations.find_in_service(edit tx, vacancy.station_id),
-      roster.load_floor(edit tx, shift, ahead: false),
-    )
+    shift = shifts.find_to_cover(edit tx, id, vacancy.ahead)
+    station = stations.find_in_service(edit tx, vacancy.station_id)
+    (station, roster.load_floor(edit tx, shift, vacancy.ahead))
   })
 
   if everyone.is_filled(station) { fail refusals.to_error(:station_filled) }
   moves = search.shortest_chain(everyone, station)
     else fail error.conflict("no chain of moves ends with a spare worker", code: "no_chain")
-  Found { shift: id, station, moves }
+  Found { shift: id, station, ahead: vacancy.ahead, moves }
 }
 
 fn propose(supervisor: Supervisor, edit tx: Tx, found: Found) -> Created<ChainView> {
-  // Since the search, the shift may have ended or been canceled, or the station been retired.
-  shift = shifts.find_open(edit tx, found.shift).shift
+  // Since the search, the shift may have started, ended or been canceled, or the station been
+  // retired.
+  shift = shifts.find_to_cover(edit tx, found.shift, found.ahead)
   station = stations.find_in_service(edit tx, found.station)
   proposed = row.required(tx.execute_one<Chain>("""
-    insert into {access.chains(supervisor)} (shift_id, station_id, proposed_by, proposed_at)
-    values ({shift.id}, {station}, {supervisor.id}, now()) returning *
+    insert into {access.chains(supervisor)} (shift_id, station_id, ahead, proposed_by, proposed_at)
+    values ({shift.id}, {station}, {found.ahead}, {supervisor.id}, now()) returning *
     """))
   rows = List.filled_by(found.moves.size, position => MoveRow {
     chain_id: proposed.id,
@@ -69,6 +74,11 @@ fn show(supervisor: Supervisor, edit tx: Tx, id: ChainId) -> ChainView {
 }
 
 fn apply(supervisor: Supervisor, edit tx: Tx, id: ChainId) -> ChainView {
+  // Once a shift has started, no chain moves anyone who hasn't checked in.
+  claim before roster.save_move(_, _, open, worker, _) {
+    open.now < open.shift.starts_at or worker.attendance.status is :present
+  }
+
   stored = error.found(tx.find<Chain>(access.chains(supervisor), id))
   if stored.applied_at is not none {
     fail error.conflict("the chain has been applied", code: "already_applied")
@@ -80,8 +90,8 @@ fn apply(supervisor: Supervisor, edit tx: Tx, id: ChainId) -> ChainView {
     "select * from {access.chain_moves(supervisor)} where chain_id = {id} order by position"
   )
   movers = moves.map(move => move.worker)
-  before = roster.load_move(edit tx, open.shift, movers, station)
-  after = chain.apply(before, station, moves) catch Refusal(refusal) {
+  before = roster.load_move(edit tx, open.shift, movers, station, stored.ahead)
+  after = chain.apply(before, station, moves, open.has_started()) catch Refusal(refusal) {
     fail refusals.to_error(refusal)
   }
 
@@ -104,6 +114,7 @@ data ChainView {
   id: ChainId,
   shift_id: ShiftId,
   station_id: StationId,
+  ahead: Bool,
   applied_at: Moment?,
   moves: List<MoveView>,
 }
@@ -117,6 +128,7 @@ data MoveView is Row {
   from_station: Text?,
   to_station_id: StationId,
   to_station: Text,
+  checked_in: Bool,
 }
 
 MoveView is Json { writes_null = true }
@@ -125,7 +137,11 @@ fn view(edit tx: Tx, supervisor: Supervisor, stored: Chain) -> ChainView {
   moves = tx.all<MoveView>("""
     select worker_id, account.name as worker, from_station_id, to_station_id,
       (select name from {access.stations()} where station.id = chain_move.from_station_id) as from_station,
-      station.name as to_station
+      station.name as to_station,
+      exists (
+        select 1 from {access.check_ins(supervisor)}
+        where attendance.shift_id = {stored.shift_id} and attendance.worker_id = chain_move.worker_id
+      ) as checked_in
     from {access.chain_moves(supervisor)}
       join {access.workers()} on account.id = chain_move.worker_id
       join {access.stations()} on station.id = chain_move.to_station_id
@@ -135,6 +151,7 @@ fn view(edit tx: Tx, supervisor: Supervisor, stored: Chain) -> ChainView {
     id: stored.id,
     shift_id: stored.shift_id,
     station_id: stored.station_id,
+    ahead: stored.ahead,
     applied_at: stored.applied_at,
     moves,
   }

@@ -1,6 +1,6 @@
 import tasks
 import server/scenarios { Reply, wait }
-import ./helpers { Person, Plant, refusal, with_plant }
+import ./helpers { Crew, Person, Plant, admin, read_list, refusal, with_crew, with_plant }
 
 with scenarios
 
@@ -29,9 +29,10 @@ test "a proposal lists the moves in order, and moves nobody" {
     line = set_up(plant)
     proposal = plant.propose(line.shift, line.weld)
     expect proposal.json_at("moves.0")
-      == `{"worker_id":5,"worker":"Beto","from_station_id":2,"from_station":"Paint","to_station_id":1,"to_station":"Weld"}`
+      == `{"worker_id":5,"worker":"Beto","from_station_id":2,"from_station":"Paint","to_station_id":1,"to_station":"Weld","checked_in":true}`
     expect proposal.json_at("moves.1")
-      == `{"worker_id":6,"worker":"Caro","from_station_id":null,"from_station":null,"to_station_id":2,"to_station":"Paint"}`
+      == `{"worker_id":6,"worker":"Caro","from_station_id":null,"from_station":null,"to_station_id":2,"to_station":"Paint","checked_in":true}`
+    expect proposal.json_at("ahead") == "false"
     expect plant.supervisor.client.get("/chains/{proposal.int_at("id")}").body == proposal.body
     expect line.painter.station(line.shift) == line.paint
     expect refusal(plant.propose(line.shift, line.paint)) == "station_filled"
@@ -167,5 +168,130 @@ test "whatever fails, a chain is applied whole or not at all, and a retry comple
     expect found == applied or (found == (some(line.paint), none) and first.end is not :status(200))
     expect client.post(path, "").status() == 200
     expect line.stations() == applied
+  })
+}
+
+// ## Looking ahead
+
+fn steps(proposal: Reply) -> List<Text> {
+  read_list(proposal, "moves", ["worker", "from_station", "to_station", "checked_in"])
+}
+
+// Adds a shift that has the plan, and on which Ana has then called in sick.
+fn add_shift_without_welder(plant: Plant, crew: Crew, day: Int) -> Int {
+  shift = plant.add_planned_shift(crew, day)
+  _ = crew.ana.call_in_sick(shift)
+  shift
+}
+
+test "a sick call the night before is covered ahead, which checks nobody in" {
+  with_crew((plant, crew) => {
+    tomorrow = add_shift_without_welder(plant, crew, day: 2)
+    expect refusal(plant.propose(tomorrow, helpers.weld)) == "no_chain"
+    proposal = plant.propose_ahead(tomorrow, helpers.weld)
+    expect proposal.json_at("ahead") == "true"
+    expect steps(proposal) == ["Beto Paint Weld false", "Caro null Paint false"]
+
+    expect plant.apply(proposal.int_at("id")).json_at("ahead") == "true"
+    expect plant.board(tomorrow).json_at("empty_station_ids") == "[]"
+    expect plant.lineup(tomorrow)
+      == ["Ana absent", "Beto expected at Weld", "Caro expected at Paint", "Dani expected at Trim"]
+  })
+}
+
+test "a chain is refused if its spare was taken off standby, even if they're back on it" {
+  with_crew((plant, crew) => {
+    tomorrow = add_shift_without_welder(plant, crew, day: 2)
+    first = plant.propose_ahead(tomorrow, helpers.weld).int_at("id")
+    _ = plant.take_off_standby(tomorrow, crew.caro)
+    expect refusal(plant.propose_ahead(tomorrow, helpers.weld)) == "no_chain"
+    _ = plant.put_on_standby(tomorrow, crew.caro)
+    expect refusal(plant.apply(first)) == "moved"
+    expect plant.apply(plant.propose_ahead(tomorrow, helpers.weld).int_at("id")).status() == 200
+  })
+}
+
+test "once the shift has started, a chain from before is kept until its people have checked in" {
+  with_crew((plant, crew) => {
+    shift = add_shift_without_welder(plant, crew, day: 1)
+    id = plant.propose_ahead(shift, helpers.weld).int_at("id")
+    _ = crew.beto.check_in(shift)
+    wait(1h)
+    expect steps(plant.supervisor.client.get("/chains/{id}"))
+      == ["Beto Paint Weld true", "Caro null Paint false"]
+    expect refusal(plant.apply(id)) == "not_checked_in"
+    expect crew.beto.station(shift) == helpers.paint
+    expect refusal(plant.propose_ahead(shift, helpers.weld)) == "shift_started"
+    expect refusal(plant.risks_ahead(shift)) == "shift_started"
+
+    expect crew.caro.check_in(shift).json_at("standby") == "true"
+    expect plant.board(shift).json_at("spare_ids") == "[{crew.caro.id}]"
+    expect steps(plant.apply(id)) == ["Beto Paint Weld true", "Caro null Paint true"]
+    wait(8h)
+    expect refusal(plant.propose_ahead(shift, helpers.weld)) == "shift_over"
+  })
+}
+
+test "every other refusal of a chain comes before not_checked_in" {
+  with_crew((plant, crew) => {
+    (shift, weld) = (add_shift_without_welder(plant, crew, day: 1), helpers.weld)
+    id = plant.propose_ahead(shift, weld).int_at("id")
+    reason = each(
+      "already_applied",
+      "shift_over",
+      "station_retired",
+      "moved",
+      "station_filled",
+      "not_qualified",
+      "heavy_day_limit",
+    )
+    match reason {
+      "already_applied" => _ = plant.apply(id)
+      "shift_over" => wait(8h)
+      "station_retired" => _ = plant.set_retired(weld, true)
+      "moved" => _ = crew.caro.call_in_sick(shift)
+      "station_filled" => _ = plant.place(shift, plant.hire("Eva", [weld]), weld)
+      "not_qualified" => _ = plant.revoke(crew.caro, helpers.paint)
+      else => for day in 2..=4 { _ = plant.place(plant.add_shift(day), crew.beto, weld) }
+    }
+
+    wait(1h)
+    expect refusal(plant.apply(id)) == reason
+  })
+}
+
+test "nobody counts ahead for having been on standby or at a station" {
+  with_crew((plant, crew) => {
+    tomorrow = plant.add_planned_shift(crew, day: 2)
+    expect refusal(plant.put_on_standby(tomorrow, crew.beto)) == "has_station"
+    for client in [crew.caro.client, plant.trainer.client, admin()] {
+      expect client.delete("/shifts/{tomorrow}/workers/{crew.caro.id}/standby").status() == 403
+    }
+
+    _ = crew.caro.call_in_sick(tomorrow)
+    expect refusal(plant.put_on_standby(tomorrow, crew.caro)) == "absent"
+    _ = crew.caro.withdraw_absence(tomorrow)
+    _ = plant.take_off(tomorrow, crew.beto)
+    expect plant.lineup(tomorrow)[1..3] == ["Beto expected", "Caro expected"]
+    expect refusal(plant.propose_ahead(tomorrow, helpers.paint)) == "no_chain"
+  })
+}
+
+test "a chain that's applied as its spare is taken off standby is made whole or refused" {
+  with_crew((plant, crew) => {
+    tomorrow = add_shift_without_welder(plant, crew, day: 2)
+    id = plant.propose_ahead(tomorrow, helpers.weld).int_at("id")
+    replies = simulate(only: [], () => tasks.map_index(2, i => {
+      refusal(if i == 0 { plant.apply(id) } else { plant.take_off_standby(tomorrow, crew.caro) })
+    }))
+
+    is_applied = replies == ["200", "200"]
+    expect is_applied or replies == ["moved", "200"]
+    expect plant.lineup(tomorrow)[1..3]
+      == if is_applied {
+        ["Beto expected at Weld", "Caro expected at Paint"]
+      } else {
+        ["Beto expected at Paint", "Caro expected"]
+      }
   })
 }

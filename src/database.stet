@@ -407,5 +407,6 @@ pub Migrations is db.Schema {
       "attendance",
       "new.standby or not old.standby or new.moves > old.moves",
     ),
+    db.step("add_chain_ahead", "alter table chain add column ahead boolean not null default false"),
   ]
 }

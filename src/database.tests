@@ -244,3 +244,23 @@ test "an upgrade keeps the stored names, and leaves every station in service" {
     })
   }
 }
+
+test "an upgrade puts nobody on standby, and a chain from before still applies" {
+  old_chain: Sql = """
+    insert into account (name, role) values ('Ana', 'worker');
+    insert into station (name) values ('Weld');
+    insert into qualification values (2, 1, '2027-12-31', 1, now());
+    insert into shift values (1, now(), now() + interval '8 hours', current_date, current_date);
+    insert into attendance values (1, 2, 'present', null, 0);
+    insert into chain values (1, 1, 1, 1, now());
+    insert into chain_move values (1, 0, 2, null, 1, 0)
+    """
+  with Keys, keys.KeyChecks = helpers.fake_keys() {
+    test_db.run(main.main, Migrations.steps[..first_steps], inserts: [old_chain], () => {
+      sara = add_person("Sara", "supervisor").client
+      expect sara.get("/shifts/1/workers/2").json_at("standby") == "false"
+      expect sara.post("/chains/1/apply", "").json_at("ahead") == "false"
+      expect sara.get("/shifts/1/workers/2").int_at("station_id") == 1
+    })
+  }
+}

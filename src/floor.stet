@@ -12,7 +12,14 @@ pub data Floor {
   ahead: Bool = false,
 }
 
-pub type Refusal = absent | not_qualified | heavy_day_limit | station_filled | moved | has_station
+pub type Refusal =
+  | absent
+  | not_qualified
+  | heavy_day_limit
+  | station_filled
+  | moved
+  | has_station
+  | not_checked_in
 
 pub fn Worker.station(self) -> StationId? { @attendance.station_id }
 

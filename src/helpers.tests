@@ -155,6 +155,11 @@ pub fn Plant.propose(self, shift: Int, station: Int) -> Reply {
   )
 }
 
+pub fn Plant.propose_ahead(self, shift: Int, station: Int) -> Reply {
+  body = json.object().put("station_id", station).put("ahead", true).finish()
+  @supervisor.client.post("/shifts/{shift}/chains", body)
+}
+
 pub fn Plant.apply(self, chain: Int) -> Reply {
   @supervisor.client.post("/chains/{chain}/apply", "")
 }

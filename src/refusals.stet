@@ -13,6 +13,10 @@ pub fn to_error(refusal: Refusal) -> error.Error {
     :heavy_day_limit =>
       error.conflict("the worker would have too many heavy days in a row", code: "heavy_day_limit")
     :moved => error.conflict("someone in the chain has moved since it was proposed", code: "moved")
+    :not_checked_in => error.conflict(
+      "the shift has started, and someone in the chain hasn't checked in",
+      code: "not_checked_in",
+    )
     :station_filled => error.conflict("someone is at that station", code: "station_filled")
   }
 }

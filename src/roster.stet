@@ -37,14 +37,20 @@ pub fn load_floor(edit tx: Tx, shift: Shift, ahead: Bool) -> Floor {
 }
 
 // Loads the part of the floor that a move depends on: the movers, and whoever is at `station`.
-pub fn load_move(edit tx: Tx, shift: Shift, movers: [AccountId], station: StationId) -> Floor {
+pub fn load_move(
+  edit tx: Tx,
+  shift: Shift,
+  movers: [AccountId],
+  station: StationId,
+  ahead: Bool = false,
+) -> Floor {
   var involved = Map.of(movers, id => (id, Attendance { shift_id: shift.id, worker_id: id }))
   stored = tx.all<Attendance>("""
     select * from {access.attendances()}
     where shift_id = {shift.id} and (worker_id = any({movers}) or station_id = {station})
     """)
   for attendance in stored { involved[attendance.worker_id] = attendance }
-  assess_all(edit tx, shift, involved.values())
+  Floor { ..assess_all(edit tx, shift, involved.values()), ahead }
 }
 
 fn assess_all(edit tx: Tx, shift: Shift, attendances: [Attendance]) -> Floor {

@@ -56,6 +56,13 @@ pub fn find_open(edit tx: Tx, id: ShiftId) -> OpenShift {
   OpenShift { shift, now: moment }
 }
 
+// Cover can be looked for until a shift is over, but only looked for ahead until it starts.
+pub fn find_to_cover(edit tx: Tx, id: ShiftId, ahead: Bool) -> Shift {
+  open = find_open(edit tx, id)
+  if ahead { open.check_not_started() }
+  open.shift
+}
+
 // These bounds keep a shift's dates within what both Postgres and a Date can hold.
 type ShiftTime = Moment where 2000 <= time.date(it).year < 9000, "must be in the years 2000 to 8999"
 
