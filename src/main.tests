@@ -24,6 +24,7 @@ type Action =
   | call_in_sick(When, Who)
   | withdraw_absence(When, Who)
   | propose(When, Spot)
+  | propose_ahead(When, Spot)
   | apply(Age)
   | cancel(Slot)
   | end_shift(When, Length)
@@ -94,7 +95,8 @@ fn Site.act(edit self, action: Action) {
       slot = @slot(when)
       expect refusal(@workers[who].withdraw_absence(slot + 1)) == @model.withdraw_absence(slot, who)
     }
-    :propose(when, spot) => @propose(@slot(when), spot)
+    :propose(when, spot) => @propose(@slot(when), spot, ahead: false)
+    :propose_ahead(when, spot) => @propose(@slot(when), spot, ahead: true)
     :apply(age) => @apply(max(@model.proposals.size - 1 - age, 0))
     :cancel(slot) => {
       expect refusal(@plant.supervisor.client.delete("/shifts/{slot + 1}")) == @model.cancel(slot)
@@ -134,20 +136,33 @@ fn Site.wait_until(edit self, hour: Int) {
   @model.hour = hour
 }
 
-fn Site.propose(edit self, slot: Slot, spot: Spot) {
-  reply = @plant.propose(slot + 1, spot + 1)
-  expect refusal(reply) == @model.propose(slot, spot)
-  if reply.status() != 201 { return }
-  moves = List.filled_by(reply.int_at("moves.size"), i => {
-    (reply.int_at("moves.{i}.worker_id"), reply.int_at("moves.{i}.to_station_id"))
-  })
+fn Site.propose(edit self, slot: Slot, spot: Spot, ahead: Bool) {
+  reply = if ahead {
+    @plant.propose_ahead(slot + 1, spot + 1)
+  } else {
+    @plant.propose(slot + 1, spot + 1)
+  }
 
-  steps = @model.proposals[@model.proposals.size - 1].steps
-  expect moves == steps.map(step => (@workers[step.who].id, step.to + 1))
+  expect refusal(reply) == @model.propose(slot, spot, ahead)
+  if reply.status() != 201 { return }
+  expect reply.json_at("ahead") == "{ahead}"
+  @compare_moves(reply, @model.proposals.size - 1)
 }
 
 fn Site.apply(edit self, index: Int) {
-  expect refusal(@plant.apply(index + 1)) == @model.apply(index)
+  reply = @plant.apply(index + 1)
+  expect refusal(reply) == @model.apply(index)
+  if reply.status() == 200 { @compare_moves(reply, index) }
+}
+
+fn Site.compare_moves(self, chain: Reply, index: Int) {
+  proposal = @model.proposals[index]
+  expected = proposal.steps.map(step => {
+    has_checked_in = @model.status[(proposal.slot, step.who)] is :present
+    "{@workers[step.who].id} {step.to + 1} {has_checked_in}"
+  })
+
+  expect read_list(chain, "moves", ["worker_id", "to_station_id", "checked_in"]) == expected
 }
 
 fn Site.compare_rows(self) {
@@ -172,7 +187,7 @@ fn ids(spots: [Spot]) -> Text { json.encode(spots.map(spot => spot + 1)) }
 
 fn Site.compare_reports(self, slot: Slot) {
   @compare_board(slot)
-  @compare_risks(slot)
+  for ahead in [false, true] { @compare_risks(slot, ahead) }
 }
 
 fn Site.compare_board(self, slot: Slot) {
@@ -194,31 +209,35 @@ fn Site.compare_board(self, slot: Slot) {
   expect board.json_at("empty_station_ids") == ids(@model.empty_spots(slot))
 }
 
-fn Site.compare_risks(self, slot: Slot) {
-  risks = @plant.supervisor.client.get("/shifts/{slot + 1}/risks")
-  expect refusal(risks) == (@model.why_closed(slot) else "200")
+fn Site.compare_risks(self, slot: Slot, ahead: Bool) {
+  risks = if ahead { @plant.risks_ahead(slot + 1) } else { @plant.risks(slot + 1) }
+  expect refusal(risks) == (@model.why_too_late(slot, ahead) else "200")
   if risks.status() != 200 { return }
 
+  seen = @model.as_seen(ahead)
   var key_workers = List<Text>()
   for who, worker in @workers {
-    spots = @model.at_stake(slot, who)
+    spots = seen.at_stake(slot, who)
     if not spots.is_empty() { key_workers.push("{worker.id} Worker {who} {ids(spots)}") }
   }
 
   expect read_list(risks, "key_workers", ["id", "name", "station_ids"]) == key_workers
-  expect risks.json_at("uncovered_station_ids") == ids(@model.uncovered(slot))
+  expect risks.json_at("uncovered_station_ids") == ids(seen.uncovered(slot))
 }
 
-// This leaves a vacancy on the current shift, and a proposal of three moves for it.
-fn opening() -> List<Action> {
+// This leaves a vacancy on the current shift, and a proposal of three moves for it. If that's made
+// ahead, nobody has checked in.
+fn opening(ahead: Bool) -> List<Action> {
   var actions = List<Action>()
   for who in 0..people {
     for spot in max(who - 1, 0)..=min(who, 2) { actions.push(:qualify(who, spot, 2)) }
     if who < 3 { actions.push(:place(:current, who, who)) }
-    actions.push(:check_in(:current, who))
+    if not ahead { actions.push(:check_in(:current, who)) }
   }
 
-  actions + [:call_in_sick(:current, 0), :propose(:current, 0)]
+  actions.push(:call_in_sick(:current, 0))
+  if not ahead { return actions + [:propose(:current, 0)] }
+  actions + [:put_on_standby(:current, 3), :propose_ahead(:current, 0)]
 }
 
 test "the server agrees with a plain model" (first: Slot, actions: Actions) {
@@ -226,7 +245,7 @@ test "the server agrees with a plain model" (first: Slot, actions: Actions) {
   with_plant(plant => {
     var site = Site(plant)
     site.wait_until(starts[first] - 1)
-    for action in opening() + actions { site.act(action) }
+    for action in opening(ahead: each(false, true)) + actions { site.act(action) }
     for index in 0..site.model.proposals.size {
       site.apply(index)
       site.compare_rows()
@@ -242,7 +261,7 @@ fn likely_action(edit rng: Rng, model: Model) -> Action {
   (who, spot) = (rng.below(people), rng.below(limits.size))
   when: When = if rng.below(4) == 0 { :shift(rng.below(starts.size)) } else { :current }
   vacancy = rng.choice(model.empty_spots(model.current())) else spot
-  match rng.below(127) {
+  match rng.below(137) {
     0..=9 => :qualify(who, spot, 2)
     10..=13 => :qualify(who, spot, rng.below(2))
     14..=17 => :revoke(who, spot)
@@ -258,6 +277,7 @@ fn likely_action(edit rng: Rng, model: Model) -> Action {
     102..=108 => :set_retired(rng.choice(model.retired.keys()) else spot, false)
     109..=117 => :put_on_standby(when, who)
     118..=121 => :take_off_standby(when, who)
+    122..=131 => :propose_ahead(when, vacancy)
     else => :pass(1 + rng.below(4))
   }
 }
@@ -267,10 +287,10 @@ test "the server agrees with the model from the first shift to the last" {
   var rng = random.new(each(0..12))
   with_plant(plant => {
     var site = Site(plant)
-    for action in opening() { site.act(action) }
+    for action in opening(ahead: false) { site.act(action) }
     for start in starts {
       site.wait_until(max(start - 2, site.model.hour))
-      for _ in 0..38 { site.act(likely_action(edit rng, site.model)) }
+      for _ in 0..41 { site.act(likely_action(edit rng, site.model)) }
       site.compare_reports(rng.below(starts.size))
     }
   })

@@ -62,6 +62,11 @@ pub fn Model.why_closed(self, slot: Slot) -> Text? {
   if @canceled.has(slot) { "404" } else if @is_over(slot) { "shift_over" } else { none }
 }
 
+pub fn Model.why_too_late(self, slot: Slot, ahead: Bool) -> Text? {
+  if @why_closed(slot) is some(why) { return why }
+  if ahead and @has_started(slot) { "shift_started" } else { none }
+}
+
 pub fn Model.cancel(edit self, slot: Slot) -> Text {
   if @canceled.has(slot) { return "404" }
   if @has_started(slot) { return "shift_started" }
@@ -237,11 +242,21 @@ fn Model.best_chain(self, slot: Slot, spot: Spot, used: List<Who> = []) -> List<
   chains.min_by(chain => chain.size)
 }
 
-pub fn Model.propose(edit self, slot: Slot, spot: Spot) -> Text {
-  if @why_closed(slot) is some(why) { return why }
+// Looking ahead, whoever has a station or is on standby counts as though they had checked in.
+pub fn Model.as_seen(self, ahead: Bool) -> Model {
+  var seen = copy self
+  if ahead {
+    for key in @at.keys() + @standby.keys() { seen.status[key] = :present }
+  }
+
+  seen
+}
+
+pub fn Model.propose(edit self, slot: Slot, spot: Spot, ahead: Bool) -> Text {
+  if @why_too_late(slot, ahead) is some(why) { return why }
   if @retired.has(spot) { return "station_retired" }
   if @is_filled(slot, spot) { return "station_filled" }
-  steps = @best_chain(slot, spot) else return "no_chain"
+  steps = @as_seen(ahead).best_chain(slot, spot) else return "no_chain"
   @proposals.push(Proposal { slot, steps })
   "201"
 }
@@ -256,6 +271,10 @@ pub fn Model.apply(edit self, index: Int) -> Text {
   if @is_filled(slot, proposal.steps[0].to) { return "station_filled" }
   for step in proposal.steps {
     if @why_unfit(slot, step.who, step.to) is some(why) { return why }
+  }
+
+  if @has_started(slot) and proposal.steps.any(step => @status[(slot, step.who)] is not :present) {
+    return "not_checked_in"
   }
 
   for step in copy proposal.steps { @move(slot, step.who, step.to) }
