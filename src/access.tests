@@ -71,7 +71,7 @@ test "only a supervisor plans people, takes them off, or proposes or applies a c
     expect plant.add_shift() == shift
     ana = plant.hire("Ana", [weld, trim])
     _ = ana.check_in(shift)
-    chain = plant.propose(shift, weld).int_at("id")
+    (chain, later) = (plant.propose(shift, weld).int_at("id"), plant.add_shift(day: 2))
 
     for client in [ana.client, plant.trainer.client, admin()] {
       posing = Plant { ..plant, supervisor: Person { id: 0, client } }
@@ -79,6 +79,7 @@ test "only a supervisor plans people, takes them off, or proposes or applies a c
       expect posing.take_off(shift, ana).status() == 403
       expect posing.put_on_standby(shift, ana).status() == 403
       expect posing.take_off_standby(shift, ana).status() == 403
+      expect posing.copy_plan(later, shift).status() == 403
       expect posing.propose(shift, trim).status() == 403
       expect posing.apply(chain).status() == 403
     }
@@ -109,6 +110,7 @@ const writes: List<(Str, Str, Str, Str)> = [
   ("supervisor", "DELETE", "/shifts/1/workers/4/station", "\{}"),
   ("supervisor", "PUT", "/shifts/1/workers/4/standby", "\{}"),
   ("supervisor", "DELETE", "/shifts/1/workers/4/standby", "\{}"),
+  ("supervisor", "POST", "/shifts/1/copy", `{"from_shift_id":2}`),
   ("supervisor", "POST", "/shifts/1/chains", `{"station_id":1}`),
   ("supervisor", "POST", "/chains/1/apply", "\{}"),
   ("worker", "POST", "/shifts/1/workers/4/check-in", "\{}"),
@@ -123,6 +125,7 @@ fn ready_to_write(plant: Plant, role: Str) -> Person {
   ana = plant.hire("Ana", [weld])
   _ = ana.check_in(shift)
   _ = plant.propose(shift, weld)
+  _ = plant.put_on_standby(plant.add_shift(day: 2), ana)
   if role == "worker" { ana } else { add_person("Luis", role) }
 }
 

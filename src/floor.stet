@@ -1,4 +1,5 @@
 // The people on one shift, and the rules for moving them. Nothing here reads or saves.
+import json { Json }
 import ./access { AccountId, StationId }
 import ./attendance { Attendance }
 import ./fitness { Fitness }
@@ -20,6 +21,10 @@ pub type Refusal =
   | moved
   | has_station
   | not_checked_in
+  | station_retired
+
+// A copy's reply gives these as codes, so each is named as its 409 is.
+pub Refusal is Json
 
 pub fn Worker.station(self) -> StationId? { @attendance.station_id }
 

@@ -144,6 +144,10 @@ pub fn Plant.take_off_standby(self, shift: Int, worker: Person) -> Reply {
   @supervisor.client.delete("/shifts/{shift}/workers/{worker.id}/standby")
 }
 
+pub fn Plant.copy_plan(self, from: Int, onto: Int) -> Reply {
+  @supervisor.client.post("/shifts/{onto}/copy", json.object().put("from_shift_id", from).finish())
+}
+
 pub fn Person.station(self, shift: Int) -> Int? {
   @client.get("/shifts/{shift}/workers/{@id}").json_at("station_id").to_int()
 }

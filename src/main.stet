@@ -1,8 +1,8 @@
 // Cover the Empty Station: an HTTP service that staffs an assembly line, on Postgres. Any number of
 // copies can share the database. NOTES.md lists the rules that must always hold.
 //
-// heavy_days, fitness, attendance, floor, chain, search and risks decide, and use no ports. roster
-// carries their data to and from the database, and access says who may reach which table.
+// heavy_days, fitness, attendance, floor, chain, search, risks and plan decide, and use no ports.
+// roster carries their data to and from the database, and access says who may reach which table.
 
 import cores
 import keys
@@ -16,6 +16,7 @@ import ./access { Role }
 import ./accounts
 import ./board
 import ./check_ins
+import ./copies
 import ./cover
 import ./database
 import ./placements
@@ -38,6 +39,7 @@ fn add_routes(edit router: access.Router) {
   // These may go through a whole shift, which in a very large plant nears the default CPU limit.
   router.with(http.Options { cpu: 5s }, group => {
     cover.add_routes(edit group)
+    copies.add_routes(edit group)
     board.add_routes(edit group)
   })
 

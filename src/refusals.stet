@@ -17,6 +17,7 @@ pub fn to_error(refusal: Refusal) -> error.Error {
       "the shift has started, and someone in the chain hasn't checked in",
       code: "not_checked_in",
     )
+    :station_retired => error.conflict("the station has been retired", code: "station_retired")
     :station_filled => error.conflict("someone is at that station", code: "station_filled")
   }
 }

@@ -2,7 +2,7 @@
 import sql { Row }
 import time { Date }
 import server/db { Tx }
-import ./access { AccountId, Permit, ShiftId, StationId, Supervisor, Trainer }
+import ./access { AccountId, Permit, Qualifications, ShiftId, StationId, Supervisor, Trainer }
 import ./accounts
 import ./attendance { Attendance, follows }
 import ./fitness { ShiftDays, Skill }
@@ -53,9 +53,46 @@ pub fn load_move(
   Floor { ..assess_all(edit tx, shift, involved.values()), ahead }
 }
 
+// Loads the attendances of those who have a station or are on standby, in order of worker id.
+pub fn load_plan(edit tx: Tx, shift: Shift) -> List<Attendance> {
+  tx.all<Attendance>("""
+    select * from {access.attendances()}
+    where shift_id = {shift.id} and (station_id is not null or standby) order by worker_id
+    """)
+}
+
+// Loads the part of the floor that copying another shift's plan depends on: the people in that
+// plan, and whoever has a station here. A change loads this again at every conflict, so each person
+// is only assessed for their station in the plan.
+pub fn load_copy(edit tx: Tx, shift: Shift, plan: [Attendance]) -> Floor {
+  ids = plan.map(planned => planned.worker_id)
+  var involved = Map.of(ids, id => (id, Attendance { shift_id: shift.id, worker_id: id }))
+  stored = tx.all<Attendance>("""
+    select * from {access.attendances()}
+    where shift_id = {shift.id} and (worker_id = any({ids}) or station_id is not null)
+    """)
+  for attendance in stored { involved[attendance.worker_id] = attendance }
+
+  stations = plan.map(planned => planned.station_id)
+  needed = access.qualifications().where(
+    "(worker_id, station_id) in (select * from unnest({ids}::bigint[], {stations}::bigint[]))"
+  )
+  assess_by(edit tx, shift, involved.values(), needed)
+}
+
 fn assess_all(edit tx: Tx, shift: Shift, attendances: [Attendance]) -> Floor {
   ids = attendances.map(attendance => attendance.worker_id)
-  skills = load_skills(edit tx, ids)
+  assess_by(edit tx, shift, attendances, access.qualifications().where("worker_id = any({ids})"))
+}
+
+fn assess_by(
+  edit tx: Tx,
+  shift: Shift,
+  attendances: [Attendance],
+  qualifications: sql.Rows<Qualifications>,
+) -> Floor {
+  ids = attendances.map(attendance => attendance.worker_id)
+  skills = load_skills(edit tx, ids, qualifications)
   histories = load_heavy_days(edit tx, ids, shift.day)
   days = ShiftDays { first: shift.day.day_number(), last: shift.last_day.day_number() }
   Floor {
@@ -73,14 +110,18 @@ data SkillRow is Row {
   heavy_day_limit: heavy_days.Limit?,
 }
 
-// Leaves out retired stations, so that nobody is allowed at one.
-fn load_skills(edit tx: Tx, ids: [AccountId]) -> Map<AccountId, List<Skill>> {
+// The qualifications have to be these workers'. It leaves out retired stations, so that nobody is
+// allowed at one.
+fn load_skills(
+  edit tx: Tx,
+  ids: [AccountId],
+  qualifications: sql.Rows<Qualifications>,
+) -> Map<AccountId, List<Skill>> {
   rows = tx.all<SkillRow>("""
     select qualification.worker_id, qualification.station_id, qualification.valid_through,
       station.heavy_day_limit
-    from {access.qualifications()}
+    from {qualifications}
       join {access.stations_in_service()} on station.id = qualification.station_id
-    where qualification.worker_id = any({ids})
     """)
   var skills = Map.of(ids, id => (id, List<Skill>()))
   for row in rows {

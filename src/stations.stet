@@ -9,6 +9,7 @@ import server/verbs { Verbs }
 import ./access { Admin, StationId, User }
 import ./heavy_days
 import ./names { Name }
+import ./refusals
 import ./roster
 
 pub fn add_routes(edit router: access.Router) {
@@ -33,11 +34,12 @@ pub fn find(edit tx: Tx, id: StationId) -> Station {
 
 // Returns the id of a station that people may be sent to.
 pub fn find_in_service(edit tx: Tx, id: StationId) -> StationId {
-  if find(edit tx, id).retired {
-    fail error.conflict("the station has been retired", code: "station_retired")
-  }
-
+  if find(edit tx, id).retired { fail refusals.to_error(:station_retired) }
   id
+}
+
+pub fn retired_ids(edit tx: Tx) -> Set<StationId> {
+  Set.of(tx.all<StationId>("select id from {access.stations()} where retired"))
 }
 
 fn add_station(admin: Admin, edit tx: Tx, new: NewStation) -> Created<Station> {

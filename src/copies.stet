@@ -1,0 +1,48 @@
+// Supervisors plan a shift by copying another's plan.
+import error
+import json { Json }
+import server/db { Tx }
+import server/verbs { Verbs }
+import ./access { AccountId, ShiftId, StationId, Supervisor }
+import ./floor { Refusal }
+import ./plan
+import ./roster
+import ./shifts
+import ./stations
+
+pub fn add_routes(edit router: access.Router) { router.change("POST /shifts/:id/copy", copy_plan) }
+
+data Source is Json { from_shift_id: ShiftId }
+
+data Skipped { worker_id: AccountId, station_id: StationId, code: Refusal }
+data Copied is Json { skipped: List<Skipped> }
+
+fn copy_plan(supervisor: Supervisor, edit tx: Tx, id: ShiftId, source: Source) -> Copied {
+  // A copy never takes anyone off a station.
+  claim before roster.save_move(_, _, _, worker, _) { worker.attendance.station_id is none }
+  claim before roster.save(_, _, _, before, after) { after.station_id == before.station_id }
+
+  error.check(source.from_shift_id != id, "a shift can't be copied onto itself")
+  open = shifts.find_open(edit tx, id)
+  open.check_not_started()
+  crew = roster.load_plan(edit tx, shifts.find(edit tx, source.from_shift_id))
+  retired = stations.retired_ids(edit tx)
+  var involved = roster.load_copy(edit tx, open.shift, crew), skipped = List<Skipped>()
+  for planned in crew {
+    worker = involved.workers[planned.worker_id]
+    outcome = plan.carry_over(involved, planned, retired)
+    after = outcome.attendance
+    if after.station_id != worker.station() {
+      _ = roster.save_move(edit tx, supervisor, open, worker, after)
+    } else if after != worker.attendance {
+      _ = roster.save(edit tx, access.edit_attendances(supervisor), open, worker.attendance, after)
+    }
+
+    involved.workers[planned.worker_id].attendance = after
+    if outcome.skipped is some(code) and planned.station_id is some(station_id) {
+      skipped.push(Skipped { worker_id: planned.worker_id, station_id, code })
+    }
+  }
+
+  Copied { skipped }
+}
