@@ -1,6 +1,7 @@
 // Tests of the whole server: generated actions, which a plain model of the brief also takes.
 import json
 import random { Rng }
+import sql
 import server/scenarios { Reply, wait }
 import ./helpers { Person, Plant, add_person, at_hour, read_list, refusal, with_plant }
 import ./model { Day, Model, Slot, Spot, Who, limits, people, starts }
@@ -20,6 +21,7 @@ type Action =
   | take_off(When, Who)
   | put_on_standby(When, Who)
   | take_off_standby(When, Who)
+  | copy_plan(from: When, onto: When)
   | check_in(When, Who)
   | call_in_sick(When, Who)
   | withdraw_absence(When, Who)
@@ -83,6 +85,7 @@ fn Site.act(edit self, action: Action) {
       expect refusal(@plant.take_off_standby(slot + 1, @workers[who]))
         == @model.take_off_standby(slot, who)
     }
+    :copy_plan(from, onto) => @copy_plan(@slot(from), @slot(onto))
     :check_in(when, who) => {
       slot = @slot(when)
       expect refusal(@workers[who].check_in(slot + 1)) == @model.check_in(slot, who)
@@ -134,6 +137,21 @@ fn expect_vacated(reply: Reply, slots: [Slot]) {
 fn Site.wait_until(edit self, hour: Int) {
   wait(1h * (hour - @model.hour))
   @model.hour = hour
+}
+
+fn Site.copy_plan(edit self, from: Slot, onto: Slot) {
+  placed: Sql =
+    "select shift_id, worker_id, station_id from attendance where station_id is not null"
+  before = helpers.rows(placed)
+  reply = @plant.copy_plan(from + 1, onto + 1)
+  after = helpers.rows(placed)
+  expect before.all(row => after.has(row))  // This doesn't ask the model.
+
+  (status, skipped) = @model.copy_plan(from, onto)
+  expect refusal(reply) == status
+  if reply.status() != 200 { return }
+  expect read_list(reply, "skipped", ["worker_id", "station_id", "code"])
+    == skipped.map(skip => "{@workers[skip.who].id} {skip.spot + 1} {skip.code}")
 }
 
 fn Site.propose(edit self, slot: Slot, spot: Spot, ahead: Bool) {
@@ -261,7 +279,7 @@ fn likely_action(edit rng: Rng, model: Model) -> Action {
   (who, spot) = (rng.below(people), rng.below(limits.size))
   when: When = if rng.below(4) == 0 { :shift(rng.below(starts.size)) } else { :current }
   vacancy = rng.choice(model.empty_spots(model.current())) else spot
-  match rng.below(137) {
+  match rng.below(147) {
     0..=9 => :qualify(who, spot, 2)
     10..=13 => :qualify(who, spot, rng.below(2))
     14..=17 => :revoke(who, spot)
@@ -278,6 +296,8 @@ fn likely_action(edit rng: Rng, model: Model) -> Action {
     109..=117 => :put_on_standby(when, who)
     118..=121 => :take_off_standby(when, who)
     122..=131 => :propose_ahead(when, vacancy)
+    132..=136 => :copy_plan(when, :shift(rng.below(starts.size)))
+    137..=141 => :copy_plan(:shift(rng.below(starts.size)), :current)
     else => :pass(1 + rng.below(4))
   }
 }
@@ -290,7 +310,7 @@ test "the server agrees with the model from the first shift to the last" {
     for action in opening(ahead: false) { site.act(action) }
     for start in starts {
       site.wait_until(max(start - 2, site.model.hour))
-      for _ in 0..41 { site.act(likely_action(edit rng, site.model)) }
+      for _ in 0..44 { site.act(likely_action(edit rng, site.model)) }
       site.compare_reports(rng.below(starts.size))
     }
   })

@@ -226,6 +226,33 @@ pub fn Model.take_off_standby(edit self, slot: Slot, who: Who) -> Text {
   "200"
 }
 
+// ## Copies
+
+pub data Skip { who: Who, spot: Spot, code: Text }
+
+// Places each person by hand. It also returns those who were skipped.
+pub fn Model.copy_plan(edit self, from: Slot, onto: Slot) -> (Text, List<Skip>) {
+  if from == onto { return ("400", []) }
+  if @why_too_late(onto, ahead: true) is some(why) { return (why, []) }
+  if @canceled.has(from) { return ("404", []) }
+
+  var skipped = List<Skip>()
+  for who in 0..people {
+    spot = @at.get((from, who)) else continue
+    is_elsewhere = @at.get((onto, who)) is some(other) and other != spot
+    code: Text = if is_elsewhere { "has_station" } else { @place(onto, who, spot) }
+    if code != "200" { skipped.push(Skip { who, spot, code }) }
+  }
+
+  for who in 0..people {
+    if skipped.any(skip => skip.who == who) or @standby.has((from, who)) {
+      _ = @put_on_standby(onto, who)
+    }
+  }
+
+  ("200", skipped)
+}
+
 // ## Chains
 
 // Tries every order of the people who aren't in `used`. A tie goes to the first.
