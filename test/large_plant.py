@@ -118,6 +118,15 @@ def run():
     def empty_stations():
         return ok(sara, "GET", f"/shifts/{shift}")["empty_station_ids"]
 
+    # Before anyone has checked in, the longest chain ends with someone on standby.
+    ok(sara, "PUT", f"{worker(STATIONS)}/standby")
+    assert code_or_status(*propose(1)) == "no_chain"
+    risks = timed("the risks ahead", lambda: ok(sara, "GET", f"/shifts/{shift}/risks?ahead=true"))
+    assert [key["station_ids"] for key in risks["key_workers"]] == [[1]] * STATIONS
+    body = {"station_id": 1, "ahead": True}
+    early = timed("the longest chain ahead", lambda: ok(sara, "POST", f"/shifts/{shift}/chains", body))
+    assert [move["checked_in"] for move in early["moves"]] == [False] * STATIONS
+
     def check_in(n):
         ok(sara, "POST", f"{worker(n)}/check-in", copy=n)
 
@@ -132,6 +141,25 @@ def run():
     assert status == 201 and len(chain["moves"]) == STATIONS, (status, chain)
     timed("applying it", lambda: ok(sara, "POST", f"/chains/{chain['id']}/apply"))
     assert empty_stations() == []
+
+    # The whole plan is copied. Then it's copied twice at once, while its people check in again.
+    def copy_plan(onto, copy=0):
+        return ok(sara, "POST", f"/shifts/{onto}/copy", {"from_shift_id": shift}, copy)["skipped"]
+
+    def plan_of(planned):
+        workers = ok(sara, "GET", f"/shifts/{planned}")["workers"]
+        return {member["id"]: member["station_id"] for member in workers if member["station_id"]}
+
+    next_day, next_week = add_shift(timedelta(days=1)), add_shift(timedelta(days=7))
+    assert timed("copying 2,000 stations", lambda: copy_plan(next_week)) == []
+    assert plan_of(next_week) == plan_of(shift) and len(plan_of(shift)) == STATIONS
+    with ThreadPoolExecutor(1) as background:
+        rush = background.submit(at_once, check_in, range(1, 1000))
+        assert timed("two copies in a rush", lambda: at_once(lambda n: copy_plan(next_day, n), range(2))) == [[], []]
+        rush.result()
+    assert plan_of(next_day) == plan_of(shift)
+    for planned in [next_day, next_week]:
+        ok(sara, "DELETE", f"/shifts/{planned}")
 
     # Eight people near the end of the line call in sick, and all of their chains want the same
     # spare. They're proposed and applied at once, on both copies, while others check in again.
