@@ -1,7 +1,11 @@
 # Notes
 
 ## Open questions
-There are none.
+Each has the answer that the program gives today.
+
+- **Should a copy leave out someone who has left the plant?** No, since nothing records that they
+  have. If the source has them at a station or on standby, they're planned again, and count ahead.
+  Revoking their qualifications keeps them off stations and out of chains, but not off standby.
 
 ## Rules that must always hold
 1. Nobody is placed at a station without a current qualification for it.
@@ -36,8 +40,8 @@ There are none.
   statement in psql to see the worker and the day, and correct that row.
 - A station counts as filled by whoever is planned there, until they're reported absent or taken off.
 - Someone on standby is planned as a spare. They have no station and aren't absent, and getting a
-  station or being reported absent ends it. Checking in doesn't, and nor does being taken off a station
-  that they don't have. Losing a station or withdrawing an absence doesn't begin one.
+  station or being reported absent ends it. Checking in doesn't. Losing a station or withdrawing an
+  absence doesn't begin one. Taking someone off standby who isn't on it doesn't add them to the board.
 - Without `ahead`, only people who have checked in are used in a chain. So before check-in opens, the
   risks list everyone who is planned. `spare_ids` never has anyone who hasn't checked in.
 - With `ahead`, everyone who has a station or is on standby counts too. Ties don't favor those who have
@@ -83,7 +87,6 @@ There are none.
   first. The chain is kept, and can be applied once the station is back.
 - An account's role and a station's limit can't be changed, and accounts and stations can't be
   deleted. To shut out someone who has left, withdraw their token and report them absent on their
-  shifts. If they've checked in and are only taken off their station, they become a spare. A copy of
-  a shift on which they still have a station or a standby plans them again.
+  shifts. If they've checked in and are only taken off their station, they become a spare.
 - Account 1 signs in by `ADMIN_TOKEN` alone. An upgrade ends any token that was stored for it.
 - Callers' requests aren't limited.

@@ -3,6 +3,7 @@
 An HTTP service, on Postgres, that staffs one plant's assembly line. When someone calls in sick, it
 finds the shortest chain of qualified workers who can each move over, ending with a spare, within
 the limits on consecutive days at heavy stations. It also shows whose absence would leave no chain.
+Both work from the plan before anyone has checked in, and a plan can be copied from another shift.
 SPEC.md has the brief, and NOTES.md has the rules and the choices that the brief left open.
 
 ## Running it
@@ -61,25 +62,31 @@ Callers send a bearer token. "Office" is anyone but a worker.
 | `POST /shifts` | Supervisor | Takes `starts_at` and `ends_at` |
 | `PATCH /shifts/:id` | Supervisor | Brings `ends_at` forward. A time that has passed ends a running shift now |
 | `DELETE /shifts/:id` | Supervisor | Cancels one that hasn't started |
-| `GET /shifts/:id` | Office | Shows who is where, the empty stations and the spares |
-| `GET /shifts/:id/workers/:worker` | Office, that worker | Shows their status and station |
+| `GET /shifts/:id` | Office | Shows who is where or on `standby`, the empty stations and the spares |
+| `GET /shifts/:id/workers/:worker` | Office, that worker | Shows their status and station, and whether they're on `standby` |
 | `POST …/:worker/check-in` | Supervisor, that worker | Checks in, from two hours before the shift |
 | `POST`, `DELETE …/:worker/absence` | Supervisor, that worker | Reports an absence, which empties their station, or withdraws it |
 | `PUT`, `DELETE …/:worker/station` | Supervisor | Puts them at the empty `station_id`, or takes them off |
-| `POST /shifts/:id/chains` | Supervisor | Proposes the shortest chain for the empty `station_id` |
-| `GET /chains/:id`, `POST /chains/:id/apply` | Supervisor | Shows a chain, or makes all of its moves at once |
-| `GET /shifts/:id/risks` | Office | Lists `key_workers`, each with the stations that their absence would leave with no chain, and `uncovered_station_ids`, which have none already |
+| `PUT`, `DELETE …/:worker/standby` | Supervisor | Plans them as a spare, or takes them off standby |
+| `POST /shifts/:id/copy` | Supervisor | Copies the stations and standbys of `from_shift_id`, before this shift starts. Replies with those `skipped`, each with a `code` |
+| `POST /shifts/:id/chains` | Supervisor | Proposes the shortest chain for the empty `station_id`. It may take `"ahead": true` |
+| `GET /chains/:id`, `POST /chains/:id/apply` | Supervisor | Shows a chain and who in it has `checked_in`, or makes all of its moves at once |
+| `GET /shifts/:id/risks` | Office | Lists `key_workers`, each with the stations that their absence would leave with no chain, and `uncovered_station_ids`, which have none already. It may take `?ahead=true` |
+
+Chains and risks count on those who have checked in. With `ahead`, which works until the shift starts,
+they also count on everyone who has a station or is on standby.
 
 A list is paged: pass its `next` as `?after=`. A write that's sent again with the same
 `idempotency-key` header within a day gets the first reply, except that a token is always new. A
 rule's refusal is a 409, whose `code` is `no_chain`, `moved`, `already_applied`, `station_filled`,
-`station_retired`, `station_in_use`, `not_qualified`, `heavy_day_limit`, `absent`, `too_early`,
-`shift_over`, `shift_started`, `shift_overlaps`, `name_taken` or `token_is_a_setting`.
+`station_retired`, `station_in_use`, `not_qualified`, `heavy_day_limit`, `absent`, `has_station`,
+`not_checked_in`, `too_early`, `shift_over`, `shift_started`, `shift_overlaps`, `name_taken` or
+`token_is_a_setting`.
 
 ## What's proved, and what isn't
 ### Proved
 These are proved of the code that decides, for any data that it's given. Retired stations are kept
-from that code, which is only tested.
+from the code for placements, chains and risks, which is only tested.
 - A worker is allowed at a station exactly when their qualification lasts the shift and the day
   would keep all of their heavy days within limits, given that those were within limits before. The
   days that are over 31 days off, which the server doesn't load, then make no difference.
@@ -89,21 +96,32 @@ from that code, which is only tested.
 - Applying a chain fills exactly one more station and empties none. Each mover ends at the station
   that the proposal named, and everyone else stays as they were.
 - A chain is refused if anyone's count of moves differs from the proposal's, and accepted if the
-  station is empty and every move still holds.
+  station is empty, every move still holds and, once the shift has started, its people have checked in.
+- Once a shift has started, applying a chain saves no move for anyone who hasn't checked in. It never
+  checks anyone in.
+- Without `ahead`, a chain only has people who have checked in. With it, those who have a station or
+  are on standby count too. The next two points hold either way.
 - The search finds a chain whenever there is one, none is shorter, and it moves nobody twice.
 - In the risks, a worker is listed for their own station exactly when no chain could fill it without
   them, and never for a station that someone else is at. An empty station is listed as uncovered
   exactly when no chain could fill it.
+- Someone can be put on standby exactly when they have no station and aren't absent.
+- A copy never takes anyone off a station, or changes whether they've checked in or are absent. Each
+  person in the plan gets their station unless they have another, are absent or aren't allowed there,
+  or it's retired or filled. They're then skipped with the first reason that applies.
+- Whoever a copy skips, or finds on standby, is on standby unless they're absent or have a station.
 - On a shift that isn't over, a new end is accepted exactly when it's after the start and no later
   than the present end. The shift then ends at that time, or now if that has passed.
 
 These are proved of every route that saves an attendance, including any that's added later, unless
 it's given a new way to save inside src/roster.stet:
 - It only gives someone a station if it has a supervisor as its caller, and they're allowed there.
-- It counts each change of station and each absence as a move, and never lowers that count.
+- It counts each change of station, each absence and each end of a standby as a move, and never lowers
+  that count.
 
 The proofs stop at the database and at the reply. They trust that the rows which a route loaded are
-the right ones, that it saves all that was decided, and that the caller's role was read correctly.
+the right ones, that it saves all that was decided, and that the caller's role and `ahead` were passed
+on correctly.
 
 ### Checked as it runs
 The database refuses a write that would break one of these:
@@ -113,7 +131,8 @@ The database refuses a write that would break one of these:
 - The saved placements and stints keep the limits on heavy days. A stint is a station that someone
   left during a shift. Rows from before this check are checked once, when it's added.
 - Nobody has a retired station on a shift that isn't over.
-- Each change of station is counted as a move.
+- Nobody on standby has a station or is absent.
+- Each change of station, and each end of a standby, is counted as a move.
 - A shift's start and a station's limit never change. A shift's end only comes forward, and never into
   the past.
 
@@ -124,24 +143,28 @@ in each write's transaction.
 That's the rest: loading and saving, building the replies, which people an *empty* station's cover
 depends on, ties between chains, recording stints, taking people off a station when a qualification
 is revoked, dates, names, who has which role, that a correction moves nobody and keeps heavy days,
-and what happens under races, crashes and retries.
+what ends a standby, refusing to look ahead or copy once a shift has started, that a copy is saved
+whole, and what happens under races, crashes and retries.
 - The server is compared with a plain model (src/model.tests) over six shifts on three dates, one of
-  them a night. That covers corrected ends, retired stations, each refusal of a move, the saved
-  rows, the board and the risks.
+  them a night. That covers corrected ends, retired stations, standbys, copies, looking ahead, each
+  refusal of a move, the saved rows, the board and the risks.
 - Every route is tried as every role, and no reply may tell a worker about another's attendance or
   qualifications.
 - Every write is tried with a token that ends while the request is on its way.
 - Another program's writes can't race past the database's checks on qualifications, heavy days and
   retired stations, at any isolation level. Those checks only make a write wait for others about the
   same worker, or that fill or retire the same station.
-- Two real copies run a plant of 2,000 stations and 3,000 workers. There, proposing a chain of 2,000
-  moves took under a second, and applying it under two. They also race to retire and fill a station,
-  300 times.
+- Two real servers run a plant of 2,000 stations and 3,000 workers. There, proposing a chain of 2,000
+  moves took under a second, applying it under two, and copying the whole plan about one. They also
+  race to retire and fill a station, 300 times.
 
 ## Limits
 - A proposal or the risks load the qualifications of everyone on the shift. With 775,000 they worked,
   and with 1.3 million they ran out of the request's memory.
-- If a copy freezes during a write, the workers in that write can't be changed for about 15 seconds,
-  and the stations that it fills can't be retired, or filled on another shift.
+- Copying a plan starts again if it conflicts with another write, such as a check-in. With 70 check-ins
+  a second, 2,000 stations took up to 3 seconds. 10,000 took 3 seconds in a quiet plant, but in that
+  rush they got a 503 after 30, with nothing saved.
+- If a copy of the server freezes during a write, the workers in that write can't be changed for about
+  15 seconds, and the stations that it fills can't be retired, or filled on another shift.
 - Callers aren't limited. One who sends a new `idempotency-key` each time can store gigabytes in a
   day, until their token is withdrawn.
