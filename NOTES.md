@@ -3,9 +3,10 @@
 ## Open questions
 Each has the answer that the program gives today.
 
-- **Should a copy leave out someone who has left the plant?** No, since nothing records that they
-  have. If the source has them at a station or on standby, they're planned again, and count ahead.
-  Revoking their qualifications keeps them off stations and out of chains, but not off standby.
+- **What if a later end takes a shift past the last date of someone's qualification for their station?**
+  It gets 409 `not_qualified`, which names one such worker and station. The ticket has the crew carry
+  on, but that would break rule 1, and taking them off would break rule 10. Renew the qualification or
+  take them off the station, and ask again. An end at midnight needs neither.
 
 ## Rules that must always hold
 1. Nobody is placed at a station without a current qualification for it.
@@ -21,6 +22,8 @@ Each has the answer that the program gives today.
 11. Once a shift has started, no chain moves anyone who hasn't checked in.
 12. A copy never takes anyone off a station, and never makes a placement that would be refused by hand.
 13. Without `ahead`, no chain or risk counts on anyone who hasn't checked in.
+14. No two shifts overlap, even when requests arrive together.
+15. A shift that's over is never reopened.
 
 ## Other rules
 - A qualification is current for a shift if its `valid_through` is no earlier than the date on which
@@ -64,14 +67,20 @@ Each has the answer that the program gives today.
   that placing them by hand would get. Someone who's already at their station isn't listed.
 - Whoever a copy skips, or finds on standby on the source, goes on standby unless they're absent or
   have a station. That includes someone who was taken off standby since an earlier copy.
+- Nothing records that someone has left the plant, so a copy plans them again, and they count ahead.
+  Revoking their qualifications keeps them off stations and out of chains, but not off standby.
 - A copy onto its own source is a 400, whatever state that shift is in. `shift_started` and
   `shift_over` come before an unknown source's 404.
 - Shifts don't overlap, even at a handover. One lasts at most 24 hours, and once it's over, nothing on
   it can be changed.
-- A shift's start never changes. Its end can be brought forward to any time after the start, but never
-  put back, even to undo a correction. On a running shift, a time that has passed ends it now.
+- A shift's start never changes. Until it's over, its end can be moved either way, any number of times,
+  to any time after the start. On a running shift, a time that has passed ends it now.
+- A later end may meet the next shift's start, and that shift is never changed to make room. Its
+  refusals come in this order: `shift_over`, the 400 for over 24 hours, `shift_overlaps`, `not_qualified`.
 - `last_day` follows a corrected end, and the time that's freed can go to another shift. Stations,
-  check-ins, proposals and heavy days stay as they were.
+  check-ins, proposals and heavy days stay as they were, so overtime past midnight adds no heavy day.
+- Only those who have a station can hold up a later end. A chain that was proposed earlier is judged by
+  the new `last_day` when it's applied, so it can then get `not_qualified`.
 - Spaces at the ends of a station's or an account's name are dropped, including tabs, line breaks and
   no-break spaces. What's left has to have 1 to 100 characters. Stored names stay as they are,
   and are compared as they are, so "Weld" can be added beside a stored "Weld ".
