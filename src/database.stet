@@ -334,7 +334,8 @@ pub Migrations is db.Schema {
         end $$
         """,
     ),
-    // A shorter shift asks no more of anyone's qualification, and is the same heavy day.
+    // A shorter shift asks no more of anyone's qualification, and is the same heavy day. A later
+    // step lets a shift run late too.
     db_rules.on_update(
       "shift_only_ends_earlier",
       "shift",
@@ -408,5 +409,58 @@ pub Migrations is db.Schema {
       "new.standby or not old.standby or new.moves > old.moves",
     ),
     db.step("add_chain_ahead", "alter table chain add column ahead boolean not null default false"),
+    // A later end takes every worker's and every station's turn. It can't see who is being placed
+    // on the shift meanwhile, or what's being revoked or retired because the shift looks over.
+    //
+    // `now()` is when the transaction began, so the clock is read again at the commit. If the shift
+    // has ended by then, that's a conflict, and the next attempt finds it over.
+    db.step(
+      "later_ends_are_checked",
+      """
+        create function check_later_end() returns trigger language plpgsql as $$
+        begin
+          perform take_turn(id) from account order by id;
+          insert into station_turn select id, 1 from station order by id
+          on conflict (station_id) do update set turns = station_turn.turns + 1;
+
+          if new.last_day > old.last_day then
+            if exists (
+              select 1 from attendance
+              where attendance.shift_id = new.id and attendance.station_id is not null
+                and not exists (
+                  select 1 from qualification
+                  where qualification.worker_id = attendance.worker_id
+                    and qualification.station_id = attendance.station_id
+                    and qualification.valid_through >= new.last_day))
+            then
+              raise check_violation using
+                message = format('shift %s would outlast a qualification', new.id);
+            end if;
+          end if;
+
+          if now() < old.ends_at and old.ends_at <= clock_timestamp() then
+            raise serialization_failure using message = format('shift %s has just ended', new.id);
+          end if;
+          return null;
+        end $$;
+
+        create constraint trigger later_if_safe after update on shift initially deferred for each row
+          when (new.ends_at > old.ends_at) execute function check_later_end()
+        """,
+    ),
+    db_rules.on_update(
+      "shift_end_moves_until_over",
+      "shift",
+      """
+        new.starts_at = old.starts_at and new.day = old.day
+          and ((new.ends_at = old.ends_at and new.last_day = old.last_day)
+            or (new.ends_at < old.ends_at and new.ends_at >= now()
+              and new.last_day between old.day and old.last_day)
+            or (new.ends_at > old.ends_at and old.ends_at > now()
+              and new.ends_at <= old.starts_at + interval '24 hours'
+              and new.last_day >= old.last_day))
+        """,
+    ),
+    db_rules.drop("shift_only_ends_earlier"),
   ]
 }

@@ -87,7 +87,6 @@ test "the database lets a shift's end come forward, as far as now, and changes n
     wait(20h)  // It has run for an hour.
     earlier: Sql = "ends_at = ends_at - interval '1 hour'"
 
-    expect not is_accepted("update shift set ends_at = ends_at + interval '1 second'")
     expect not is_accepted("update shift set ends_at = now() - interval '1 second'")
     expect not is_accepted("update shift set last_day = day")
     expect not is_accepted("update shift set {earlier}, starts_at = now()")
@@ -97,6 +96,50 @@ test "the database lets a shift's end come forward, as far as now, and changes n
     expect is_accepted("update shift set {earlier}")
     expect is_accepted("update shift set ends_at = now(), last_day = day")
     expect not is_accepted("update shift set ends_at = now() + interval '1 hour'")
+  })
+}
+
+test "the database lets a shift run late, up to 24 hours or the next shift, until it's over" {
+  with_plant(plant => {
+    _ = plant.add_shift(hour: 22)
+    if each(false, true) { wait(20h) }  // The shift is planned, or running.
+    later: Sql = "ends_at = ends_at + interval '1 hour'"
+
+    expect not is_accepted("update shift set {later}, starts_at = starts_at + interval '1 hour'")
+    expect not is_accepted("update shift set {later}, day = last_day")
+    expect not is_accepted("update shift set {later}, last_day = day")
+    expect not is_accepted("update shift set ends_at = starts_at + interval '24:00:01'")
+    expect is_accepted("update shift set ends_at = starts_at + interval '24 hours'")
+    expect is_accepted("update shift set ends_at = starts_at + interval '8 hours'")
+
+    next = plant.add_shift(day: 2, hour: 7)
+    expect is_accepted("update shift set {later} where id <> {next}")
+    expect not is_accepted("update shift set {later} where id <> {next}")
+
+    wait(60h)
+    expect not is_accepted("update shift set {later} where id = {next}")
+  })
+}
+
+test "the database refuses to have a shift outlast the qualification of someone who's placed" {
+  with_plant(plant => {
+    (weld, trim, evening) =
+      (plant.add_station("Weld"), plant.add_station("Trim"), plant.add_shift(hour: 16))
+    ana = plant.hire("Ana", [trim])
+    _ = plant.hire("Beto", [weld])
+    _ = plant.qualify(ana, weld, "2027-03-01")
+    _ = plant.place(evening, ana, weld)
+    past_midnight: Sql =
+      "update shift set ends_at = ends_at + interval '1 hour', last_day = last_day + 1"
+
+    expect not is_accepted(past_midnight)
+    _ = if each(false, true) {
+      plant.qualify(ana, weld, "2027-03-02")
+    } else {
+      plant.take_off(evening, ana)
+    }
+
+    expect is_accepted(past_midnight)
   })
 }
 

@@ -6,6 +6,7 @@ They're sent by psql, as another program's might be, at each isolation level.
 import itertools
 import os
 import subprocess
+import time
 
 PSQL = ["psql", "-qAt", os.environ["DATABASE_URL"]]
 LEVELS = ["read committed", "repeatable read", "serializable"]
@@ -21,6 +22,14 @@ NEXT_STINT = "insert into stint values (2, {0}, {0})"
 REVOKE = "delete from qualification where worker_id = {0}"
 SHORTEN = "update qualification set valid_through = '2000-01-01' where worker_id = {0}"
 RETIRE = "update station set retired = true where id = {0}"
+
+# These are for a shift that has the worker's id, and is on a date of its own.
+JOIN = "insert into attendance values ({0}, {0}, 'expected', {0}, 1)"
+EXPIRE = "update qualification set valid_through = (select day from shift where id = {0}) where worker_id = {0}"
+RUN_LATE = "update shift set ends_at = ends_at + interval '1 hour', last_day = day + 1 where id = {0}"
+ADD_NEXT = """
+    insert into shift select -id, starts_at + interval '8 hours', starts_at + interval '9 hours', day, day
+    from shift where id = {0}"""
 
 # Either write of a pair keeps the rules, but the two together don't.
 CLASHES = [
@@ -105,6 +114,56 @@ def only_one_of_a_clash_commits():
         assert committed.count(True) == 1, (pair, levels, is_early, committed)
 
 
+def add_own_shift(who, starts_at, length):
+    observer.ask(f"""
+        insert into shift
+          select {who}, starts_at, starts_at + interval '{length}', starts_at::date, starts_at::date
+          from (select {starts_at} as starts_at) times
+        returning 1
+        """)
+
+
+def only_one_of_a_later_end_and_its_clash_commits():
+    # Each has a write that comes before the race, and one that's in it.
+    clashes = [(EXPIRE, JOIN), (JOIN, EXPIRE), (JOIN, ADD_NEXT)]
+    for (before, rival), order, levels, is_early in itertools.product(
+        clashes, [1, -1], itertools.product(LEVELS, LEVELS), [False, True]
+    ):
+        who = add_worker()
+        add_own_shift(who, f"now() + {who} * interval '2 days'", "8 hours")
+        observer.ask(f"{before.format(who)} returning 1")
+        writes = [write.format(who) for write in [RUN_LATE, rival][::order]]
+        committed, _ = overlap(levels, writes, is_early)
+        assert committed.count(True) == 1, (writes, levels, is_early, committed)
+
+
+def a_later_end_at_the_last_moment():
+    """The shift's old end passes between the update and the commit."""
+    # Setting the constraints runs the commit's checks early, as if the commit itself were slow.
+    for level, rival in itertools.product(LEVELS, [None, REVOKE, RETIRE]):
+        who = add_worker()
+        add_own_shift(who, "now()", "1 hour")
+        observer.ask(f"{JOIN.format(who)} returning 1")
+        observer.ask(f"update shift set ends_at = now() + interval '2 seconds' where id = {who} returning 1")
+        late = Transaction(writers[0], level)
+        late.send(RUN_LATE.format(who))
+        if rival:
+            late.send("set constraints all immediate")
+        while observer.ask(f"select ends_at <= now() from shift where id = {who}") == "f":
+            time.sleep(0.05)
+
+        if rival:
+            other = Transaction(writers[1], level)
+            other.send(rival.format(who))
+            other.send("commit")
+            late.send("commit")
+            assert [late.has_committed(), other.has_committed()] == [True, False], (level, rival)
+        else:
+            late.send("commit")
+            assert not late.has_committed(), level
+        observer.ask(f"delete from shift where id = {who} returning 1")
+
+
 def migrate():
     settings = {**os.environ, "ADMIN_TOKEN": "the-admin-token-for-this-test"}
     with subprocess.Popen([os.environ["PROGRAM"]], env=settings, stdout=subprocess.PIPE, text=True) as server:
@@ -122,5 +181,7 @@ observer.ask("""
       from generate_series(1, 2) n, lateral (select now() + n * interval '1 day' as starts_at) times;
     select 1
     """)
+a_later_end_at_the_last_moment()
+only_one_of_a_later_end_and_its_clash_commits()
 only_one_of_a_clash_commits()
 different_workers_never_hold_each_other_up()
