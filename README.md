@@ -60,7 +60,7 @@ Callers send a bearer token. "Office" is anyone but a worker.
 | `PUT`, `DELETE /workers/:id/qualifications/:station` | Trainer | Sets `valid_through`, or revokes it. Replies with `vacated_shift_ids` |
 | `GET /workers/:id/qualifications` | Office, that worker | Lists them |
 | `POST /shifts` | Supervisor | Takes `starts_at` and `ends_at` |
-| `PATCH /shifts/:id` | Supervisor | Brings `ends_at` forward. A time that has passed ends a running shift now |
+| `PATCH /shifts/:id` | Supervisor | Moves `ends_at` earlier or later. A time that has passed ends a running shift now. A later one has to fit before the next shift, and within the qualifications of those who have a station |
 | `DELETE /shifts/:id` | Supervisor | Cancels one that hasn't started |
 | `GET /shifts/:id` | Office | Shows who is where or on `standby`, the empty stations and the spares |
 | `GET /shifts/:id/workers/:worker` | Office, that worker | Shows their status and station, and whether they're on `standby` |

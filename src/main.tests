@@ -11,8 +11,8 @@ with scenarios
 // The current shift is the latest whose check-in has opened.
 type When = current | shift(Slot)
 type Hours = Int where 1 <= it <= 4
-type Length = Int where 0 <= it <= 9  // A shift's hours, from too few to too many.
-type Age = Int where 0 <= it < 3      // The newest proposal's is 0.
+type Length = Int where 0 <= it <= 25  // A shift's hours, from too few to too many.
+type Age = Int where 0 <= it < 3       // The newest proposal's is 0.
 
 type Action =
   | qualify(Who, Spot, Day)
@@ -290,7 +290,7 @@ fn likely_action(edit rng: Rng, model: Model) -> Action {
     64..=67 => :withdraw_absence(when, who)
     68..=82 => :propose(:current, vacancy)
     83..=94 => :apply(if rng.below(3) == 0 { rng.below(3) } else { 0 })
-    95..=97 => :end_shift(when, rng.below(10))
+    95..=97 => :end_shift(when, rng.below(if rng.below(4) == 0 { 26 } else { 11 }))
     98..=101 => :set_retired(vacancy, true)
     102..=108 => :set_retired(rng.choice(model.retired.keys()) else spot, false)
     109..=117 => :put_on_standby(when, who)

@@ -28,6 +28,20 @@ pub fn is_in_use(edit tx: Tx, station: StationId) -> Bool {
     is not none
 }
 
+// Returns the first worker whose qualification for their station doesn't last to `shift.last_day`.
+pub fn find_unqualified(edit tx: Tx, shift: Shift) -> Attendance? {
+  tx.one<Attendance>("""
+    select * from {access.attendances()}
+    where shift_id = {shift.id} and station_id is not null
+      and not exists (
+        select 1 from {access.qualifications()}
+        where qualification.worker_id = attendance.worker_id
+          and qualification.station_id = attendance.station_id
+          and qualification.valid_through >= {shift.last_day})
+    order by worker_id limit 1
+    """)
+}
+
 // Loads everyone who has an attendance, in the order that breaks a tie between chains.
 pub fn load_floor(edit tx: Tx, shift: Shift, ahead: Bool) -> Floor {
   stored = tx.all<Attendance>(

@@ -12,6 +12,7 @@ import server/owned
 import server/row
 import server/verbs { Verbs }
 import ./access { ShiftId, Supervisor, User }
+import ./roster
 
 pub fn add_routes(edit router: access.Router) {
   router.read("GET /shifts", list_shifts)
@@ -66,11 +67,19 @@ pub fn find_to_cover(edit tx: Tx, id: ShiftId, ahead: Bool) -> Shift {
 // These bounds keep a shift's dates within what both Postgres and a Date can hold.
 type ShiftTime = Moment where 2000 <= time.date(it).year < 9000, "must be in the years 2000 to 8999"
 
+const max_length = 24h
+
+fn too_long() -> error.Error { error.bad_request("a shift can't be longer than a day") }
+
+fn shift_overlaps() -> error.Error {
+  error.conflict("it overlaps another shift", code: "shift_overlaps")
+}
+
 data NewShift is Json { starts_at: ShiftTime, ends_at: ShiftTime }
 
 fn add_shift(supervisor: Supervisor, edit tx: Tx, new: NewShift) -> Created<Shift> {
   error.check(new.starts_at < new.ends_at, "a shift has to start before it ends")
-  error.check(new.ends_at - new.starts_at <= 24h, "a shift can't be longer than a day")
+  if new.ends_at - new.starts_at > max_length { fail too_long() }
   error.check(new.ends_at > now(edit tx), "a shift can't be over already")
 
   (day, last_day) = (date_at_plant(new.starts_at), date_at_plant(new.ends_at - 1us))
@@ -79,7 +88,7 @@ fn add_shift(supervisor: Supervisor, edit tx: Tx, new: NewShift) -> Created<Shif
     values ({new.starts_at}, {new.ends_at}, {day}, {last_day})
     on conflict do nothing returning *
     """)
-  Created(added else fail error.conflict("it overlaps another shift", code: "shift_overlaps"))
+  Created(added else fail shift_overlaps())
 }
 
 fn date_at_plant(moment: Moment) -> Date { settings.Given<Zone>.get().to_local(moment).date }
@@ -88,38 +97,59 @@ data Correction is Json { ends_at: ShiftTime }
 
 fn correct_end(supervisor: Supervisor, edit tx: Tx, id: ShiftId, correction: Correction) -> Shift {
   open = find_open(edit tx, id)
-  ends_at = open.earlier_end(correction.ends_at)
+  ends_at = open.new_end(correction.ends_at)
   if ends_at == open.shift.ends_at { return open.shift }
 
-  // Placements were judged by the shift's dates, so it stays within them even if PLANT_ZONE has
-  // changed since it was added.
-  last_day = max(open.shift.day, min(date_at_plant(ends_at - 1us), open.shift.last_day))
+  // Placements were judged by the shift's dates. Even if PLANT_ZONE has changed since it was added,
+  // a longer shift loses none of them, and a shorter one gains none.
+  date = date_at_plant(ends_at - 1us)
+  last_day = if ends_at > open.shift.ends_at {
+    max(date, open.shift.last_day)
+  } else {
+    max(open.shift.day, min(date, open.shift.last_day))
+  }
+
   corrected = Shift { ..open.shift, ends_at, last_day }
-  tx.save(access.edit_shifts(supervisor), open.shift, corrected)
+
+  // An update has no `on conflict`, and only the constraint sees a shift that's being added
+  // meanwhile.
+  tx.savepoint(
+    same => same.save(access.edit_shifts(supervisor), open.shift, corrected)
+  ) catch error.Error { cause: :duplicate(_), .. } {
+    fail shift_overlaps()
+  }
+
+  if last_day > open.shift.last_day { check_crew_is_qualified(edit tx, corrected) }
   corrected
 }
 
 // Returns when the shift ends if a supervisor asks for `wanted`.
-fn OpenShift.earlier_end(self, wanted: Moment) -> Moment {
-  claim succeeds == (@shift.starts_at < wanted <= @shift.ends_at)
+fn OpenShift.new_end(self, wanted: Moment) -> Moment {
+  claim succeeds == (@shift.starts_at < wanted <= max(@shift.ends_at, @shift.starts_at + 24h))
   claim if succeeds {
     result == if wanted < @now { @now } else { wanted }
   }
 
-  // The shift never gains time, loses any that has been worked, or is left with none.
-  claim if succeeds {
-    @shift.starts_at < result <= @shift.ends_at and result >= @now
-  }
+  // The shift never grows past a day, loses any time that has been worked, or is left with none.
+  claim if succeeds and result > @shift.ends_at { result - @shift.starts_at <= 24h }
+  claim if succeeds { @shift.starts_at < result and result >= @now }
 
   if wanted <= @shift.starts_at {
     fail error.bad_request("a shift has to start before it ends")
   }
 
-  if wanted > @shift.ends_at {
-    fail error.bad_request("a shift's end can only be brought forward")
-  }
-
+  if wanted > @shift.ends_at and wanted - @shift.starts_at > max_length { fail too_long() }
   max(wanted, @now)
+}
+
+// Nobody may be left at a station without a qualification, and a correction may not move them.
+fn check_crew_is_qualified(edit tx: Tx, shift: Shift) {
+  lapsed = roster.find_unqualified(edit tx, shift) else return
+  station = lapsed.station_id else panic("only those who have a station are looked at")
+  fail error.conflict(
+    "worker {lapsed.worker_id}'s qualification for station {station} wouldn't last the shift",
+    code: "not_qualified",
+  )
 }
 
 // Lists those that aren't over.

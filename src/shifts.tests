@@ -1,7 +1,10 @@
 import json
 import tasks
 import server/scenarios { Reply, kill, start, wait }
-import ./helpers { Person, add_person, admin, at_hour, refusal, with_plant, with_server }
+import ./helpers {
+  Crew, Person, Plant, add_person, admin, at_hour, read_list, refusal, with_crew, with_plant,
+  with_server,
+}
 
 with scenarios
 
@@ -110,7 +113,7 @@ test "a night that's cut back to midnight only needs a qualification for its fir
     _ = plant.qualify(caro, paint, "2090-03-10")
     expect refusal(plant.place(night, caro, paint)) == "not_qualified"
 
-    for refused in [midnight + 7h, midnight + 6h + 1us, midnight - 2h, at_hour(2)] {
+    for refused in [midnight + 23h, midnight + 22h + 1us, midnight - 2h, at_hour(2)] {
       expect plant.end_shift(night, refused).status() == 400
     }
 
@@ -122,7 +125,7 @@ test "a night that's cut back to midnight only needs a qualification for its fir
     expect plant.end_shift(night, midnight + 1us).text_at("last_day") == "2090-03-11"
     expect plant.end_shift(night, midnight).text_at("last_day") == "2090-03-10"
     expect plant.place(night, caro, paint).status() == 200
-    expect plant.end_shift(night, midnight + 6h).status() == 400
+    expect refusal(plant.end_shift(night, midnight + 6h)) == "not_qualified"
   })
 }
 
@@ -157,14 +160,180 @@ test "a corrected shift stays within its dates after the plant's zone has change
   })
 }
 
-test "of two ends that are sent at once, the earlier is kept" {
+test "of two ends that are sent at once, both work and one is kept" {
   with_plant(plant => {
     shift = plant.add_shift()
-    statuses = simulate(only: [], () => {
-      tasks.map_index(2, i => plant.end_shift(shift, at_hour(6 + i)).status())
+    hours = each([6, 7], [7, 14], [13, 14])
+    ends = simulate(only: [], () => {
+      tasks.map_index(2, i => moment(plant.end_shift(shift, at_hour(hours[i])).text_at("ends_at")))
     })
 
-    expect statuses == [200, 200] or statuses == [200, 400]
-    expect moment(plant.board(shift).text_at("shift.ends_at")) == at_hour(6)
+    expect ends == [at_hour(hours[0]), at_hour(hours[1])]
+    expect ends.has(moment(plant.board(shift).text_at("shift.ends_at")))
+  })
+}
+
+// ## Running late
+
+fn tomorrow(hour: Int) -> Moment { at_hour(24 + hour) }
+
+// Returns the start and the end of each shift that isn't over.
+fn listed(plant: Plant) -> List<(Moment, Moment)> {
+  list = plant.supervisor.client.get("/shifts")
+  List.filled_by(list.int_at("items.size"), i => {
+    (moment(list.text_at("items.{i}.starts_at")), moment(list.text_at("items.{i}.ends_at")))
+  })
+}
+
+// Puts Ana at Weld, Beto at Paint and Caro on standby.
+fn plan(plant: Plant, crew: Crew, shift: Int) {
+  expect plant.place(shift, crew.ana, helpers.weld).status() == 200
+  expect plant.place(shift, crew.beto, helpers.paint).status() == 200
+  expect plant.put_on_standby(shift, crew.caro).status() == 200
+}
+
+test "a later end is shown and keeps the plan, and asking again gives the same reply" {
+  with_crew((plant, crew) => {
+    shift = plant.add_shift(day: 2, hour: 6)
+    plan(plant, crew, shift)
+    workers = plant.board(shift).json_at("workers")
+
+    later = plant.end_shift(shift, tomorrow(16))
+    expect later.status() == 200
+    expect moment(later.text_at("starts_at")) == tomorrow(6)
+    expect moment(later.text_at("ends_at")) == tomorrow(16)
+    expect listed(plant) == [(tomorrow(6), tomorrow(16))]
+    expect plant.board(shift).json_at("workers") == workers
+    expect plant.end_shift(shift, tomorrow(16)).body == later.body
+  })
+}
+
+test "a shift can run until the next one starts, and no later" {
+  with_plant(plant => {
+    first = plant.add_shift(day: 2, hour: 6)
+    second = plant.schedule(tomorrow(17), tomorrow(23)).int_at("id")
+    expect plant.end_shift(first, tomorrow(17)).status() == 200
+    for late in [tomorrow(17) + 1us, tomorrow(17) + 1m, tomorrow(25)] {
+      expect refusal(plant.end_shift(first, late)) == "shift_overlaps"
+    }
+
+    expect listed(plant) == [(tomorrow(6), tomorrow(17)), (tomorrow(17), tomorrow(23))]
+
+    expect plant.supervisor.client.delete("/shifts/{second}").status() == 204
+    expect plant.end_shift(first, tomorrow(17) + 1m).status() == 200
+    expect refusal(plant.schedule(tomorrow(15), tomorrow(20))) == "shift_overlaps"
+  })
+}
+
+test "the crew carries on in the overtime, and a chain from before still applies" {
+  with_crew((plant, crew) => {
+    shift = plant.schedule(at_hour(-4), at_hour(3) + 5m).int_at("id")
+    plan(plant, crew, shift)
+    for worker in [crew.ana, crew.beto, crew.caro] { _ = worker.check_in(shift) }
+    _ = crew.ana.call_in_sick(shift)
+    chain = plant.propose(shift, helpers.weld)
+    expect read_list(chain, "moves", ["worker", "to_station"]) == ["Beto Weld", "Caro Paint"]
+
+    expect plant.end_shift(shift, at_hour(4) + 5m).status() == 200
+    wait(30m)
+    expect listed(plant) == [(at_hour(-4), at_hour(4) + 5m)]
+    expect plant.lineup(shift) == ["Ana absent", "Beto present at Paint", "Caro present on standby"]
+    expect plant.apply(chain.int_at("id")).status() == 200
+    expect plant.lineup(shift) == ["Ana absent", "Beto present at Weld", "Caro present at Paint"]
+  })
+}
+
+test "an end that was brought forward by mistake can be put back" {
+  with_plant(plant => {
+    hour = each(6, 22)
+    added = plant.schedule(tomorrow(hour), tomorrow(hour + 8))
+    shift = added.int_at("id")
+    for _ in 0..2 {
+      expect plant.end_shift(shift, tomorrow(hour + 2)).text_at("last_day") == "2027-03-02"
+      expect plant.end_shift(shift, tomorrow(hour + 8)).body == added.body
+      expect plant.board(shift).json_at("shift") == added.body
+    }
+  })
+}
+
+test "a shift can be made 24 hours long, and longer is a 400 even if it would overlap" {
+  with_plant(plant => {
+    shift = plant.add_shift(day: 2, hour: 6)
+    expect plant.end_shift(shift, tomorrow(30)).text_at("last_day") == "2027-03-03"
+    expect plant.schedule(tomorrow(30), tomorrow(38)).status() == 201
+    expect plant.end_shift(shift, tomorrow(30) + 1m).status() == 400
+    expect listed(plant) == [(tomorrow(6), tomorrow(30)), (tomorrow(30), tomorrow(38))]
+  })
+}
+
+test "a later end is only for supervisors, and for a shift that isn't over" {
+  with_plant(plant => {
+    (running, next) = (plant.add_shift(hour: 2), plant.add_shift(day: 2, hour: 6))
+    expect plant.end_shift(running, Clock.now() - 1m).status() == 200
+    for late in [Clock.now() + 1h, tomorrow(7)] {
+      expect refusal(plant.end_shift(running, late)) == "shift_over"
+    }
+
+    for person in [plant.trainer, add_person("Ana")] {
+      expect Plant { ..plant, supervisor: person }.end_shift(next, tomorrow(16)).status() == 403
+    }
+
+    expect plant.end_shift(99, tomorrow(16)).status() == 404
+    expect listed(plant) == [(tomorrow(6), tomorrow(14))]
+  })
+}
+
+test "a shift can't run into a date on which someone isn't qualified for their station" {
+  with_crew((plant, crew) => {
+    shift = plant.add_shift(hour: 14)
+    plan(plant, crew, shift)
+    _ = plant.qualify(crew.beto, helpers.paint, "2027-03-01")
+
+    // Neither of these two is at Paint, so theirs never stand in the way.
+    for worker in [crew.ana, crew.caro] { _ = plant.qualify(worker, helpers.paint, "2027-03-01") }
+    if each(false, true) { wait(12h) }  // The shift is planned, or running.
+
+    expect plant.end_shift(shift, tomorrow(0)).text_at("last_day") == "2027-03-01"
+    before = plant.board(shift).body
+    refused = plant.end_shift(shift, tomorrow(0) + 1us)
+    expect refusal(refused) == "not_qualified"
+    expect refused.contains("worker {crew.beto.id}'s qualification for station {helpers.paint}")
+    _ = plant.add_shift(day: 2, hour: 2)
+    expect refusal(plant.end_shift(shift, tomorrow(3))) == "shift_overlaps"
+    expect plant.board(shift).body == before
+
+    _ = if each(false, true) {
+      plant.qualify(crew.beto, helpers.paint, "2027-03-02")
+    } else {
+      plant.take_off(shift, crew.beto)
+    }
+
+    expect plant.end_shift(shift, tomorrow(2)).text_at("last_day") == "2027-03-02"
+  })
+}
+
+test "overtime past midnight asks more of a chain's qualifications, but adds no heavy day" {
+  with_plant(plant => {
+    (press, shift) =
+      (plant.add_station("Press", 1), plant.schedule(at_hour(2), at_hour(23)).int_at("id"))
+    caro = add_person("Caro")
+    _ = plant.qualify(caro, press, "2027-03-01")
+    _ = caro.check_in(shift)
+    chain = plant.propose(shift, press).int_at("id")
+
+    expect plant.end_shift(shift, tomorrow(1)).status() == 200
+    expect refusal(plant.apply(chain)) == "not_qualified"
+    _ = plant.qualify(caro, press)
+    expect plant.apply(chain).status() == 200
+    expect plant.place(plant.add_shift(day: 3), caro, press).status() == 200
+  })
+}
+
+test "a shift that runs late loses no date after the plant's zone has changed" {
+  with_plant(plant => {
+    night = plant.schedule(at_hour(22), tomorrow(1)).int_at("id")
+    kill()
+    start(["PLANT_ZONE=Pacific/Pago_Pago"])
+    expect plant.end_shift(night, tomorrow(2)).text_at("last_day") == "2027-03-02"
   })
 }
