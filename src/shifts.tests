@@ -1,6 +1,6 @@
 import json
 import tasks
-import server/scenarios { Reply, kill, start, wait }
+import server/scenarios { Reply, kill, set_peer, start, wait }
 import ./helpers {
   Crew, Person, Plant, add_person, admin, at_hour, read_list, refusal, with_crew, with_plant,
   with_server,
@@ -335,5 +335,98 @@ test "a shift that runs late loses no date after the plant's zone has changed" {
     kill()
     start(["PLANT_ZONE=Pacific/Pago_Pago"])
     expect plant.end_shift(night, tomorrow(2)).text_at("last_day") == "2027-03-02"
+  })
+}
+
+test "when a shift runs late as another is added in that time, exactly one succeeds" {
+  with_plant(plant => {
+    shift = plant.add_shift(day: 2, hour: 6)
+    replies = simulate(only: [], () => tasks.map_index(2, i => {
+      if i == 0 { return refusal(plant.end_shift(shift, tomorrow(16))) }
+      refusal(plant.schedule(tomorrow(15), tomorrow(22)))
+    }))
+
+    if replies[0] == "200" {
+      expect replies[1] == "shift_overlaps" and listed(plant) == [(tomorrow(6), tomorrow(16))]
+    } else {
+      expect replies == ["shift_overlaps", "201"]
+      expect listed(plant) == [(tomorrow(6), tomorrow(14)), (tomorrow(15), tomorrow(22))]
+    }
+  })
+}
+
+test "a shift that's ended as it's asked to run late stays over" {
+  with_plant(plant => {
+    shift = plant.add_shift(hour: 2)
+    replies = simulate(only: [], () => {
+      tasks.map_index(2, i => refusal(plant.end_shift(shift, at_hour([3, 11][i]))))
+    })
+
+    expect replies == ["200", "200"] or replies == ["200", "shift_over"]
+    expect listed(plant).is_empty()
+  })
+}
+
+test "a shift isn't reopened by a request that's under way as it ends" {
+  with_plant(plant => {
+    (trim, ends_at) = (plant.add_station("Trim"), at_hour(3) + 1m)
+    shift = plant.schedule(at_hour(2), ends_at).int_at("id")
+    _ = plant.place(shift, plant.hire("Dani", [trim]), trim)
+
+    // With a slow database, the old end passes at each point of the request in turn. Just then,
+    // someone else lists the shifts, or retires the station.
+    is_retiring = each(false, true)
+    lead = 100ms * each(0..12) + 50ms
+    wait(ends_at - lead - Clock.now())
+    set_peer("sql", :slow(100ms))
+    replies = tasks.map_index(2, i => {
+      if i == 0 { return refusal(plant.end_shift(shift, at_hour(4))) }
+      wait(lead)
+      set_peer("sql", :ok)
+      looks_over = if is_retiring {
+        plant.set_retired(trim, true).status() == 200
+      } else {
+        listed(plant).is_empty()
+      }
+
+      if looks_over { "over" } else { "running" }
+    })
+
+    is_over = listed(plant).is_empty()
+    expect replies == if is_over { ["shift_over", "over"] } else { ["200", "running"] }
+    if lead < 100ms { expect is_over }
+    if lead > 1s { expect not is_over }
+  })
+}
+
+test "when a shift runs past midnight as someone who can't stay is placed, exactly one succeeds" {
+  with_plant(plant => {
+    (trim, shift, dani) = (plant.add_station("Trim"), plant.add_shift(hour: 16), add_person("Dani"))
+    _ = plant.qualify(dani, trim, "2027-03-01")
+    replies = simulate(only: [], () => tasks.map_index(2, i => {
+      refusal(
+        if i == 0 { plant.end_shift(shift, tomorrow(1)) } else { plant.place(shift, dani, trim) }
+      )
+    }))
+
+    is_placed = dani.station(shift) == trim
+    expect replies == if is_placed { ["not_qualified", "200"] } else { ["200", "not_qualified"] }
+    expect listed(plant) == [(at_hour(16), tomorrow(if is_placed { 0 } else { 1 }))]
+  })
+}
+
+test "when a shift runs past midnight as a qualification is shortened, nobody stays without one" {
+  with_plant(plant => {
+    (trim, shift) = (plant.add_station("Trim"), plant.add_shift(hour: 16))
+    dani = plant.hire("Dani", [trim])
+    _ = plant.place(shift, dani, trim)
+    replies = simulate(only: [], () => tasks.map_index(2, i => {
+      if i == 0 { return refusal(plant.end_shift(shift, tomorrow(1))) }
+      plant.qualify(dani, trim, "2027-03-01").json_at("vacated_shift_ids")
+    }))
+
+    is_placed = dani.station(shift) == trim
+    expect replies == if is_placed { ["not_qualified", "[]"] } else { ["200", "[{shift}]"] }
+    expect listed(plant) == [(at_hour(16), tomorrow(if is_placed { 0 } else { 1 }))]
   })
 }
