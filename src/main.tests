@@ -2,6 +2,7 @@
 import json
 import random { Rng }
 import sql
+import time
 import server/scenarios { Reply, wait }
 import ./helpers { Person, Plant, add_person, at_hour, read_list, refusal, with_plant }
 import ./model { Day, Model, Slot, Spot, Who, limits, people, starts }
@@ -104,11 +105,7 @@ fn Site.act(edit self, action: Action) {
     :cancel(slot) => {
       expect refusal(@plant.supervisor.client.delete("/shifts/{slot + 1}")) == @model.cancel(slot)
     }
-    :end_shift(when, length) => {
-      slot = @slot(when)
-      hour = starts[slot] + length
-      expect refusal(@plant.end_shift(slot + 1, at_hour(hour))) == @model.end_shift(slot, hour)
-    }
+    :end_shift(when, length) => @end_shift(@slot(when), length)
     :set_retired(spot, retired) => {
       expect refusal(@plant.set_retired(spot + 1, retired)) == @model.set_retired(spot, retired)
     }
@@ -137,6 +134,20 @@ fn expect_vacated(reply: Reply, slots: [Slot]) {
 fn Site.wait_until(edit self, hour: Int) {
   wait(1h * (hour - @model.hour))
   @model.hour = hour
+}
+
+fn Site.end_shift(edit self, slot: Slot, length: Length) {
+  hour = starts[slot] + length
+  expect refusal(@plant.end_shift(slot + 1, at_hour(hour))) == @model.end_shift(slot, hour)
+
+  // This doesn't ask the model, and works out each shift's last date for itself.
+  unqualified = helpers.rows("""
+    select worker_id from attendance join shift on shift.id = shift_id
+      left join qualification using (worker_id, station_id)
+    where station_id is not null and ends_at > now()
+      and (valid_through is null or (valid_through + 1)::timestamp at time zone 'America/Mexico_City' < ends_at)
+    """)
+  expect unqualified.is_empty()
 }
 
 fn Site.copy_plan(edit self, from: Slot, onto: Slot) {
@@ -213,6 +224,10 @@ fn Site.compare_board(self, slot: Slot) {
   expect board.status() == if @model.canceled.has(slot) { 404 } else { 200 }
   if board.status() != 200 { return }
 
+  // An end that was put at "now" is a little after the hour.
+  ends_at = time.parse(board.text_at("shift.ends_at")) else panic("the server sends valid times")
+  expect at_hour(@model.ends[slot]) <= ends_at < at_hour(@model.ends[slot] + 1)
+
   var members = List<Text>(), spares = List<Int>()
   for who, worker in @workers {
     status = @model.status.get((slot, who)) else continue
@@ -270,6 +285,24 @@ test "the server agrees with a plain model" (first: Slot, actions: Actions) {
     }
 
     for slot in 0..starts.size { site.compare_reports(slot) }
+  })
+}
+
+// Generated actions seldom have a shift run into a date that someone's qualification doesn't cover.
+test "the server agrees with the model about overtime past midnight" {
+  set_time_limit(5m)
+  slot = each(1, 4)
+  with_plant(plant => {
+    var site = Site(plant)
+    site.wait_until(starts[slot] - 1)
+    for action in opening(ahead: false) { site.act(action) }
+
+    // Worker 1 has a station, and the proposal gives one to worker 3.
+    (who, spot) = each((1, 1), (3, 2))
+    site.act(:qualify(who, spot, starts[slot] / 24))
+    for action in [Action.end_shift(:current, 13), :cancel(slot + 1)] { site.act(action) }
+    for length in [25, 24, 8, 13] { site.act(:end_shift(:current, length)) }
+    site.act(:apply(0))
   })
 }
 
