@@ -216,6 +216,49 @@ def run():
     timed("correcting an end", lambda: ok(sara, "PATCH", f"/shifts/{shift}", {"ends_at": ends_at.isoformat()}))
     assert ok(sara, "GET", f"/shifts/{shift}")["workers"] == board["workers"]
 
+    def end_shift(ended, ends_at, copy=0):
+        return code_or_status(*call(sara, "PATCH", f"/shifts/{ended}", {"ends_at": ends_at.isoformat()}, copy))
+
+    # It's put back, and then run on into the next date, while they check in again.
+    for length in [timedelta(minutes=2), timedelta(hours=24)]:
+        late = datetime.fromisoformat(board["shift"]["starts_at"]) + length
+        with ThreadPoolExecutor(1) as background:
+            rush = background.submit(at_once, check_in, range(1, STATIONS - 10))
+            time.sleep(0.2)
+            assert timed(f"a shift of {length} in a rush", lambda: end_shift(shift, late)) == 200
+            rush.result()
+    assert ok(sara, "GET", f"/shifts/{shift}")["workers"] == board["workers"]
+
+    def add_between(starts_at, ends_at, copy=0):
+        return call(sara, "POST", "/shifts", {"starts_at": starts_at.isoformat(), "ends_at": ends_at.isoformat()}, copy)
+
+    # One qualification among a whole plan's keeps an evening from running past midnight.
+    hour = timedelta(hours=1)
+    midnight = datetime.now(timezone.utc).replace(hour=0, minute=0, second=0, microsecond=0) + timedelta(days=10)
+    evening = add_between(midnight - 8 * hour, midnight - hour)[1]["id"]
+    assert copy_plan(evening) == []
+    last = max(plan_of(evening))
+    sql(f"update qualification set valid_through = '{(midnight - hour).date()}' where worker_id = {last}")
+    assert timed("running late", lambda: end_shift(evening, midnight)) == 200
+    assert timed("refusing to run past midnight", lambda: end_shift(evening, midnight + hour)) == "not_qualified"
+    sql(f"update qualification set valid_through = '9999-01-01' where worker_id = {last}")
+    assert timed("running past midnight", lambda: end_shift(evening, midnight + hour)) == 200
+    ok(sara, "DELETE", f"/shifts/{evening}")
+
+    # One copy is asked to run a shift late, while the other is asked to add one in that time.
+    def run_late_and_add(n):
+        start = midnight + timedelta(days=n)
+        first = add_between(start, start + 8 * hour)[1]["id"]
+        sends = [
+            lambda: end_shift(first, start + 10 * hour, copy=n),
+            lambda: code_or_status(*add_between(start + 9 * hour, start + 16 * hour, copy=n + 1)),
+        ]
+        return tuple(at_once(lambda send: send(), sends))
+
+    races = timed("50 races to run late and add a shift", lambda: Counter(map(run_late_and_add, range(50))))
+    print(races)
+    assert set(races) <= {(200, "shift_overlaps"), ("shift_overlaps", 201)}, races
+
     def retire(station, copy=0):
         return code_or_status(*call(ADMIN, "PATCH", f"/stations/{station}", {"retired": True}, copy))
 
