@@ -110,8 +110,9 @@ from the code for placements, chains and risks, which is only tested.
   person in the plan gets their station unless they have another, are absent or aren't allowed there,
   or it's retired or filled. They're then skipped with the first reason that applies.
 - Whoever a copy skips, or finds on standby, is on standby unless they're absent or have a station.
-- On a shift that isn't over, a new end is accepted exactly when it's after the start and no later
-  than the present end. The shift then ends at that time, or now if that has passed.
+- On a shift that isn't over, a new end is a 400 exactly when it isn't after the start, or would make
+  the shift grow past 24 hours. Otherwise the end that's chosen is that time, or now if that has
+  passed. Whether it overlaps a shift or outlasts a qualification is checked as it runs.
 
 These are proved of every route that saves an attendance, including any that's added later, unless
 it's given a new way to save inside src/roster.stet:
@@ -127,14 +128,14 @@ on correctly.
 The database refuses a write that would break one of these:
 - Nobody has two stations on a shift, no station has two people, and shifts don't overlap.
 - Nobody is placed without a qualification that lasts the shift, and none is deleted or shortened
-  under someone whose shift isn't over.
+  under someone whose shift isn't over. A later end can't outlast one either.
 - The saved placements and stints keep the limits on heavy days. A stint is a station that someone
   left during a shift. Rows from before this check are checked once, when it's added.
 - Nobody has a retired station on a shift that isn't over.
 - Nobody on standby has a station or is absent.
 - Each change of station, and each end of a standby, is counted as a move.
-- A shift's start and a station's limit never change. A shift's end only comes forward, and never into
-  the past.
+- A shift's start and a station's limit never change. A shift's end never moves into the past. It only
+  gets later up to 24 hours from the start, and if the shift still isn't over at the commit.
 
 A stored chain's shape is checked on every call that applies it, and a caller's token is checked again
 in each write's transaction.
@@ -146,17 +147,20 @@ is revoked, dates, names, who has which role, that a correction moves nobody and
 what ends a standby, refusing to look ahead or copy once a shift has started, that a copy is saved
 whole, and what happens under races, crashes and retries.
 - The server is compared with a plain model (src/model.tests) over six shifts on three dates, one of
-  them a night. That covers corrected ends, retired stations, standbys, copies, looking ahead, each
-  refusal of a move, the saved rows, the board and the risks.
+  them a night. That covers earlier and later ends, retired stations, standbys, copies, looking ahead,
+  each refusal of a move, the saved rows, the board and the risks.
 - Every route is tried as every role, and no reply may tell a worker about another's attendance or
   qualifications.
 - Every write is tried with a token that ends while the request is on its way.
 - Another program's writes can't race past the database's checks on qualifications, heavy days and
   retired stations, at any isolation level. Those checks only make a write wait for others about the
-  same worker, or that fill or retire the same station.
+  same worker, or that fill or retire the same station. A later end waits for all of those. It could
+  only miss another program that adds both a worker and a station meanwhile, and places one at the other.
+- A later end is raced against a new shift, a placement, a shortened qualification, a retirement and
+  the old end's passing.
 - Two real servers run a plant of 2,000 stations and 3,000 workers. There, proposing a chain of 2,000
   moves took under a second, applying it under two, and copying the whole plan about one. They also
-  race to retire and fill a station, 300 times.
+  race to retire and fill a station, 300 times, and to run a shift late and add the next, 50 times.
 
 ## Limits
 - A proposal or the risks load the qualifications of everyone on the shift. With 775,000 they worked,
@@ -164,7 +168,13 @@ whole, and what happens under races, crashes and retries.
 - Copying a plan starts again if it conflicts with another write, such as a check-in. With 70 check-ins
   a second, 2,000 stations took up to 3 seconds. 10,000 took 3 seconds in a quiet plant, but in that
   rush they got a 503 after 30, with nothing saved.
+- A later end holds up every placement while it commits. That took under 0.1 seconds with 3,000
+  accounts and 2,000 stations, and under 2 with 100,000 and 10,000.
+- A later end is refused if the old one passes before its commit's last check. If that passes in the
+  instant between the check and the end of the commit, a request may be told that the shift is over
+  though it carries on. Its stations still can't be retired, or its people left unqualified.
 - If a copy of the server freezes during a write, the workers in that write can't be changed for about
-  15 seconds, and the stations that it fills can't be retired, or filled on another shift.
+  15 seconds, and the stations that it fills can't be retired, or filled on another shift. No shift
+  can be given a later end in that time.
 - Callers aren't limited. One who sends a new `idempotency-key` each time can store gigabytes in a
   day, until their token is withdrawn.
