@@ -110,9 +110,9 @@ from the code for placements, chains and risks, which is only tested.
   person in the plan gets their station unless they have another, are absent or aren't allowed there,
   or it's retired or filled. They're then skipped with the first reason that applies.
 - Whoever a copy skips, or finds on standby, is on standby unless they're absent or have a station.
-- On a shift that isn't over, a new end is a 400 exactly when it isn't after the start, or would make
-  the shift grow past 24 hours. Otherwise the end that's chosen is that time, or now if that has
-  passed. Whether it overlaps a shift or outlasts a qualification is checked as it runs.
+- On a shift that isn't over, a new end is in range exactly when it's after the start and doesn't make
+  the shift grow past 24 hours. The end that's chosen is then that time, or now if that has passed.
+  Whether it overlaps a shift or outlasts a qualification is checked as it runs.
 
 These are proved of every route that saves an attendance, including any that's added later, unless
 it's given a new way to save inside src/roster.stet:
