@@ -85,44 +85,53 @@ rule's refusal is a 409, whose `code` is `no_chain`, `moved`, `already_applied`,
 
 ## What's proved, and what isn't
 ### Proved
-These are proved of the code that decides, for any data that it's given. Retired stations are kept
-from the code for placements, chains and risks, which is only tested.
-- A worker is allowed at a station exactly when their qualification lasts the shift and the day
-  would keep all of their heavy days within limits, given that those were within limits before. The
-  days that are over 31 days off, which the server doesn't load, then make no difference.
-- Even if some heavy day is past its limit already, an allowed station takes no other past its own.
-- A placement or a chain only sends people to stations where they're allowed, and never puts two
-  at one.
+These are proved of the code that decides, for any data that it's given. What the proofs take on trust
+is at the end of this list.
+
+Who is allowed at a station:
+- A worker is allowed exactly when their qualification lasts the shift and all of their heavy days would
+  stay within limits, provided that those were within limits before. Heavy days that are over 31 days
+  away, which the server doesn't load, then make no difference.
+- Even if one of their heavy days is past its limit already, an allowed station takes no other day past
+  its limit.
+- A placement or a chain only sends people to stations where they're allowed, and never puts two at one.
+
+Chains and risks:
+- The search finds a chain whenever there is one. No other is shorter, and it moves nobody twice.
+- Without `ahead`, chains and risks only count on people who have checked in. With it, they also count
+  on those who have a station or are on standby.
 - Applying a chain fills exactly one more station and empties none. Each mover ends at the station
   that the proposal named, and everyone else stays as they were.
-- A chain is refused if anyone's count of moves differs from the proposal's, and accepted if the
-  station is empty, every move still holds and, once the shift has started, its people have checked in.
-- Once a shift has started, applying a chain saves no move for anyone who hasn't checked in. It never
-  checks anyone in.
-- Without `ahead`, a chain only has people who have checked in. With it, those who have a station or
-  are on standby count too. The next two points hold either way.
-- The search finds a chain whenever there is one, none is shorter, and it moves nobody twice.
-- In the risks, a worker is listed for their own station exactly when no chain could fill it without
-  them, and never for a station that someone else is at. An empty station is listed as uncovered
-  exactly when no chain could fill it.
+- A chain is refused if anyone in it has moved since it was proposed. Otherwise its moves are accepted
+  if the station is empty, and its people can still be counted on and are still allowed where they'd go.
+- Once a shift has started, a chain is also refused until all of its people have checked in. Applying
+  one never checks anyone in.
+- The risks list a worker for their own station exactly when no chain could fill it without them, and
+  never for a station that someone else is at.
+- They list an empty station as uncovered exactly when no chain could fill it. Each is judged alone, so
+  two that aren't listed may need the same spare.
+
+Planning:
 - Someone can be put on standby exactly when they have no station and aren't absent.
-- A copy never takes anyone off a station, or changes whether they've checked in or are absent. Each
-  person in the plan gets their station unless they have another, are absent or aren't allowed there,
-  or it's retired or filled. They're then skipped with the first reason that applies.
-- Whoever a copy skips, or finds on standby, is on standby unless they're absent or have a station.
+- A copy never takes anyone off a station, or changes whether they've checked in or are absent.
+- A copy gives a person their station, or skips them with the first of these reasons that applies: they
+  have another station, it's retired, they're absent, it's filled, they aren't qualified, or they'd have
+  too many heavy days. That's proved for one person. That it goes through everyone is only tested.
+- Whoever a copy skips, or finds on standby, goes on standby unless they're absent or have a station.
 - On a shift that isn't over, a new end is in range exactly when it's after the start and doesn't make
   the shift grow past 24 hours. The end that's chosen is then that time, or now if that has passed.
   Whether it overlaps a shift or outlasts a qualification is checked as it runs.
 
-These are proved of every route that saves an attendance, including any that's added later, unless
-it's given a new way to save inside src/roster.stet:
-- It only gives someone a station if it has a supervisor as its caller, and they're allowed there.
-- It counts each change of station, each absence and each end of a standby as a move, and never lowers
-  that count.
+Every route that changes someone's place on a shift, including any that's added later, unless it's
+given a new way to save inside src/roster.stet:
+- Only a supervisor can give a worker a station, and only one where that worker is allowed.
+- Each change of station, each absence and each end of a standby counts as a move, and a worker's count
+  of moves never goes down. That count is how a chain knows that someone has moved.
 
-The proofs stop at the database and at the reply. They trust that the rows which a route loaded are
-the right ones, that it saves all that was decided, and that the caller's role and `ahead` were passed
-on correctly.
+The proofs stop at the database and at the reply. They trust that a route loads the right rows, hands
+them to the proved code unchanged, and saves all that was decided, and that the caller's role and
+`ahead` are passed on correctly. So they don't cover working out a shift's dates, finding which days
+someone did heavy work, or keeping retired stations out of placements, chains and risks.
 
 ### Checked as it runs
 The database refuses a write that would break one of these:
