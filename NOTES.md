@@ -1,12 +1,7 @@
 # Notes
 
 ## Open questions
-Each has the answer that the program gives today.
-
-- **What if a later end takes a shift past the last date of someone's qualification for their station?**
-  It gets 409 `not_qualified`, which names one such worker and station. The ticket has the crew carry
-  on, but that would break rule 1, and taking them off would break rule 10. Renew the qualification or
-  take them off the station, and ask again. An end at midnight needs neither.
+There are none.
 
 ## Rules that must always hold
 1. Nobody is placed at a station without a current qualification for it.
@@ -79,6 +74,9 @@ Each has the answer that the program gives today.
   refusals come in this order: `shift_over`, the 400 for over 24 hours, `shift_overlaps`, `not_qualified`.
 - `last_day` follows a corrected end, and the time that's freed can go to another shift. Stations,
   check-ins, proposals and heavy days stay as they were, so overtime past midnight adds no heavy day.
+- A later end that would outlast someone's qualification for their station gets `not_qualified`, which
+  names one such worker and station. Renew the qualification or take them off the station, and ask
+  again. An end at midnight needs neither.
 - Only those who have a station can hold up a later end. A chain that was proposed earlier is judged by
   the new `last_day` when it's applied, so it can then get `not_qualified`.
 - Spaces at the ends of a station's or an account's name are dropped, including tabs, line breaks and
