@@ -1,5 +1,7 @@
 import server/scenarios { wait }
-import ./helpers { add_person, refusal, with_plant }
+import ./helpers {
+  Plant, add_person, at_hour, paint, read_list, refusal, weld, with_crew, with_plant,
+}
 
 with scenarios
 
@@ -45,5 +47,46 @@ test "only the worker or a supervisor says whether they're here" {
     expect beto.client.get(path).status() == 403
     expect plant.supervisor.client.post("{path}/check-in", "").status() == 200
     expect plant.supervisor.check_in(shift).status() == 404
+  })
+}
+
+// ## Going home
+
+// Adds a running shift that ends in an hour, and the next, which starts as it ends.
+fn add_handover(plant: Plant) -> (Int, Int) {
+  (plant.schedule(at_hour(-4), at_hour(4)).int_at("id"), plant.add_shift(hour: 4))
+}
+
+test "someone who has gone home isn't sent as cover on the next shift until they check in again" {
+  with_crew((plant, crew) => {
+    (running, next) = add_handover(plant)
+    for shift in [running, next] { _ = crew.ana.check_in(shift) }
+    _ = plant.put_on_standby(next, crew.ana)
+    first = plant.propose(next, weld)
+    expect read_list(first, "moves", ["worker", "to_station"]) == ["Ana Weld"]
+
+    _ = plant.supervisor.client.post("/shifts/{running}/workers/{crew.ana.id}/absence", "")
+    expect plant.lineup(next) == ["Ana expected on standby"]
+    expect refusal(plant.propose(next, weld)) == "no_chain"
+    expect refusal(plant.apply(first.int_at("id"))) == "moved"
+    _ = crew.ana.withdraw_absence(running)
+    expect plant.lineup(next) == ["Ana expected on standby"]
+
+    _ = crew.ana.check_in(next)
+    expect refusal(plant.apply(first.int_at("id"))) == "moved"
+    expect plant.apply(plant.propose(next, weld).int_at("id")).status() == 200
+    expect plant.lineup(next) == ["Ana present at Weld"]
+  })
+}
+
+test "going home keeps a station on the next shift, and someone who never came keeps their check-in" {
+  with_crew((plant, crew) => {
+    (running, next) = add_handover(plant)
+    _ = crew.beto.check_in(next)
+    for shift in [running, next] { _ = crew.caro.check_in(shift) }
+    _ = plant.place(next, crew.caro, paint)
+
+    for worker in [crew.beto, crew.caro] { expect worker.call_in_sick(running).status() == 200 }
+    expect plant.lineup(next) == ["Beto present", "Caro expected at Paint"]
   })
 }
