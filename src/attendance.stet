@@ -22,14 +22,16 @@ pub data Attendance {
 pub Attendance is Json { writes_null = true }
 pub Attendance is Row
 
-// It's for the same worker and shift, and any change of station, new absence or end of a standby is
-// counted. So once someone has moved, their count never again equals the one that a chain saw.
+// It's for the same worker and shift, and any change of station, new absence, undone check-in or
+// end of a standby is counted. So once someone has moved, their count never again equals the one
+// that a chain saw.
 pub spec fn follows(before: Attendance, after: Attendance) -> Bool {
   after.worker_id == before.worker_id
     and after.shift_id == before.shift_id
     and after.moves >= before.moves
     and if after.station_id != before.station_id
         or (after.status is :absent and before.status is not :absent)
+        or (before.status is :present and after.status is not :present)
         or (before.standby and not after.standby) {
           after.moves > before.moves
         }

@@ -10,7 +10,7 @@ import ./model { Day, Model, Slot, Spot, Who, limits, people, starts }
 with scenarios
 
 // The current shift is the latest whose check-in has opened.
-type When = current | shift(Slot)
+type When = current | previous | shift(Slot)
 type Hours = Int where 1 <= it <= 4
 type Length = Int where 0 <= it <= 25  // A shift's hours, from too few to too many.
 type Age = Int where 0 <= it < 3       // The newest proposal's is 0.
@@ -38,7 +38,13 @@ type Actions = List<Action> where it.size <= 20
 
 // A server, and the model that it has to agree with. The ids of stations, shifts and chains count
 // from 1.
-data Site { plant: Plant, workers: List<Person>, model: Model = Model {} }
+data Site {
+  plant: Plant,
+  workers: List<Person>,
+  model: Model = Model {},
+  // Each has gone home from an earlier shift, and hasn't checked in to this one since.
+  at_home: Set<(Slot, Who)> = Set(),
+}
 
 fn Site.new(plant: Plant) -> Site {
   for spot, limit in limits { _ = plant.add_station("Station {spot}", limit) }
@@ -49,6 +55,7 @@ fn Site.new(plant: Plant) -> Site {
 fn Site.slot(self, when: When) -> Slot {
   match when {
     :current => @model.current()
+    :previous => max(@model.current() - 1, 0)
     :shift(slot) => slot
   }
 }
@@ -87,14 +94,8 @@ fn Site.act(edit self, action: Action) {
         == @model.take_off_standby(slot, who)
     }
     :copy_plan(from, onto) => @copy_plan(@slot(from), @slot(onto))
-    :check_in(when, who) => {
-      slot = @slot(when)
-      expect refusal(@workers[who].check_in(slot + 1)) == @model.check_in(slot, who)
-    }
-    :call_in_sick(when, who) => {
-      slot = @slot(when)
-      expect refusal(@workers[who].call_in_sick(slot + 1)) == @model.call_in_sick(slot, who)
-    }
+    :check_in(when, who) => @check_in(@slot(when), who)
+    :call_in_sick(when, who) => @call_in_sick(@slot(when), who)
     :withdraw_absence(when, who) => {
       slot = @slot(when)
       expect refusal(@workers[who].withdraw_absence(slot + 1)) == @model.withdraw_absence(slot, who)
@@ -113,6 +114,7 @@ fn Site.act(edit self, action: Action) {
   }
 
   expect_no_retired_station_in_use()
+  @expect_nobody_present_from_home()
   @compare_rows()
   @compare_reports(@model.current())
 }
@@ -127,6 +129,16 @@ fn expect_no_retired_station_in_use() {
   expect in_use.is_empty()
 }
 
+// Chains and risks are proved to count only on those who are present. This doesn't ask the model.
+fn Site.expect_nobody_present_from_home(self) {
+  if @at_home.is_empty() { return }
+  present = helpers.rows("""
+    select concat_ws(' ', shift_id - 1, worker_id - {@workers[0].id})
+    from attendance where status = 'present'
+    """)
+  for (slot, who) in @at_home { expect not present.has([some("{slot} {who}")]) }
+}
+
 fn expect_vacated(reply: Reply, slots: [Slot]) {
   expect reply.json_at("vacated_shift_ids") == json.encode(slots.map(slot => slot + 1))
 }
@@ -134,6 +146,23 @@ fn expect_vacated(reply: Reply, slots: [Slot]) {
 fn Site.wait_until(edit self, hour: Int) {
   wait(1h * (hour - @model.hour))
   @model.hour = hour
+}
+
+fn Site.check_in(edit self, slot: Slot, who: Who) {
+  reply = @workers[who].check_in(slot + 1)
+  expect refusal(reply) == @model.check_in(slot, who)
+  if reply.status() == 200 { _ = @at_home.swap_remove((slot, who)) }
+}
+
+fn Site.call_in_sick(edit self, slot: Slot, who: Who) {
+  at_work = helpers.rows("""
+    select 1 from attendance join shift on shift.id = shift_id
+    where shift_id = {slot + 1} and worker_id = {@workers[who].id} and status = 'present'
+      and starts_at <= now() and now() < ends_at
+    """)
+  expect refusal(@workers[who].call_in_sick(slot + 1)) == @model.call_in_sick(slot, who)
+  if at_work.is_empty() { return }
+  for later in slot + 1..starts.size { @at_home.add((later, who)) }
 }
 
 fn Site.end_shift(edit self, slot: Slot, length: Length) {
@@ -310,7 +339,12 @@ test "the server agrees with the model about overtime past midnight" {
 // that there are chains to find and limits to reach.
 fn likely_action(edit rng: Rng, model: Model) -> Action {
   (who, spot) = (rng.below(people), rng.below(limits.size))
-  when: When = if rng.below(4) == 0 { :shift(rng.below(starts.size)) } else { :current }
+  when: When = match rng.below(8) {
+    0 | 1 => :shift(rng.below(starts.size))
+    2 => :previous
+    else => :current
+  }
+
   vacancy = rng.choice(model.empty_spots(model.current())) else spot
   match rng.below(147) {
     0..=9 => :qualify(who, spot, 2)
@@ -346,5 +380,24 @@ test "the server agrees with the model from the first shift to the last" {
       for _ in 0..44 { site.act(likely_action(edit rng, site.model)) }
       site.compare_reports(rng.below(starts.size))
     }
+  })
+}
+
+// Drawn actions seldom have someone check in to two shifts, and then leave the first.
+test "the server agrees with the model when someone goes home before a handover" {
+  set_time_limit(5m)
+
+  // Check-in to each of these shifts opens while the one before is running.
+  (next, leaver) = (each(1, 3, 5), each(0..people))
+  var rng = random.new(next * people + leaver)
+  with_plant(plant => {
+    var site = Site(plant)
+    site.wait_until(starts[next] - 2)
+    for who in 0..people { site.act(:check_in(:previous, who)) }
+    for action in opening(ahead: false) { site.act(action) }
+    for _ in 0..rng.below(4) { site.act(likely_action(edit rng, site.model)) }
+    site.act(:call_in_sick(:previous, leaver))
+    site.act(:apply(0))
+    for _ in 0..12 { site.act(likely_action(edit rng, site.model)) }
   })
 }

@@ -207,6 +207,14 @@ pub fn Model.check_in(edit self, slot: Slot, who: Who) -> Text {
 
 pub fn Model.call_in_sick(edit self, slot: Slot, who: Who) -> Text {
   if @why_closed(slot) is some(why) { return why }
+  if @has_started(slot) and @status.get((slot, who)) == :present {
+    for other in 0..starts.size {
+      if @has_started(other) or @status.get((other, who)) != :present { continue }
+      @status[(other, who)] = :expected
+      @spoil_proposals(other, who)
+    }
+  }
+
   @move(slot, who, none)
   @spoil_proposals(slot, who)
   @status[(slot, who)] = :absent
