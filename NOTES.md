@@ -16,7 +16,8 @@ There are none.
 10. Correcting a shift or a station never moves anyone, and never wipes out a heavy day.
 11. Once a shift has started, no chain moves anyone who hasn't checked in.
 12. A copy never takes anyone off a station, and never makes a placement that would be refused by hand.
-13. Without `ahead`, no chain or risk counts on anyone who hasn't checked in.
+13. Without `ahead`, no chain or risk counts on anyone who hasn't checked in, or on a check-in that
+    someone made before they went home.
 14. No two shifts overlap, even when requests arrive together.
 15. A shift that's over is never reopened.
 
@@ -52,8 +53,12 @@ There are none.
 - The risks judge each station alone. If two are empty and one spare could fill either, neither is
   listed as uncovered, though only one can be filled.
 - Someone who was absent and comes back is a spare, and doesn't get their station back.
-- "Moved" means any change of station, any absence or being taken off standby on that shift, even if
-  it was later undone. Being put on standby isn't a move.
+- Someone goes home when they're `present` on a running shift and are reported absent from it. That
+  undoes their check-in on every shift that hasn't started, where they become `expected` and keep their
+  station or standby. Withdrawing the absence doesn't bring it back, but they can check in again. No
+  other absence changes another shift.
+- "Moved" means any change of station, any absence, an undone check-in or being taken off standby on
+  that shift, even if it was later put back. Being put on standby isn't a move.
 - A proposal reserves nobody. If two share a person, the first to be applied wins.
 - Between equally short chains, each station goes to the worker with the lowest id.
 - A copy gives each person the station that they now have on the source, and is saved whole or not at

@@ -65,7 +65,7 @@ Callers send a bearer token. "Office" is anyone but a worker.
 | `GET /shifts/:id` | Office | Shows who is where or on `standby`, the empty stations and the spares |
 | `GET /shifts/:id/workers/:worker` | Office, that worker | Shows their status and station, and whether they're on `standby` |
 | `POST …/:worker/check-in` | Supervisor, that worker | Checks in, from two hours before the shift |
-| `POST`, `DELETE …/:worker/absence` | Supervisor, that worker | Reports an absence, which empties their station, or withdraws it |
+| `POST`, `DELETE …/:worker/absence` | Supervisor, that worker | Reports an absence, which empties their station, or withdraws it. Going home from a running shift also undoes their check-ins to later ones |
 | `PUT`, `DELETE …/:worker/station` | Supervisor | Puts them at the empty `station_id`, or takes them off |
 | `PUT`, `DELETE …/:worker/standby` | Supervisor | Plans them as a spare, or takes them off standby |
 | `POST /shifts/:id/copy` | Supervisor | Copies the stations and standbys of `from_shift_id`, before this shift starts. Replies with those `skipped`, each with a `code` |
@@ -125,8 +125,8 @@ Planning:
 Every route that changes someone's place on a shift, including any that's added later, unless it's
 given a new way to save inside src/roster.stet:
 - Only a supervisor can give a worker a station, and only one where that worker is allowed.
-- Each change of station, each absence and each end of a standby counts as a move, and a worker's count
-  of moves never goes down. That count is how a chain knows that someone has moved.
+- Each change of station, each absence, each undone check-in and each end of a standby counts as a move,
+  and a worker's count of moves never goes down. That count is how a chain knows that someone has moved.
 
 The proofs stop at the database and at the reply. They trust that a route loads the right rows, hands
 them to the proved code unchanged, and saves all that was decided, and that the caller's role and

@@ -39,6 +39,10 @@ pub spec fn follows(before: Attendance, after: Attendance) -> Bool {
 
 pub fn Attendance.checked_in(self) -> Attendance { Attendance { ..self, status: :present } }
 
+pub fn Attendance.check_in_undone(self) -> Attendance {
+  Attendance { ..self, status: :expected, moves: @moves + 1 }
+}
+
 pub fn Attendance.moved_to(self, station: StationId?) -> Attendance {
   claim result
     == Attendance { ..self, station_id: station, moves: result.moves, standby: result.standby }

@@ -1,6 +1,7 @@
+import tasks
 import server/scenarios { wait }
 import ./helpers {
-  Plant, add_person, at_hour, paint, read_list, refusal, weld, with_crew, with_plant,
+  Person, Plant, add_person, at_hour, paint, read_list, refusal, weld, with_crew, with_plant,
 }
 
 with scenarios
@@ -88,5 +89,54 @@ test "going home keeps a station on the next shift, and someone who never came k
 
     for worker in [crew.beto, crew.caro] { expect worker.call_in_sick(running).status() == 200 }
     expect plant.lineup(next) == ["Beto present", "Caro expected at Paint"]
+  })
+}
+
+test "going home undoes each early check-in once, and changes nothing else" {
+  with_crew((plant, crew) => {
+    ana = crew.ana
+    past = plant.schedule(at_hour(2), at_hour(3) + 5m).int_at("id")
+    _ = ana.check_in(past)
+    wait(5m)
+    shifts = List.filled_by(5, i => {
+      starts_at = at_hour(3) + 5m + 20m * i
+      plant.schedule(starts_at, starts_at + 20m).int_at("id")
+    })
+
+    for shift in shifts[..3] { _ = ana.check_in(shift) }
+    _ = ana.call_in_sick(shifts[3])
+    _ = ana.call_in_sick(shifts[0])
+    expect standings(ana, [past] + shifts)
+      == ["present 0", "absent 1", "expected 1", "expected 1", "absent 1", "expected 0"]
+    expect plant.lineup(shifts[4]).is_empty()
+
+    // She's back, and isn't sent home by a repeat, or by an absence from a shift that's to come.
+    for shift in shifts[1..3] { _ = ana.check_in(shift) }
+    for shift in shifts[..2] { _ = ana.call_in_sick(shift) }
+    expect standings(ana, shifts[..3]) == ["absent 1", "absent 2", "present 1"]
+  })
+}
+
+// Returns their status and their count of moves on each shift.
+fn standings(worker: Person, shifts: [Int]) -> List<Text> {
+  shifts.map(shift => {
+    attendance = worker.client.get("/shifts/{shift}/workers/{worker.id}")
+    attendance.text_at("status") + " " + attendance.json_at("moves")
+  })
+}
+
+test "someone who goes home as a chain sends them to a station isn't left checked in" {
+  with_crew((plant, crew) => {
+    (running, next) = add_handover(plant)
+    for shift in [running, next] { _ = crew.ana.check_in(shift) }
+    chain = plant.propose(next, weld).int_at("id")
+    replies = simulate(only: [], () => tasks.map_index(2, i => {
+      refusal(if i == 0 { plant.apply(chain) } else { crew.ana.call_in_sick(running) })
+    }))
+
+    is_applied = replies == ["200", "200"]
+    expect is_applied or replies == ["moved", "200"]
+    expect plant.lineup(next)
+      == if is_applied { ["Ana expected at Weld"] } else { ["Ana expected"] }
   })
 }

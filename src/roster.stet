@@ -172,7 +172,8 @@ fn load_heavy_days(edit tx: Tx, ids: [AccountId], day: Date) -> Map<AccountId, L
   histories
 }
 
-// Saves a change that doesn't give the worker a station, and returns `after`.
+// Saves a change that doesn't give the worker a station, and returns `after`. Someone who goes home
+// from a running shift is no longer at the plant for those that follow.
 pub fn save(
   edit tx: Tx,
   permit: Permit,
@@ -183,7 +184,31 @@ pub fn save(
   proved require follows(before, after)
   proved require after.station_id is none or after.station_id == before.station_id
 
+  if open.has_started() and before.status is :present and after.status is :absent {
+    undo_early_check_ins(edit tx, permit, before.worker_id)
+  }
+
   write(edit tx, permit, open, before, after)
+}
+
+fn undo_early_check_ins(edit tx: Tx, permit: Permit, worker: AccountId) {
+  // They become expected, and keep their station or standby.
+  claim before write(_, _, _, before, after) {
+    after == Attendance { ..before, status: :expected, moves: after.moves }
+      and follows(before, after)
+  }
+
+  early = tx.all<Attendance>("""
+    select attendance.*
+    from {access.attendances()} join {access.shifts()} on shift.id = attendance.shift_id
+    where attendance.worker_id = {worker} and attendance.status = 'present'
+      and shift.starts_at > now()
+    order by shift.starts_at
+    """)
+  for before in early {
+    open = shifts.find_open(edit tx, before.shift_id)
+    _ = write(edit tx, permit, open, before, before.check_in_undone())
+  }
 }
 
 // This is the only way to give someone a station. It takes a supervisor, and each caller has to
