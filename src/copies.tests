@@ -102,6 +102,25 @@ test "a copy takes the source as it now stands, without its check-ins, absences 
   })
 }
 
+test "someone who was sick on the source is listed as left out, until they're planned or absent" {
+  with_crew((plant, crew) => {
+    (monday, tuesday, wednesday) =
+      (plant.add_planned_shift(crew, day: 8), plant.add_shift(9), plant.add_shift(10))
+    _ = crew.ana.call_in_sick(monday)
+    expect plant.apply(plant.propose_ahead(monday, weld).int_at("id")).status() == 200
+
+    expect plant.copy_plan(monday, tuesday).body == `{"skipped":[],"left_out":[4]}`
+    expect plant.lineup(tuesday)
+      == ["Beto expected at Weld", "Caro expected at Paint", "Dani expected at Trim"]
+
+    _ = plant.put_on_standby(tuesday, crew.ana)
+    _ = crew.ana.call_in_sick(wednesday)
+    for shift in [tuesday, wednesday] {
+      expect plant.copy_plan(monday, shift).body == `{"skipped":[],"left_out":[]}`
+    }
+  })
+}
+
 test "when a copy and a placement want the same station at once, only one gets it" {
   with_crew((plant, crew) => {
     (monday, tuesday) = (plant.add_planned_shift(crew, day: 8), plant.add_shift(9))

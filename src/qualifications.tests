@@ -1,6 +1,6 @@
 import tasks
 import server/scenarios { wait }
-import ./helpers { add_person, with_plant }
+import ./helpers { add_person, read_list, with_crew, with_plant }
 
 with scenarios
 
@@ -56,6 +56,27 @@ test "a qualification that's cut short takes the worker off the shifts that it n
     expect plant.qualify(ana, weld, "2027-03-03").json_at("vacated_shift_ids") == "[{days[3]}]"
     expect plant.revoke(ana, weld).json_at("vacated_shift_ids") == "[{days[1]},{days[2]}]"
     expect days.map(shift => ana.station(shift)) == [some(weld), none, none, none]
+  })
+}
+
+test "someone who loses a station with their qualification goes on standby, and counts ahead" {
+  with_crew((plant, crew) => {
+    (weld, paint) = (helpers.weld, helpers.paint)
+    (tomorrow, day_after) = (plant.add_shift(2), plant.add_shift(3))
+    for shift in [tomorrow, day_after] {
+      _ = plant.place(shift, crew.ana, weld)
+      _ = plant.place(shift, crew.beto, paint)
+    }
+
+    _ = plant.qualify(crew.ana, weld, "2027-03-02")
+    expect plant.lineup(tomorrow) == ["Ana expected at Weld", "Beto expected at Paint"]
+    expect plant.lineup(day_after) == ["Ana expected on standby", "Beto expected at Paint"]
+    expect read_list(plant.propose_ahead(day_after, weld), "moves", ["worker", "to_station"])
+      == ["Beto Weld", "Ana Paint"]
+
+    _ = plant.revoke(crew.ana, weld)
+    _ = plant.take_off(tomorrow, crew.beto)
+    expect plant.lineup(tomorrow) == ["Ana expected on standby", "Beto expected"]
   })
 }
 
