@@ -61,6 +61,7 @@ fn Site.slot(self, when: When) -> Slot {
 }
 
 fn Site.act(edit self, action: Action) {
+  planned = helpers.rows(in_a_plan)
   match action {
     :qualify(who, spot, day) => {
       reply = @plant.qualify(@workers[who], spot + 1, "2027-03-0{day + 1}")
@@ -113,10 +114,27 @@ fn Site.act(edit self, action: Action) {
     :pass(hours) => @wait_until(@model.hour + hours)
   }
 
+  @expect_still_planned(planned, action)
   expect_no_retired_station_in_use()
   @expect_nobody_present_from_home()
   @compare_rows()
   @compare_reports(@model.current())
+}
+
+const in_a_plan: Sql =
+  "select shift_id, worker_id from attendance where (station_id is not null or standby)"
+
+// Someone only leaves a plan if that's what was asked for. This doesn't ask the model.
+fn Site.expect_still_planned(self, before: [List<Text?>], action: Action) {
+  after = helpers.rows(in_a_plan)
+  dropped = before.filter(row => not after.has(row))
+  match action {
+    :take_off(when, who) | :take_off_standby(when, who) | :call_in_sick(when, who) => {
+      expect dropped.all(row => row[0] == "{@slot(when) + 1}" and row[1] == "{@workers[who].id}")
+    }
+    :cancel(slot) => expect dropped.all(row => row[0] == "{slot + 1}")
+    else => expect dropped == []
+  }
 }
 
 // This doesn't ask the model, which could share a mistake with the server.
@@ -192,6 +210,23 @@ fn Site.copy_plan(edit self, from: Slot, onto: Slot) {
   if reply.status() != 200 { return }
   expect read_list(reply, "skipped", ["worker_id", "station_id", "code"])
     == skipped.map(skip => "{@workers[skip.who].id} {skip.spot + 1} {skip.code}")
+  expect reply.json_at("left_out") == json.encode(@unaccounted_for(from, onto))
+}
+
+// Returns those on one shift's board who have no station, standby or absence on another's. This
+// doesn't ask the model.
+fn Site.unaccounted_for(self, from: Slot, onto: Slot) -> List<Int> {
+  (source, target) = (@plant.board(from + 1), @plant.board(onto + 1))
+  var ids = List.filled_by(source.int_at("workers.size"), i => source.int_at("workers.{i}.id"))
+  for i in 0..target.int_at("workers.size") {
+    if target.json_at("workers.{i}.station_id") != "null"
+        or target.json_at("workers.{i}.standby") == "true"
+        or target.text_at("workers.{i}.status") == "absent" {
+      ids.retain(id => id != target.int_at("workers.{i}.id"))
+    }
+  }
+
+  ids.sorted()
 }
 
 fn Site.propose(edit self, slot: Slot, spot: Spot, ahead: Bool) {

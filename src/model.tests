@@ -189,6 +189,7 @@ pub fn Model.set_qualification(edit self, who: Who, spot: Spot, through: Day?) -
   for slot in 0..starts.size {
     if @at.get((slot, who)) == spot and not @is_over(slot) and not @is_qualified(slot, who, spot) {
       @move(slot, who, none)
+      @standby.add((slot, who))
       vacated.push(slot)
     }
   }
