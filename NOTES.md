@@ -20,12 +20,14 @@ There are none.
     someone made before they went home.
 14. No two shifts overlap, even when requests arrive together.
 15. A shift that's over is never reopened.
+16. After a copy, everyone on the source's board has a station, is on standby, is absent or is in
+    `left_out`.
 
 ## Other rules
 - A qualification is current for a shift if its `valid_through` is no earlier than the date on which
   the shift ends, at the plant. One that runs out at midnight doesn't cover that night's shift.
 - Revoking or shortening a qualification takes the worker off that station on every shift that isn't
-  over and that it no longer covers, including one that's running.
+  over and that it no longer covers, including one that's running. They go on standby there.
 - Each heavy station has its own limit, and days at any heavy station count toward it, even one that
   has been retired. A station with a limit of 3 can't be anyone's fourth heavy day in a row.
 - A night's heavy work belongs to the date on which it starts. So nights that start on Monday at 23:30
@@ -39,8 +41,9 @@ There are none.
   statement in psql to see the worker and the day, and correct that row.
 - A station counts as filled by whoever is planned there, until they're reported absent or taken off.
 - Someone on standby is planned as a spare. They have no station and aren't absent, and getting a
-  station or being reported absent ends it. Checking in doesn't. Losing a station or withdrawing an
-  absence doesn't begin one. Taking someone off standby who isn't on it doesn't add them to the board.
+  station or being reported absent ends it. Checking in doesn't. Being taken off a station by a
+  supervisor, or withdrawing an absence, doesn't begin one. Taking someone off standby who isn't on it
+  doesn't add them to the board.
 - Without `ahead`, only people who have checked in are used in a chain. So before check-in opens, the
   risks list everyone who is planned. `spare_ids` never has anyone who hasn't checked in.
 - With `ahead`, everyone who has a station or is on standby counts too. Ties don't favor those who have
@@ -67,6 +70,9 @@ There are none.
   that placing them by hand would get. Someone who's already at their station isn't listed.
 - Whoever a copy skips, or finds on standby on the source, goes on standby unless they're absent or
   have a station. That includes someone who was taken off standby since an earlier copy.
+- A copy doesn't plan anyone who has no station or standby on the source, such as someone who was
+  absent. `left_out` has their ids, lowest first, unless they have a station, a standby or an absence on
+  this shift. Being listed doesn't add them to its board, so a copy of that shift doesn't list them.
 - Nothing records that someone has left the plant, so a copy plans them again, and they count ahead.
   Revoking their qualifications keeps them off stations and out of chains, but not off standby.
 - A copy onto its own source is a 400, whatever state that shift is in. `shift_started` and

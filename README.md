@@ -57,7 +57,7 @@ Callers send a bearer token. "Office" is anyone but a worker.
 | `POST /stations` | Admin | Takes a `name`, and for a heavy one a `heavy_day_limit` of 1 to 31 |
 | `PATCH /stations/:id` | Admin | Takes a `name`, `retired` (true or false), or both |
 | `GET /stations`, `GET /shifts` | Anyone | Lists the stations, or the shifts that aren't over |
-| `PUT`, `DELETE /workers/:id/qualifications/:station` | Trainer | Sets `valid_through`, or revokes it. Replies with `vacated_shift_ids` |
+| `PUT`, `DELETE /workers/:id/qualifications/:station` | Trainer | Sets `valid_through`, or revokes it. Replies with `vacated_shift_ids`, where the worker has lost that station and is now on standby |
 | `GET /workers/:id/qualifications` | Office, that worker | Lists them |
 | `POST /shifts` | Supervisor | Takes `starts_at` and `ends_at` |
 | `PATCH /shifts/:id` | Supervisor | Moves `ends_at` earlier or later. A time that has passed ends a running shift now. A later one has to fit before the next shift, and within the qualifications of those who have a station |
@@ -68,7 +68,7 @@ Callers send a bearer token. "Office" is anyone but a worker.
 | `POST`, `DELETE …/:worker/absence` | Supervisor, that worker | Reports an absence, which empties their station, or withdraws it. Going home from a running shift also undoes their check-ins to later ones |
 | `PUT`, `DELETE …/:worker/station` | Supervisor | Puts them at the empty `station_id`, or takes them off |
 | `PUT`, `DELETE …/:worker/standby` | Supervisor | Plans them as a spare, or takes them off standby |
-| `POST /shifts/:id/copy` | Supervisor | Copies the stations and standbys of `from_shift_id`, before this shift starts. Replies with those `skipped`, each with a `code` |
+| `POST /shifts/:id/copy` | Supervisor | Copies the stations and standbys of `from_shift_id`, before this shift starts. Replies with those `skipped`, each with a `code`, and the ids of the source's people who are `left_out` of the plan |
 | `POST /shifts/:id/chains` | Supervisor | Proposes the shortest chain for the empty `station_id`. It may take `"ahead": true` |
 | `GET /chains/:id`, `POST /chains/:id/apply` | Supervisor | Shows a chain and who in it has `checked_in`, or makes all of its moves at once |
 | `GET /shifts/:id/risks` | Office | Lists `key_workers`, each with the stations that their absence would leave with no chain, and `uncovered_station_ids`, which have none already. It may take `?ahead=true` |

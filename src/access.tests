@@ -43,11 +43,13 @@ fn set_up_crew(name: Str) -> Customer {
       ([admin(), worker], "select * from attendance where worker_id <> {spare.id}"),
       // The painter has no station now, and can't take one.
       ([painter.client], "select * from attendance where station_id is not null"),
-      // A trainer may only take someone off a station. That adds a move, so this sum stays put.
+      // A trainer may only move someone from a station to standby. That adds a move, so these sums
+      // stay put.
       (
         [trainer],
         """
-          select shift_id, worker_id, status, standby, moves + (station_id is not null)::int
+          select shift_id, worker_id, status, standby::int + (station_id is not null)::int,
+            moves + (station_id is not null)::int
           from attendance
           """,
       ),

@@ -15,7 +15,7 @@ pub fn add_routes(edit router: access.Router) { router.change("POST /shifts/:id/
 data Source is Json { from_shift_id: ShiftId }
 
 data Skipped { worker_id: AccountId, station_id: StationId, code: Refusal }
-data Copied is Json { skipped: List<Skipped> }
+data Copied is Json { skipped: List<Skipped>, left_out: List<AccountId> }
 
 fn copy_plan(supervisor: Supervisor, edit tx: Tx, id: ShiftId, source: Source) -> Copied {
   // A copy never takes anyone off a station.
@@ -44,5 +44,5 @@ fn copy_plan(supervisor: Supervisor, edit tx: Tx, id: ShiftId, source: Source) -
     }
   }
 
-  Copied { skipped }
+  Copied { skipped, left_out: roster.find_left_out(edit tx, source.from_shift_id, id) }
 }

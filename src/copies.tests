@@ -14,13 +14,13 @@ test "a plan is copied through the week, and a welder at the limit stays in the 
     monday = plant.add_planned_shift(crew, day: 8)
     for day in [9, 10] {
       shift = plant.add_shift(day)
-      expect plant.copy_plan(monday, shift).body == `{"skipped":[]}`
+      expect plant.copy_plan(monday, shift).body == `{"skipped":[],"left_out":[]}`
       expect plant.lineup(shift) == the_plan
     }
 
     thursday = plant.add_shift(11)
     expect plant.copy_plan(monday, thursday).body
-      == `{"skipped":[{"worker_id":4,"station_id":1,"code":"heavy_day_limit"}]}`
+      == `{"skipped":[{"worker_id":4,"station_id":1,"code":"heavy_day_limit"}],"left_out":[]}`
     expect plant.lineup(thursday) == ["Ana expected on standby"] + the_plan[1..]
     expect read_list(plant.propose_ahead(thursday, weld), "moves", [
       "worker", "from_station", "to_station",
@@ -95,7 +95,9 @@ test "a copy takes the source as it now stands, without its check-ins, absences 
     _ = plant.put_on_standby(tomorrow, crew.dani)
 
     source = plant.board(today).body
-    expect skipped(plant.copy_plan(today, tomorrow)).is_empty()
+
+    // Ana and Eva
+    expect plant.copy_plan(today, tomorrow).body == `{"skipped":[],"left_out":[4,8]}`
     expect plant.lineup(tomorrow)
       == ["Beto expected at Weld", "Caro expected at Paint", "Dani expected at Trim"]
     expect plant.board(today).body == source

@@ -42,6 +42,17 @@ pub fn find_unqualified(edit tx: Tx, shift: Shift) -> Attendance? {
     """)
 }
 
+// Returns those on one shift's board who have no station, standby or absence on another, lowest id
+// first.
+pub fn find_left_out(edit tx: Tx, from: ShiftId, onto: ShiftId) -> List<AccountId> {
+  tx.all<AccountId>("""
+    select worker_id from {access.attendances()} where shift_id = {from}
+    except select worker_id from {access.attendances()}
+      where shift_id = {onto} and (station_id is not null or standby or status = 'absent')
+    order by worker_id
+    """)
+}
+
 // Loads everyone who has an attendance, in the order that breaks a tie between chains.
 pub fn load_floor(edit tx: Tx, shift: Shift, ahead: Bool) -> Floor {
   stored = tx.all<Attendance>(
@@ -257,7 +268,7 @@ fn write(
 }
 
 // Takes a worker off a station on each shift that isn't over, and that they're no longer qualified
-// to finish there. Returns those shifts.
+// to finish there. They're still due at work, so they go on standby. Returns those shifts.
 pub fn vacate_unqualified(
   edit tx: Tx,
   trainer: Trainer,
@@ -277,7 +288,8 @@ pub fn vacate_unqualified(
     """)
   for before in lapsed {
     open = shifts.find_open(edit tx, before.shift_id)
-    _ = save(edit tx, access.vacate_attendances(trainer), open, before, before.moved_to(none))
+    after = Attendance { ..before.moved_to(none), standby: true }
+    _ = save(edit tx, access.vacate_attendances(trainer), open, before, after)
   }
 
   lapsed.map(before => before.shift_id)
