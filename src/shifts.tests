@@ -104,6 +104,22 @@ test "a time that has passed ends a running shift now, and its heavy day still c
   })
 }
 
+test "an end that passed over five minutes ago is a slip, and changes nothing" {
+  with_plant(plant => {
+    added = plant.schedule(at_hour(-4), at_hour(4))
+    shift = added.int_at("id")
+    for ago in [4h, 6m] {
+      expect plant.end_shift(shift, Clock.now() - ago).status() == 400
+      expect plant.board(shift).json_at("shift") == added.body
+    }
+
+    asked_at = Clock.now()
+    ended_at = moment(plant.end_shift(shift, asked_at - 1m).text_at("ends_at"))
+    expect asked_at <= ended_at <= Clock.now()
+    expect refusal(plant.end_shift(shift, Clock.now() - 4h)) == "shift_over"
+  })
+}
+
 test "a night that's cut back to midnight only needs a qualification for its first date" {
   with_plant(plant => {
     (caro, paint) = (add_person("Caro"), plant.add_station("Paint"))
