@@ -80,12 +80,13 @@ pub fn Model.cancel(edit self, slot: Slot) -> Text {
 pub fn Model.end_shift(edit self, slot: Slot, hour: Int) -> Text {
   if @why_closed(slot) is some(why) { return why }
   if hour <= starts[slot] or hour > starts[slot] + 24 { return "400" }
+  if hour < @hour { return "400" }  // It's always less than five minutes past the hour.
   for later in slot + 1..starts.size {
     if not @canceled.has(later) and starts[later] < hour { return "shift_overlaps" }
   }
 
   var trial = copy self
-  trial.ends[slot] = max(hour, @hour)
+  trial.ends[slot] = hour
   if @at.any((key, spot) => key.0 == slot and not trial.is_qualified(slot, key.1, spot)) {
     return "not_qualified"
   }

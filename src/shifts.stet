@@ -134,6 +134,9 @@ fn OpenShift.new_end(self, wanted: Moment) -> Moment {
   claim if succeeds and result > @shift.ends_at { result - @shift.starts_at <= 24h }
   claim if succeeds { @shift.starts_at < result and result >= @now }
 
+  // It never ends far from the time that was asked for.
+  claim if succeeds { wanted <= result <= wanted + 5m }
+
   if wanted <= @shift.starts_at {
     fail error.bad_request("a shift has to start before it ends")
   }
