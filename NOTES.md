@@ -80,7 +80,8 @@ There are none.
 - Shifts don't overlap, even at a handover. One lasts at most 24 hours, and once it's over, nothing on
   it can be changed.
 - A shift's start never changes. Until it's over, its end can be moved either way, any number of times,
-  to any time after the start. On a running shift, a time that has passed ends it now.
+  to any time after the start. On a running shift, a time in the last five minutes ends it now, and an
+  earlier one is a 400. `shift_over` comes first.
 - A later end may meet the next shift's start, and that shift is never changed to make room. Its
   refusals come in this order: `shift_over`, the 400 for over 24 hours, `shift_overlaps`, `not_qualified`.
 - `last_day` follows a corrected end, and the time that's freed can go to another shift. Stations,

@@ -60,7 +60,7 @@ Callers send a bearer token. "Office" is anyone but a worker.
 | `PUT`, `DELETE /workers/:id/qualifications/:station` | Trainer | Sets `valid_through`, or revokes it. Replies with `vacated_shift_ids`, where the worker has lost that station and is now on standby |
 | `GET /workers/:id/qualifications` | Office, that worker | Lists them |
 | `POST /shifts` | Supervisor | Takes `starts_at` and `ends_at` |
-| `PATCH /shifts/:id` | Supervisor | Moves `ends_at` earlier or later. A time that has passed ends a running shift now. A later one has to fit before the next shift, and within the qualifications of those who have a station |
+| `PATCH /shifts/:id` | Supervisor | Moves `ends_at` earlier or later. A time in the last five minutes ends a running shift now, and an earlier one is a 400. A later one has to fit before the next shift, and within the qualifications of those who have a station |
 | `DELETE /shifts/:id` | Supervisor | Cancels one that hasn't started |
 | `GET /shifts/:id` | Office | Shows who is where or on `standby`, the empty stations and the spares |
 | `GET /shifts/:id/workers/:worker` | Office, that worker | Shows their status and station, and whether they're on `standby` |
@@ -118,9 +118,10 @@ Planning:
   have another station, it's retired, they're absent, it's filled, they aren't qualified, or they'd have
   too many heavy days. That's proved for one person. That it goes through everyone is only tested.
 - Whoever a copy skips, or finds on standby, goes on standby unless they're absent or have a station.
-- On a shift that isn't over, a new end is in range exactly when it's after the start and doesn't make
-  the shift grow past 24 hours. The end that's chosen is then that time, or now if that has passed.
-  Whether it overlaps a shift or outlasts a qualification is checked as it runs.
+- On a shift that isn't over, a new end is in range exactly when it's after the start, passed no more
+  than five minutes ago and doesn't make the shift grow past 24 hours. The end that's chosen is then that
+  time, or now if that has passed. Whether it overlaps a shift or outlasts a qualification is checked as
+  it runs.
 
 Every route that changes someone's place on a shift, including any that's added later, unless it's
 given a new way to save inside src/roster.stet:

@@ -381,7 +381,7 @@ fn likely_action(edit rng: Rng, model: Model) -> Action {
   }
 
   vacancy = rng.choice(model.empty_spots(model.current())) else spot
-  match rng.below(147) {
+  match rng.below(148) {
     0..=9 => :qualify(who, spot, 2)
     10..=13 => :qualify(who, spot, rng.below(2))
     14..=17 => :revoke(who, spot)
@@ -400,6 +400,8 @@ fn likely_action(edit rng: Rng, model: Model) -> Action {
     122..=131 => :propose_ahead(when, vacancy)
     132..=136 => :copy_plan(when, :shift(rng.below(starts.size)))
     137..=141 => :copy_plan(:shift(rng.below(starts.size)), :current)
+    // It ends now.
+    142 => :end_shift(:current, (model.hour - starts[model.current()]).clamp(0, 25))
     else => :pass(1 + rng.below(4))
   }
 }

@@ -123,9 +123,14 @@ fn correct_end(supervisor: Supervisor, edit tx: Tx, id: ShiftId, correction: Cor
   corrected
 }
 
+// An end from longer ago is likely to be a slip, and a shift that's over can't be reopened.
+const max_backdating = 5m
+
 // Returns when the shift ends if a supervisor asks for `wanted`.
 fn OpenShift.new_end(self, wanted: Moment) -> Moment {
-  claim succeeds == (@shift.starts_at < wanted <= max(@shift.ends_at, @shift.starts_at + 24h))
+  claim succeeds
+    == (@shift.starts_at < wanted <= max(@shift.ends_at, @shift.starts_at + 24h)
+      and wanted >= @now - 5m)
   claim if succeeds {
     result == if wanted < @now { @now } else { wanted }
   }
@@ -139,6 +144,10 @@ fn OpenShift.new_end(self, wanted: Moment) -> Moment {
 
   if wanted <= @shift.starts_at {
     fail error.bad_request("a shift has to start before it ends")
+  }
+
+  if @now - wanted > max_backdating {
+    fail error.bad_request("that end passed more than five minutes ago, so check its time zone")
   }
 
   if wanted > @shift.ends_at and wanted - @shift.starts_at > max_length { fail too_long() }

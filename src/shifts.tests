@@ -120,6 +120,14 @@ test "an end that passed over five minutes ago is a slip, and changes nothing" {
   })
 }
 
+test "an end can be just under five minutes ago, but not just over" {
+  with_plant(plant => {
+    shift = plant.add_shift(hour: 2)
+    expect plant.end_shift(shift, Clock.now() - 5m - 1ms).status() == 400
+    expect plant.end_shift(shift, Clock.now() - 5m + 1s).status() == 200
+  })
+}
+
 test "a night that's cut back to midnight only needs a qualification for its first date" {
   with_plant(plant => {
     (caro, paint) = (add_person("Caro"), plant.add_station("Paint"))
@@ -157,11 +165,11 @@ test "a correction has to name a shift and an end, and nothing else" {
   })
 }
 
-test "a night that's ended after midnight keeps its second date, whatever time was asked for" {
+test "a night that's ended after midnight keeps its second date, even if asked to end before" {
   with_plant(plant => {
     night = plant.add_shift(hour: 22)
-    wait(22h)
-    expect plant.end_shift(night, at_hour(23)).text_at("last_day") == "2027-03-02"
+    wait(at_hour(24) + 2m - Clock.now())
+    expect plant.end_shift(night, at_hour(24) - 2m).text_at("last_day") == "2027-03-02"
   })
 }
 

@@ -288,7 +288,7 @@ def run():
     start = datetime.now(timezone.utc) - timedelta(hours=1)
     times = {"starts_at": start.isoformat(), "ends_at": (start + timedelta(hours=2)).isoformat()}
     running = ok(sara, "POST", "/shifts", times)["id"]
-    ended = ok(sara, "PATCH", f"/shifts/{running}", {"ends_at": (start + timedelta(minutes=1)).isoformat()})
+    ended = ok(sara, "PATCH", f"/shifts/{running}", {"ends_at": (start + timedelta(minutes=59)).isoformat()})
     ok(sara, "POST", "/shifts", {**times, "starts_at": ended["ends_at"]})
 
 
