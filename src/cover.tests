@@ -199,6 +199,23 @@ test "a sick call the night before is covered ahead, which checks nobody in" {
   })
 }
 
+test "a misplaced or misspelled ahead is a 400 that names it" {
+  with_crew((plant, crew) => {
+    path = "/shifts/{add_shift_without_welder(plant, crew, day: 2)}"
+    sara = plant.supervisor.client
+    misplaced = sara.post("{path}/chains?ahead=true", `{"station_id":1}`)
+    expect misplaced.status() == 400 and misplaced.text_at("field") == "ahead"
+    for name in ["ahaed", "Ahead"] {
+      misspelled = sara.get("{path}/risks?{name}=true")
+      expect misspelled.status() == 400 and misspelled.text_at("field") == name
+    }
+
+    expect steps(sara.post("{path}/chains", `{"station_id":1,"ahead":true}`))
+      == ["Beto Paint Weld false", "Caro null Paint false"]
+    expect sara.get("{path}/risks?ahead=true").json_at("uncovered_station_ids") == "[]"
+  })
+}
+
 test "a chain is refused if its spare was taken off standby, even if they're back on it" {
   with_crew((plant, crew) => {
     tomorrow = add_shift_without_welder(plant, crew, day: 2)
