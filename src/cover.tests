@@ -216,6 +216,50 @@ test "a misplaced or misspelled ahead is a 400 that names it" {
   })
 }
 
+// This is what a misspelled field in a body gets.
+fn expect_unknown(reply: Reply, name: Str) {
+  expect reply.status() == 400
+  expect reply.text_at("code") == "unknown_name" and reply.text_at("field") == name
+}
+
+// Returns the names that are one slip of the hand away from this one.
+fn slips_of(name: Str) -> List<Text> {
+  var slips = List<Text>()
+  for at in 0..name.size {
+    (before, letter, after) = (name[..at], name[at..at + 1], name[at + 1..])
+    for typed in ["", letter.upper_ascii(), "{letter} ", "{letter}[]", "{letter}.", "ñ"] {
+      slips.push("{before}{typed}{after}")
+    }
+  }
+
+  slips
+}
+
+test "cover and the risks refuse each query parameter that they don't take" {
+  with_crew((plant, crew) => {
+    path = "/shifts/{add_shift_without_welder(plant, crew, day: 2)}"
+    sara = plant.supervisor.client
+    expect_unknown(sara.post("{path}/chains", `{"station_id":1,"ahaed":true}`), "ahaed")
+    for name in slips_of("ahead") + ["station_id", "id", "after"] {
+      encoded = name.percent_encode()
+      for query in [encoded, "{encoded}=", "{encoded}=true", "{encoded}=1&ahead=true"] {
+        expect_unknown(sara.post("{path}/chains?{query}", `{"station_id":1,"ahead":true}`), name)
+        expect_unknown(sara.get("{path}/risks?{query}"), name)
+      }
+
+      expect_unknown(sara.get("{path}/risks?ahead=true&{encoded}=true"), name)
+    }
+
+    expect helpers.rows("select id from chain").is_empty()
+
+    // These have no such parameter.
+    expect sara.post("{path}/chains?", `{"station_id":1,"ahead":true}`).status() == 201
+    for query in ["ahead=true&", "%61head=true"] {
+      expect sara.get("{path}/risks?{query}").json_at("uncovered_station_ids") == "[]"
+    }
+  })
+}
+
 test "a chain is refused if its spare was taken off standby, even if they're back on it" {
   with_crew((plant, crew) => {
     tomorrow = add_shift_without_welder(plant, crew, day: 2)
