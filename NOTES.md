@@ -1,7 +1,10 @@
 # Notes
 
 ## Open questions
-There are none.
+Each has the answer that the program gives today.
+
+- **Should the risks refuse a body?** They ignore one, so `{"ahead": true}` there gets the risks without
+  `ahead`. Only unknown query parameters were asked to be refused, and only for cover and the risks.
 
 ## Rules that must always hold
 1. Nobody is placed at a station without a current qualification for it.

@@ -74,7 +74,9 @@ Callers send a bearer token. "Office" is anyone but a worker.
 | `GET /shifts/:id/risks` | Office | Lists `key_workers`, each with the stations that their absence would leave with no chain, and `uncovered_station_ids`, which have none already. It may take `?ahead=true` |
 
 Chains and risks count on those who have checked in. With `ahead`, which works until the shift starts,
-they also count on everyone who has a station or is on standby.
+they also count on everyone who has a station or is on standby. A chain takes it in the body, and the
+risks in the query. Any other query parameter on those two gets a 400 whose `field` names it, as an
+unknown field in a body does.
 
 A list is paged: pass its `next` as `?after=`. A write that's sent again with the same
 `idempotency-key` header within a day gets the first reply, except that a token is always new. A

@@ -6,6 +6,7 @@ import server/http
 import server/verbs { Verbs }
 import ./access { AccountId, Office, ShiftId, StationId }
 import ./attendance { Status }
+import ./queries
 import ./risks
 import ./roster
 import ./shifts { Shift }
@@ -40,7 +41,14 @@ data RiskReport is Json { key_workers: List<KeyWorker>, uncovered_station_ids: L
 
 data Outlook is http.Query { ahead: Bool = false }
 
-fn show_risks(office: Office, edit tx: Tx, id: ShiftId, outlook: Outlook) -> RiskReport {
+fn show_risks(
+  office: Office,
+  edit tx: Tx,
+  request: http.Request,
+  id: ShiftId,
+  outlook: Outlook,
+) -> RiskReport {
+  queries.check_names(request, known: ["ahead"])
   shift = shifts.find_to_cover(edit tx, id, outlook.ahead)
   found = risks.assess(roster.load_floor(edit tx, shift, outlook.ahead), station_ids(edit tx))
   key_workers = members(edit tx, office, id).filter_map(member => {

@@ -9,6 +9,7 @@ import server/verbs { Verbs }
 import ./access { AccountId, ChainId, ShiftId, StationId, Supervisor }
 import ./chain { Move }
 import ./floor { Refusal }
+import ./queries
 import ./refusals
 import ./roster
 import ./search
@@ -37,7 +38,14 @@ data Found { shift: ShiftId, station: StationId, ahead: Bool, moves: List<Move> 
 
 // This reads a snapshot, so it's only done once however often the save has to be tried. The shift
 // may have changed by then, but a chain is judged again when it's applied.
-fn find_chain(_: Supervisor, take _key: http.CallKey, id: ShiftId, vacancy: Vacancy) -> Found {
+fn find_chain(
+  _: Supervisor,
+  take _key: http.CallKey,
+  request: http.Request,
+  id: ShiftId,
+  vacancy: Vacancy,
+) -> Found {
+  queries.check_names(request, known: [])
   (station, everyone) = db.snapshot(tx => {
     shift = shifts.find_to_cover(edit tx, id, vacancy.ahead)
     station = stations.find_in_service(edit tx, vacancy.station_id)
