@@ -1,6 +1,6 @@
 import tasks
-import server/scenarios { Reply, wait }
-import ./helpers { Crew, Person, Plant, admin, read_list, refusal, with_crew, with_plant }
+import server/scenarios { Reply, set_peer, wait }
+import ./helpers { Crew, Person, Plant, admin, at_hour, read_list, refusal, with_crew, with_plant }
 
 with scenarios
 
@@ -290,6 +290,23 @@ test "once the shift has started, a chain from before is kept until its people h
     expect steps(plant.apply(id)) == ["Beto Paint Weld true", "Caro null Paint true"]
     wait(8h)
     expect refusal(plant.propose_ahead(shift, helpers.weld)) == "shift_over"
+  })
+}
+
+test "a chain that's held up until after the start waits for its people to check in" {
+  with_crew((plant, crew) => {
+    shift = add_shift_without_welder(plant, crew, day: 1)
+    id = plant.propose_ahead(shift, helpers.weld).int_at("id")
+
+    // Its transaction begins before the start, and ends after it.
+    wait(at_hour(4) - 1200ms - Clock.now())
+    set_peer("sql", :slow(100ms))
+    expect refusal(plant.apply(id)) == "not_checked_in"
+    set_peer("sql", :ok)
+    expect plant.lineup(shift)[1..3] == ["Beto expected at Paint", "Caro expected on standby"]
+
+    for worker in [crew.beto, crew.caro] { _ = worker.check_in(shift) }
+    expect steps(plant.apply(id)) == ["Beto Paint Weld true", "Caro null Paint true"]
   })
 }
 
