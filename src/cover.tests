@@ -310,6 +310,38 @@ test "a chain that's held up until after the start waits for its people to check
   })
 }
 
+test "wherever the start falls in a request, no chain then moves anyone who hasn't checked in" {
+  set_time_limit(2m)
+  with_crew((plant, crew) => {
+    shift = add_shift_without_welder(plant, crew, day: 1)
+    path = "/chains/{plant.propose_ahead(shift, helpers.weld).int_at("id")}/apply"
+    late = each(0..3)  // Beto, Caro or nobody hasn't checked in.
+    for i, worker in [crew.beto, crew.caro] {
+      if i != late { _ = worker.check_in(shift) }
+    }
+
+    // With a slow database, the start passes at each point of the request in turn, including the
+    // saving of its reply. Just then, someone else looks at the board.
+    client = plant.supervisor.client.with_header("idempotency-key", "k")
+    before = plant.board(shift).body
+    lead = 100ms * each(0..26) + 50ms
+    wait(at_hour(4) - lead - Clock.now())
+    set_peer("sql", :slow(100ms))
+    replies = tasks.map_index(2, i => {
+      if i == 0 { return refusal(client.post(path, "")) }
+      wait(lead)
+      set_peer("sql", :ok)
+      plant.board(shift).body
+    })
+
+    (outcome, at_start, after) = (replies[0], replies[1], plant.board(shift).body)
+    expect outcome == if after == before { "not_checked_in" } else { "200" }
+    if late < 2 { expect after == at_start }
+    if late < 2 and lead < 100ms { expect outcome == "not_checked_in" }
+    if late == 2 or lead > 2.5s { expect outcome == "200" }
+  })
+}
+
 test "every other refusal of a chain comes before not_checked_in" {
   with_crew((plant, crew) => {
     (shift, weld) = (add_shift_without_welder(plant, crew, day: 1), helpers.weld)

@@ -164,6 +164,25 @@ test "the database refuses to have anyone at a retired station on a shift that i
   })
 }
 
+test "the database refuses a chain on a running shift until all of its people have checked in" {
+  helpers.with_crew((plant, crew) => {
+    shift = plant.add_planned_shift(crew, day: 1)
+    _ = crew.ana.call_in_sick(shift)
+    (early, late) =
+      (plant.propose_ahead(shift, helpers.weld), plant.propose_ahead(shift, helpers.weld))
+    apply: Sql = "update chain set applied_at = now()"
+    expect is_accepted("{apply} where id = {early.int_at("id")}")
+
+    wait(1h)
+    for worker in each([crew.beto, crew.caro], [crew.caro, crew.beto]) {
+      expect not is_accepted("{apply} where id = {late.int_at("id")}")
+      _ = worker.check_in(shift)
+    }
+
+    expect is_accepted("{apply} where id = {late.int_at("id")}")
+  })
+}
+
 fn can_insert_stint(shift: Int, worker: Int, station: Int) -> Bool {
   is_accepted("insert into stint values ({shift}, {worker}, {station})")
 }

@@ -127,6 +127,24 @@ def run():
     early = timed("the longest chain ahead", lambda: ok(sara, "POST", f"/shifts/{shift}/chains", body))
     assert [move["checked_in"] for move in early["moves"]] == [False] * STATIONS
 
+    def set_start(starts_at):
+        """No route can do this, and it saves having to guess how long the plant takes to set up."""
+        sql(f"""
+            alter table shift disable trigger user;
+            update shift set starts_at = '{starts_at}' where id = {shift};
+            alter table shift enable trigger user
+            """)
+
+    # The shift starts while that chain is being applied.
+    planned = ok(sara, "GET", f"/shifts/{shift}")
+    soon = datetime.now(timezone.utc) + timedelta(seconds=1)
+    set_start(soon.isoformat())
+    time.sleep(max(soon.timestamp() - 0.1 - time.time(), 0))
+    refused = timed("applying it at the start", lambda: call(sara, "POST", f"/chains/{early['id']}/apply"))
+    assert code_or_status(*refused) == "not_checked_in", refused[0]
+    set_start(planned["shift"]["starts_at"])
+    assert ok(sara, "GET", f"/shifts/{shift}") == planned
+
     def check_in(n):
         ok(sara, "POST", f"{worker(n)}/check-in", copy=n)
 

@@ -30,6 +30,9 @@ RUN_LATE = "update shift set ends_at = ends_at + interval '1 hour', last_day = d
 ADD_NEXT = """
     insert into shift select -id, starts_at + interval '8 hours', starts_at + interval '9 hours', day, day
     from shift where id = {0}"""
+APPLY = """
+    update attendance set station_id = {0}, moves = 1 where shift_id = {0};
+    update chain set applied_at = now() where id = {0}"""
 
 # Either write of a pair keeps the rules, but the two together don't.
 CLASHES = [
@@ -164,6 +167,26 @@ def a_later_end_at_the_last_moment():
         observer.ask(f"delete from shift where id = {who} returning 1")
 
 
+def a_chain_at_the_last_moment():
+    """The shift starts between the chain's writes and their commit."""
+    for level, has_checked_in in itertools.product(LEVELS, [False, True]):
+        who = add_worker()
+        add_own_shift(who, "now() + interval '2 seconds'", "1 hour")
+        observer.ask(f"""
+            insert into attendance values ({who}, {who}, '{"present" if has_checked_in else "expected"}', null, 0);
+            insert into chain values ({who}, {who}, {who}, 1, now());
+            insert into chain_move values ({who}, 0, {who}, null, {who}, 0) returning 1
+            """)
+        chain = Transaction(writers[0], level)
+        chain.send(APPLY.format(who))
+        while observer.ask(f"select starts_at <= now() from shift where id = {who}") == "f":
+            time.sleep(0.05)
+
+        chain.send("commit")
+        assert chain.has_committed() == has_checked_in, (level, has_checked_in)
+        observer.ask(f"delete from shift where id = {who} returning 1")
+
+
 def migrate():
     settings = {**os.environ, "ADMIN_TOKEN": "the-admin-token-for-this-test"}
     with subprocess.Popen([os.environ["PROGRAM"]], env=settings, stdout=subprocess.PIPE, text=True) as server:
@@ -182,6 +205,7 @@ observer.ask("""
     select 1
     """)
 a_later_end_at_the_last_moment()
+a_chain_at_the_last_moment()
 only_one_of_a_later_end_and_its_clash_commits()
 only_one_of_a_clash_commits()
 different_workers_never_hold_each_other_up()
