@@ -52,7 +52,8 @@ Each has the answer that the program gives today.
 - With `ahead`, everyone who has a station or is on standby counts too. Ties don't favor those who have
   checked in. Once the shift has started it gets `shift_started`, whatever station was asked for.
 - A chain that was proposed ahead checks nobody in. Once the shift has started, it gets
-  `not_checked_in` until everyone in it has checked in, and is kept. Every other refusal comes first.
+  `not_checked_in` until everyone in it has checked in, and is kept. That includes a shift that starts
+  while the chain is being applied. Every other refusal comes first.
 - A move's `checked_in` is as of the reply, so it's false again for someone who has gone home sick.
 - The risks show both the people whose own station couldn't be covered, and the people whom an empty
   station's cover depends on.

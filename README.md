@@ -106,8 +106,8 @@ Chains and risks:
   that the proposal named, and everyone else stays as they were.
 - A chain is refused if anyone in it has moved since it was proposed. Otherwise its moves are accepted
   if the station is empty, and its people can still be counted on and are still allowed where they'd go.
-- Once a shift has started, a chain is also refused until all of its people have checked in. Applying
-  one never checks anyone in.
+- If a shift had started when the transaction began, a chain is also refused until all of its people
+  have checked in. A start after that is checked as it runs. Applying one never checks anyone in.
 - The risks list a worker for their own station exactly when no chain could fill it without them, and
   never for a station that someone else is at.
 - They list an empty station as uncovered exactly when no chain could fill it. Each is judged alone, so
@@ -146,6 +146,7 @@ The database refuses a write that would break one of these:
 - Nobody has a retired station on a shift that isn't over.
 - Nobody on standby has a station or is absent.
 - Each change of station, and each end of a standby, is counted as a move.
+- If a shift has started by a chain's commit, everyone in that chain has checked in.
 - A shift's start and a station's limit never change. A shift's end never moves into the past. It only
   gets later up to 24 hours from the start, and if the shift still isn't over at the commit.
 
@@ -185,6 +186,9 @@ whole, and what happens under races, crashes and retries.
 - A later end is refused if the old one passes before its commit's last check. If that passes in the
   instant between the check and the end of the commit, a request may be told that the shift is over
   though it carries on. Its stations still can't be retired, or its people left unqualified.
+- A chain needs its people's check-ins if the shift starts before its commit's last check. If the shift
+  starts in the instant between that check and the end of the commit, the chain counts as applied before
+  the start. Its moves may then appear just after the start, for people who haven't checked in.
 - If a copy of the server freezes during a write, the workers in that write can't be changed for about
   15 seconds, and the stations that it fills can't be retired, or filled on another shift. No shift
   can be given a later end in that time.

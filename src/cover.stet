@@ -82,7 +82,8 @@ fn show(supervisor: Supervisor, edit tx: Tx, id: ChainId) -> ChainView {
 }
 
 fn apply(supervisor: Supervisor, edit tx: Tx, id: ChainId) -> ChainView {
-  // Once a shift has started, no chain moves anyone who hasn't checked in.
+  // Once a shift has started, no chain moves anyone who hasn't checked in. `open.now` is when the
+  // transaction began, so the database checks this again at the commit.
   claim before roster.save_move(_, _, open, worker, _) {
     open.now < open.shift.starts_at or worker.attendance.status is :present
   }

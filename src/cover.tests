@@ -324,7 +324,7 @@ test "wherever the start falls in a request, no chain then moves anyone who hasn
     // saving of its reply. Just then, someone else looks at the board.
     client = plant.supervisor.client.with_header("idempotency-key", "k")
     before = plant.board(shift).body
-    lead = 100ms * each(0..26) + 50ms
+    lead = 100ms * each(0..45) + 50ms
     wait(at_hour(4) - lead - Clock.now())
     set_peer("sql", :slow(100ms))
     replies = tasks.map_index(2, i => {
@@ -338,7 +338,7 @@ test "wherever the start falls in a request, no chain then moves anyone who hasn
     expect outcome == if after == before { "not_checked_in" } else { "200" }
     if late < 2 { expect after == at_start }
     if late < 2 and lead < 100ms { expect outcome == "not_checked_in" }
-    if late == 2 or lead > 2.5s { expect outcome == "200" }
+    if late == 2 or lead > 4.4s { expect outcome == "200" }
   })
 }
 

@@ -462,5 +462,38 @@ pub Migrations is db.Schema {
         """,
     ),
     db_rules.drop("shift_only_ends_earlier"),
+    // The clock is read again at a chain's commit too. If the shift has started meanwhile without
+    // one of its people, that's a conflict, and the next attempt finds it started. This takes no
+    // turns, since the transaction has written the attendances that it reads.
+    db.step(
+      "chains_need_check_ins",
+      """
+        create function check_applied_chain() returns trigger language plpgsql as $$
+        declare
+          shift_start timestamptz := (select starts_at from shift where id = new.shift_id);
+        begin
+          if shift_start <= clock_timestamp() then
+            if exists (
+              select 1 from chain_move
+              where chain_id = new.id and 'present' is distinct from (
+                select status from attendance
+                where attendance.worker_id = chain_move.worker_id and shift_id = new.shift_id))
+            then
+              if now() < shift_start then
+                raise serialization_failure using
+                  message = format('shift %s has just started', new.shift_id);
+              end if;
+              raise check_violation using
+                message = format('someone in chain %s has not checked in', new.id);
+            end if;
+          end if;
+          return null;
+        end $$;
+
+        create constraint trigger applied_if_checked_in after update on chain
+          initially deferred for each row when (old.applied_at is null and new.applied_at is not null)
+          execute function check_applied_chain()
+        """,
+    ),
   ]
 }
