@@ -155,13 +155,16 @@ in each write's transaction.
 
 ### Only tested
 That's the rest: loading and saving, building the replies, which people an *empty* station's cover
-depends on, ties between chains, recording stints, taking people off a station when a qualification
-is revoked, dates, names, who has which role, that a correction moves nobody and keeps heavy days,
-what ends a standby, refusing to look ahead or copy once a shift has started, that a copy is saved
-whole, and what happens under races, crashes and retries.
+depends on, ties between chains, recording stints, moving people from a station to standby when a
+qualification is revoked, finding the check-ins to undo when someone goes home, dates, names, who has
+which role, that a correction moves nobody and keeps heavy days, what ends a standby, refusing to look
+ahead or copy once a shift has started, that a copy is saved whole, who is `left_out` of one, refusing
+unknown query parameters, and what happens under races, crashes and retries.
 - The server is compared with a plain model (src/model.tests) over six shifts on three dates, one of
   them a night. That covers earlier and later ends, retired stations, standbys, copies, looking ahead,
   each refusal of a move, the saved rows, the board and the risks.
+- Those runs also check, without the model, that nobody who has gone home is still checked in, that
+  nobody leaves a plan unasked, and that a copy accounts for everyone on the source's board.
 - Every route is tried as every role, and no reply may tell a worker about another's attendance or
   qualifications.
 - Every write is tried with a token that ends while the request is on its way.
@@ -170,7 +173,8 @@ whole, and what happens under races, crashes and retries.
   same worker, or that fill or retire the same station. A later end waits for all of those. It could
   only miss another program that adds both a worker and a station meanwhile, and places one at the other.
 - A later end is raced against a new shift, a placement, a shortened qualification, a retirement and
-  the old end's passing.
+  the old end's passing. Applying a chain is raced against the shift's start, and against its mover's
+  going home.
 - Two real servers run a plant of 2,000 stations and 3,000 workers. There, proposing a chain of 2,000
   moves took under a second, applying it under two, and copying the whole plan about one. They also
   race to retire and fill a station, 300 times, and to run a shift late and add the next, 50 times.
