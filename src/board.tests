@@ -1,26 +1,20 @@
 import server/scenarios { Reply, wait }
-import ./helpers { read_list, refusal, the_plan, with_crew, with_plant }
+import ./helpers { paint, read_list, refusal, the_plan, weld, with_crew, with_plant }
 
 with scenarios
 
 test "the board and the risks follow an absence and its cover" {
-  with_plant(plant => {
-    (weld, paint, shift) =
-      (plant.add_station("Weld"), plant.add_station("Paint"), plant.add_shift())
-    ana = plant.hire("Ana", [weld])
-    beto = plant.hire("Beto", [weld, paint])
-    caro = plant.hire("Caro", [paint])
-    _ = plant.place(shift, ana, weld)
-    _ = plant.place(shift, beto, paint)
-    for worker in [beto, caro] { _ = worker.check_in(shift) }
+  with_crew((plant, crew) => {
+    shift = plant.add_planned_shift(crew)
+    for worker in [crew.beto, crew.caro] { _ = worker.check_in(shift) }
     office = plant.trainer.client
     expect office.get("/shifts/{shift}/risks").body
       == `{"key_workers":[],"uncovered_station_ids":[]}`
 
-    _ = ana.call_in_sick(shift)
+    _ = crew.ana.call_in_sick(shift)
     board = office.get("/shifts/{shift}")
     expect board.json_at("empty_station_ids") == "[{weld}]"
-      and board.json_at("spare_ids") == "[{caro.id}]"
+      and board.json_at("spare_ids") == "[{crew.caro.id}]"
     expect board.json_at("workers.0")
       == `{"id":4,"name":"Ana","status":"absent","station_id":null,"standby":false}`
     expect office.get("/shifts/{shift}/risks").json_at("key_workers")
@@ -32,7 +26,7 @@ test "the board and the risks follow an absence and its cover" {
     expect office.get("/shifts/{shift}/risks").json_at("key_workers")
       == `[{"id":5,"name":"Beto","station_ids":[1]},{"id":6,"name":"Caro","station_ids":[2]}]`
 
-    _ = caro.call_in_sick(shift)
+    _ = crew.caro.call_in_sick(shift)
     expect office.get("/shifts/{shift}/risks").json_at("uncovered_station_ids") == "[{paint}]"
   })
 }
@@ -44,7 +38,8 @@ fn key_workers(risks: Reply) -> List<Text> {
 test "the risks ahead count on the plan, and the others only on those who have checked in" {
   with_crew((plant, crew) => {
     tomorrow = plant.add_planned_shift(crew, day: 2)
-    expect plant.lineup(tomorrow) == the_plan
+    _ = plant.add_trimmer(tomorrow)
+    expect plant.lineup(tomorrow) == the_plan + ["Dani expected at Trim"]
     expect plant.board(tomorrow).json_at("spare_ids") == "[]"
     expect key_workers(plant.risks(tomorrow)) == ["Ana [1]", "Beto [2]", "Dani [3]"]
     expect key_workers(plant.risks_ahead(tomorrow)) == ["Dani [3]"]

@@ -5,6 +5,9 @@ import ./helpers { paint, read_list, refusal, the_plan, trim, weld, with_crew }
 
 with scenarios
 
+// Each source here has Dani as well as the crew.
+const full_plan: List<Text> = the_plan + ["Dani expected at Trim"]
+
 fn skipped(reply: Reply) -> List<Text> {
   read_list(reply, "skipped", ["worker_id", "station_id", "code"])
 }
@@ -12,16 +15,17 @@ fn skipped(reply: Reply) -> List<Text> {
 test "a plan is copied through the week, and a welder at the limit stays in the crew" {
   with_crew((plant, crew) => {
     monday = plant.add_planned_shift(crew, day: 8)
+    _ = plant.add_trimmer(monday)
     for day in [9, 10] {
       shift = plant.add_shift(day)
       expect plant.copy_plan(monday, shift).body == `{"skipped":[],"left_out":[]}`
-      expect plant.lineup(shift) == the_plan
+      expect plant.lineup(shift) == full_plan
     }
 
     thursday = plant.add_shift(11)
     expect plant.copy_plan(monday, thursday).body
       == `{"skipped":[{"worker_id":4,"station_id":1,"code":"heavy_day_limit"}],"left_out":[]}`
-    expect plant.lineup(thursday) == ["Ana expected on standby"] + the_plan[1..]
+    expect plant.lineup(thursday) == ["Ana expected on standby"] + full_plan[1..]
     expect read_list(plant.propose_ahead(thursday, weld), "moves", [
       "worker", "from_station", "to_station",
     ]) == ["Beto Paint Weld", "Ana null Paint"]
@@ -31,9 +35,10 @@ test "a plan is copied through the week, and a welder at the limit stays in the 
 test "a copy skips what would be refused, and leaves the stations that are assigned" {
   with_crew((plant, crew) => {
     (monday, tuesday) = (plant.add_planned_shift(crew, day: 8), plant.add_shift(9))
+    dani = plant.add_trimmer(monday)
     _ = plant.qualify(crew.ana, weld, "2027-03-08")
     _ = plant.place(tuesday, crew.caro, paint)
-    _ = crew.dani.call_in_sick(tuesday)
+    _ = dani.call_in_sick(tuesday)
 
     first = plant.copy_plan(monday, tuesday)
     expect skipped(first) == ["4 1 not_qualified", "5 2 station_filled", "7 3 absent"]
@@ -59,10 +64,11 @@ test "a shift that's over is copied without its retired stations, onto one that 
   with_crew((plant, crew) => {
     (past, running, later) =
       (plant.add_planned_shift(crew, day: 1), plant.add_shift(hour: 12), plant.add_shift(8))
+    dani = plant.add_trimmer(past)
     wait(10h)
     expect plant.set_retired(trim, true).status() == 200
     expect skipped(plant.copy_plan(past, later)) == ["7 3 station_retired"]
-    expect plant.lineup(later) == the_plan[..3] + ["Dani expected on standby"]
+    expect plant.lineup(later) == the_plan + ["Dani expected on standby"]
 
     expect refusal(plant.copy_plan(later, running)) == "shift_started"
     expect refusal(plant.copy_plan(later, past)) == "shift_over"
@@ -72,12 +78,12 @@ test "a shift that's over is copied without its retired stations, onto one that 
     expect plant.lineup(running).is_empty()
 
     // Having another station comes before the refusals by hand, and those keep their order.
-    _ = crew.dani.call_in_sick(later)
+    _ = dani.call_in_sick(later)
     expect skipped(plant.copy_plan(past, later)) == ["7 3 station_retired"]
-    _ = crew.dani.withdraw_absence(later)
+    _ = dani.withdraw_absence(later)
     axle = plant.add_station("Axle")
-    _ = plant.qualify(crew.dani, axle)
-    _ = plant.place(later, crew.dani, axle)
+    _ = plant.qualify(dani, axle)
+    _ = plant.place(later, dani, axle)
     expect skipped(plant.copy_plan(past, later)) == ["7 3 has_station"]
   })
 }
@@ -85,6 +91,7 @@ test "a shift that's over is copied without its retired stations, onto one that 
 test "a copy takes the source as it now stands, without its check-ins, absences or other spares" {
   with_crew((plant, crew) => {
     (today, tomorrow) = (plant.add_planned_shift(crew, day: 1), plant.add_shift(2))
+    dani = plant.add_trimmer(today)
     for worker in [crew.ana, crew.beto, crew.caro, plant.hire("Eva", [])] {
       _ = worker.check_in(today)
     }
@@ -92,7 +99,7 @@ test "a copy takes the source as it now stands, without its check-ins, absences 
     wait(2h)
     _ = crew.ana.call_in_sick(today)
     expect plant.apply(plant.propose(today, weld).int_at("id")).status() == 200
-    _ = plant.put_on_standby(tomorrow, crew.dani)
+    _ = plant.put_on_standby(tomorrow, dani)
 
     source = plant.board(today).body
 
@@ -108,6 +115,7 @@ test "someone who was sick on the source is listed as left out, until they're pl
   with_crew((plant, crew) => {
     (monday, tuesday, wednesday) =
       (plant.add_planned_shift(crew, day: 8), plant.add_shift(9), plant.add_shift(10))
+    _ = plant.add_trimmer(monday)
     _ = crew.ana.call_in_sick(monday)
     expect plant.apply(plant.propose_ahead(monday, weld).int_at("id")).status() == 200
 
@@ -126,6 +134,7 @@ test "someone who was sick on the source is listed as left out, until they're pl
 test "when a copy and a placement want the same station at once, only one gets it" {
   with_crew((plant, crew) => {
     (monday, tuesday) = (plant.add_planned_shift(crew, day: 8), plant.add_shift(9))
+    _ = plant.add_trimmer(monday)
     replies = simulate(only: [], () => tasks.map_index(2, i => {
       if i == 0 { plant.copy_plan(monday, tuesday) } else { plant.place(tuesday, crew.caro, paint) }
     }))
@@ -135,7 +144,7 @@ test "when a copy and a placement want the same station at once, only one gets i
       expect plant.lineup(tuesday)[1..3] == ["Beto expected on standby", "Caro expected at Paint"]
     } else {
       expect refusal(replies[1]) == "station_filled" and skipped(replies[0]).is_empty()
-      expect plant.lineup(tuesday) == the_plan
+      expect plant.lineup(tuesday) == full_plan
     }
   })
 }
@@ -143,6 +152,7 @@ test "when a copy and a placement want the same station at once, only one gets i
 test "copies that are made at once can't together pass a limit" {
   with_crew((plant, crew) => {
     monday = plant.add_planned_shift(crew, day: 8)
+    _ = plant.add_trimmer(monday)
     days = [9, 10, 11].map(day => plant.add_shift(day))
     replies = tasks.map_index(3, i => skipped(plant.copy_plan(monday, days[i])))
     expect replies.flat_map(lines => lines) == ["4 1 heavy_day_limit"]
@@ -153,11 +163,12 @@ test "whatever fails, a copy is saved whole or not at all, and a retry completes
   set_time_limit(5m)
   with_crew((plant, crew) => {
     (monday, tuesday) = (plant.add_planned_shift(crew, day: 8), plant.add_shift(9))
+    _ = plant.add_trimmer(monday)
     first = simulate(() => plant.copy_plan(monday, tuesday))
 
     found = plant.lineup(tuesday)
-    expect found == the_plan or (found.is_empty() and first.end is not :status(200))
+    expect found == full_plan or (found.is_empty() and first.end is not :status(200))
     expect skipped(plant.copy_plan(monday, tuesday)).is_empty()
-    expect plant.lineup(tuesday) == the_plan
+    expect plant.lineup(tuesday) == full_plan
   })
 }

@@ -1,23 +1,18 @@
 import tasks
 import server/scenarios { Reply, set_peer, wait }
-import ./helpers { Crew, Person, Plant, admin, at_hour, read_list, refusal, with_crew, with_plant }
+import ./helpers { Crew, Plant, admin, at_hour, paint, read_list, refusal, weld, with_crew }
 
 with scenarios
 
-// The welder has called in sick. The painter can weld, and the only spare can only paint.
-data Line { shift: Int, weld: Int, paint: Int, welder: Person, painter: Person, spare: Person }
-
-fn set_up(plant: Plant) -> Line {
-  (weld, paint, shift) =
-    (plant.add_station("Weld", 1), plant.add_station("Paint"), plant.add_shift())
-  welder = plant.hire("Ana", [weld])
-  painter = plant.hire("Beto", [weld, paint])
-  spare = plant.hire("Caro", [paint])
-  _ = plant.place(shift, welder, weld)
-  _ = plant.place(shift, painter, paint)
-  _ = welder.call_in_sick(shift)
-  for worker in [painter, spare] { _ = worker.check_in(shift) }
-  Line { shift, weld, paint, welder, painter, spare }
+// Adds today's shift, on which Weld is empty and the other two have checked in. Beto is at Paint.
+// Caro is the only spare, and isn't on standby.
+fn add_vacancy(plant: Plant, crew: Crew) -> Int {
+  shift = plant.add_shift()
+  _ = plant.place(shift, crew.ana, weld)
+  _ = plant.place(shift, crew.beto, paint)
+  _ = crew.ana.call_in_sick(shift)
+  for worker in [crew.beto, crew.caro] { _ = worker.check_in(shift) }
+  shift
 }
 
 fn movers(proposal: Reply) -> List<Text> {
@@ -25,64 +20,65 @@ fn movers(proposal: Reply) -> List<Text> {
 }
 
 test "a proposal lists the moves in order, and moves nobody" {
-  with_plant(plant => {
-    line = set_up(plant)
-    proposal = plant.propose(line.shift, line.weld)
+  with_crew(weld_limit: 1, (plant, crew) => {
+    shift = add_vacancy(plant, crew)
+    proposal = plant.propose(shift, weld)
     expect proposal.json_at("moves.0")
       == `{"worker_id":5,"worker":"Beto","from_station_id":2,"from_station":"Paint","to_station_id":1,"to_station":"Weld","checked_in":true}`
     expect proposal.json_at("moves.1")
       == `{"worker_id":6,"worker":"Caro","from_station_id":null,"from_station":null,"to_station_id":2,"to_station":"Paint","checked_in":true}`
     expect proposal.json_at("ahead") == "false"
     expect plant.supervisor.client.get("/chains/{proposal.int_at("id")}").body == proposal.body
-    expect line.painter.station(line.shift) == line.paint
-    expect refusal(plant.propose(line.shift, line.paint)) == "station_filled"
-    expect plant.propose(line.shift, 99).status() == 404
+    expect crew.beto.station(shift) == paint
+    expect refusal(plant.propose(shift, paint)) == "station_filled"
+    expect plant.propose(shift, 99).status() == 404
   })
 }
 
 test "a spare who can weld is proposed alone, once they've checked in" {
-  with_plant(plant => {
-    line = set_up(plant)
-    dani = plant.hire("Dani", [line.weld])
-    expect movers(plant.propose(line.shift, line.weld)) == ["Beto", "Caro"]
-    _ = dani.check_in(line.shift)
-    expect movers(plant.propose(line.shift, line.weld)) == ["Dani"]
+  with_crew(weld_limit: 1, (plant, crew) => {
+    shift = add_vacancy(plant, crew)
+    dani = plant.hire("Dani", [weld])
+    expect movers(plant.propose(shift, weld)) == ["Beto", "Caro"]
+    _ = dani.check_in(shift)
+    expect movers(plant.propose(shift, weld)) == ["Dani"]
   })
 }
 
 test "there's no chain through someone who's absent, lapsed or at their limit" {
-  with_plant(plant => {
-    line = set_up(plant)
+  with_crew(weld_limit: 1, (plant, crew) => {
+    shift = add_vacancy(plant, crew)
     _ = match each(0..3) {
-      0 => line.spare.call_in_sick(line.shift)
-      1 => plant.qualify(line.painter, line.weld, "2027-02-28")
-      else => plant.place(plant.add_shift(day: 2), line.painter, line.weld)
+      0 => crew.caro.call_in_sick(shift)
+      1 => plant.qualify(crew.beto, weld, "2027-02-28")
+      else => plant.place(plant.add_shift(day: 2), crew.beto, weld)
     }
 
-    expect refusal(plant.propose(line.shift, line.weld)) == "no_chain"
+    expect refusal(plant.propose(shift, weld)) == "no_chain"
   })
 }
 
-// Returns where the painter and the spare are.
-fn Line.stations(self) -> (Int?, Int?) { (@painter.station(@shift), @spare.station(@shift)) }
+// Returns where Beto and Caro are.
+fn stations_of(crew: Crew, shift: Int) -> (Int?, Int?) {
+  (crew.beto.station(shift), crew.caro.station(shift))
+}
 
 test "applying a chain moves everyone in it, once" {
-  with_plant(plant => {
-    line = set_up(plant)
-    id = plant.propose(line.shift, line.weld).int_at("id")
+  with_crew(weld_limit: 1, (plant, crew) => {
+    shift = add_vacancy(plant, crew)
+    id = plant.propose(shift, weld).int_at("id")
     expect plant.apply(id).text_at("applied_at").starts_with("2027-03-01")
-    expect line.stations() == (some(line.weld), some(line.paint))
+    expect stations_of(crew, shift) == (some(weld), some(paint))
     expect refusal(plant.apply(id)) == "already_applied"
-    expect refusal(plant.place(plant.add_shift(day: 2), line.painter, line.weld))
-      == "heavy_day_limit"
+    expect refusal(plant.place(plant.add_shift(day: 2), crew.beto, weld)) == "heavy_day_limit"
   })
 }
 
 test "a proposal that's sent again gets the first reply, even once its station is filled" {
-  with_plant(plant => {
-    line = set_up(plant)
+  with_crew(weld_limit: 1, (plant, crew) => {
+    shift = add_vacancy(plant, crew)
     client = plant.supervisor.client.with_header("idempotency-key", "k")
-    (path, body) = ("/shifts/{line.shift}/chains", "\{\"station_id\":{line.weld}}")
+    (path, body) = ("/shifts/{shift}/chains", "\{\"station_id\":{weld}}")
     first = client.post(path, body)
     expect plant.apply(first.int_at("id")).status() == 200
     expect client.post(path, body).body == first.body
@@ -90,84 +86,79 @@ test "a proposal that's sent again gets the first reply, even once its station i
 }
 
 test "a chain is refused if anyone in it has moved, even if they're back" {
-  with_plant(plant => {
-    line = set_up(plant)
-    id = plant.propose(line.shift, line.weld).int_at("id")
+  with_crew(weld_limit: 1, (plant, crew) => {
+    shift = add_vacancy(plant, crew)
+    id = plant.propose(shift, weld).int_at("id")
     match each(0..3) {
       0 => {
-        _ = plant.take_off(line.shift, line.painter)
-        _ = plant.place(line.shift, line.painter, line.paint)
+        _ = plant.take_off(shift, crew.beto)
+        _ = plant.place(shift, crew.beto, paint)
       }
-      1 => _ = line.spare.call_in_sick(line.shift)
+      1 => _ = crew.caro.call_in_sick(shift)
       else => {
-        _ = line.spare.call_in_sick(line.shift)
-        _ = line.spare.check_in(line.shift)
+        _ = crew.caro.call_in_sick(shift)
+        _ = crew.caro.check_in(shift)
       }
     }
 
     expect refusal(plant.apply(id)) == "moved"
-    expect line.stations() == (some(line.paint), none)
+    expect stations_of(crew, shift) == (some(paint), none)
   })
 }
 
 test "a chain isn't spoiled by a second check-in, or by other people's moves" {
-  with_plant(plant => {
-    line = set_up(plant)
-    id = plant.propose(line.shift, line.weld).int_at("id")
-    _ = line.spare.check_in(line.shift)
-    trim = plant.add_station("Trim")
-    _ = plant.place(line.shift, plant.hire("Dani", [trim]), trim)
+  with_crew(weld_limit: 1, (plant, crew) => {
+    shift = add_vacancy(plant, crew)
+    id = plant.propose(shift, weld).int_at("id")
+    _ = crew.caro.check_in(shift)
+    _ = plant.add_trimmer(shift)
     expect plant.apply(id).status() == 200
   })
 }
 
 test "a chain is refused whole if the rules no longer allow it" {
-  with_plant(plant => {
-    line = set_up(plant)
-    id = plant.propose(line.shift, line.weld).int_at("id")
+  with_crew(weld_limit: 1, (plant, crew) => {
+    shift = add_vacancy(plant, crew)
+    id = plant.propose(shift, weld).int_at("id")
     reason = each("not_qualified", "heavy_day_limit", "station_filled", "shift_over")
     match reason {
-      "not_qualified" => _ = plant.revoke(line.spare, line.paint)
-      "heavy_day_limit" => _ = plant.place(plant.add_shift(day: 2), line.painter, line.weld)
-      "station_filled" => _ = plant.place(line.shift, plant.hire("Dani", [line.weld]), line.weld)
+      "not_qualified" => _ = plant.revoke(crew.caro, paint)
+      "heavy_day_limit" => _ = plant.place(plant.add_shift(day: 2), crew.beto, weld)
+      "station_filled" => _ = plant.place(shift, plant.hire("Dani", [weld]), weld)
       else => wait(9h)
     }
 
     expect refusal(plant.apply(id)) == reason
-    expect line.stations() == (some(line.paint), none)
+    expect stations_of(crew, shift) == (some(paint), none)
   })
 }
 
 test "of two chains that need the same spare and are applied at once, one is refused" {
-  with_plant(plant => {
-    line = set_up(plant)
+  with_crew(weld_limit: 1, (plant, crew) => {
+    shift = add_vacancy(plant, crew)
     trim = plant.add_station("Trim")
-    _ = plant.qualify(line.spare, trim)
-    ids = [line.weld, trim].map(station => plant.propose(line.shift, station).int_at("id"))
+    _ = plant.qualify(crew.caro, trim)
+    ids = [weld, trim].map(station => plant.propose(shift, station).int_at("id"))
     replies = simulate(only: [], () => tasks.map_index(2, i => refusal(plant.apply(ids[i]))))
     expect replies.sorted() == ["200", "moved"]
-    expect line.stations()
-      == if replies[0] == "200" {
-        (some(line.weld), some(line.paint))
-      } else {
-        (some(line.paint), some(trim))
-      }
+    expect stations_of(crew, shift)
+      == if replies[0] == "200" { (some(weld), some(paint)) } else { (some(paint), some(trim)) }
   })
 }
 
 test "whatever fails, a chain is applied whole or not at all, and a retry completes it" {
   set_time_limit(5m)
-  with_plant(plant => {
-    line = set_up(plant)
-    path = "/chains/{plant.propose(line.shift, line.weld).int_at("id")}/apply"
+  with_crew(weld_limit: 1, (plant, crew) => {
+    shift = add_vacancy(plant, crew)
+    path = "/chains/{plant.propose(shift, weld).int_at("id")}/apply"
     client = plant.supervisor.client.with_header("idempotency-key", "k")
     first = simulate(() => client.post(path, ""))
 
-    applied = (some(line.weld), some(line.paint))
-    found = line.stations()
-    expect found == applied or (found == (some(line.paint), none) and first.end is not :status(200))
+    applied = (some(weld), some(paint))
+    found = stations_of(crew, shift)
+    expect found == applied or (found == (some(paint), none) and first.end is not :status(200))
     expect client.post(path, "").status() == 200
-    expect line.stations() == applied
+    expect stations_of(crew, shift) == applied
   })
 }
 
@@ -187,8 +178,9 @@ fn add_shift_without_welder(plant: Plant, crew: Crew, day: Int) -> Int {
 test "a sick call the night before is covered ahead, which checks nobody in" {
   with_crew((plant, crew) => {
     tomorrow = add_shift_without_welder(plant, crew, day: 2)
-    expect refusal(plant.propose(tomorrow, helpers.weld)) == "no_chain"
-    proposal = plant.propose_ahead(tomorrow, helpers.weld)
+    _ = plant.add_trimmer(tomorrow)
+    expect refusal(plant.propose(tomorrow, weld)) == "no_chain"
+    proposal = plant.propose_ahead(tomorrow, weld)
     expect proposal.json_at("ahead") == "true"
     expect steps(proposal) == ["Beto Paint Weld false", "Caro null Paint false"]
 
@@ -263,40 +255,40 @@ test "cover and the risks refuse each query parameter that they don't take" {
 test "a chain is refused if its spare was taken off standby, even if they're back on it" {
   with_crew((plant, crew) => {
     tomorrow = add_shift_without_welder(plant, crew, day: 2)
-    first = plant.propose_ahead(tomorrow, helpers.weld).int_at("id")
+    first = plant.propose_ahead(tomorrow, weld).int_at("id")
     _ = plant.take_off_standby(tomorrow, crew.caro)
-    expect refusal(plant.propose_ahead(tomorrow, helpers.weld)) == "no_chain"
+    expect refusal(plant.propose_ahead(tomorrow, weld)) == "no_chain"
     _ = plant.put_on_standby(tomorrow, crew.caro)
     expect refusal(plant.apply(first)) == "moved"
-    expect plant.apply(plant.propose_ahead(tomorrow, helpers.weld).int_at("id")).status() == 200
+    expect plant.apply(plant.propose_ahead(tomorrow, weld).int_at("id")).status() == 200
   })
 }
 
 test "once the shift has started, a chain from before is kept until its people have checked in" {
   with_crew((plant, crew) => {
     shift = add_shift_without_welder(plant, crew, day: 1)
-    id = plant.propose_ahead(shift, helpers.weld).int_at("id")
+    id = plant.propose_ahead(shift, weld).int_at("id")
     _ = crew.beto.check_in(shift)
     wait(1h)
     expect steps(plant.supervisor.client.get("/chains/{id}"))
       == ["Beto Paint Weld true", "Caro null Paint false"]
     expect refusal(plant.apply(id)) == "not_checked_in"
-    expect crew.beto.station(shift) == helpers.paint
-    expect refusal(plant.propose_ahead(shift, helpers.weld)) == "shift_started"
+    expect crew.beto.station(shift) == paint
+    expect refusal(plant.propose_ahead(shift, weld)) == "shift_started"
     expect refusal(plant.risks_ahead(shift)) == "shift_started"
 
     expect crew.caro.check_in(shift).json_at("standby") == "true"
     expect plant.board(shift).json_at("spare_ids") == "[{crew.caro.id}]"
     expect steps(plant.apply(id)) == ["Beto Paint Weld true", "Caro null Paint true"]
     wait(8h)
-    expect refusal(plant.propose_ahead(shift, helpers.weld)) == "shift_over"
+    expect refusal(plant.propose_ahead(shift, weld)) == "shift_over"
   })
 }
 
 test "a chain that's held up until after the start waits for its people to check in" {
   with_crew((plant, crew) => {
     shift = add_shift_without_welder(plant, crew, day: 1)
-    id = plant.propose_ahead(shift, helpers.weld).int_at("id")
+    id = plant.propose_ahead(shift, weld).int_at("id")
 
     // Its transaction begins before the start, and ends after it.
     wait(at_hour(4) - 1200ms - Clock.now())
@@ -314,7 +306,7 @@ test "wherever the start falls in a request, no chain then moves anyone who hasn
   set_time_limit(2m)
   with_crew((plant, crew) => {
     shift = add_shift_without_welder(plant, crew, day: 1)
-    path = "/chains/{plant.propose_ahead(shift, helpers.weld).int_at("id")}/apply"
+    path = "/chains/{plant.propose_ahead(shift, weld).int_at("id")}/apply"
     late = each(0..3)  // Beto, Caro or nobody hasn't checked in.
     for i, worker in [crew.beto, crew.caro] {
       if i != late { _ = worker.check_in(shift) }
@@ -344,7 +336,7 @@ test "wherever the start falls in a request, no chain then moves anyone who hasn
 
 test "every other refusal of a chain comes before not_checked_in" {
   with_crew((plant, crew) => {
-    (shift, weld) = (add_shift_without_welder(plant, crew, day: 1), helpers.weld)
+    shift = add_shift_without_welder(plant, crew, day: 1)
     id = plant.propose_ahead(shift, weld).int_at("id")
     reason = each(
       "already_applied",
@@ -361,7 +353,7 @@ test "every other refusal of a chain comes before not_checked_in" {
       "station_retired" => _ = plant.set_retired(weld, true)
       "moved" => _ = crew.caro.call_in_sick(shift)
       "station_filled" => _ = plant.place(shift, plant.hire("Eva", [weld]), weld)
-      "not_qualified" => _ = plant.revoke(crew.caro, helpers.paint)
+      "not_qualified" => _ = plant.revoke(crew.caro, paint)
       else => for day in 2..=4 { _ = plant.place(plant.add_shift(day), crew.beto, weld) }
     }
 
@@ -383,14 +375,14 @@ test "nobody counts ahead for having been on standby or at a station" {
     _ = crew.caro.withdraw_absence(tomorrow)
     _ = plant.take_off(tomorrow, crew.beto)
     expect plant.lineup(tomorrow)[1..3] == ["Beto expected", "Caro expected"]
-    expect refusal(plant.propose_ahead(tomorrow, helpers.paint)) == "no_chain"
+    expect refusal(plant.propose_ahead(tomorrow, paint)) == "no_chain"
   })
 }
 
 test "a chain that's applied as its spare is taken off standby is made whole or refused" {
   with_crew((plant, crew) => {
     tomorrow = add_shift_without_welder(plant, crew, day: 2)
-    id = plant.propose_ahead(tomorrow, helpers.weld).int_at("id")
+    id = plant.propose_ahead(tomorrow, weld).int_at("id")
     replies = simulate(only: [], () => tasks.map_index(2, i => {
       refusal(if i == 0 { plant.apply(id) } else { plant.take_off_standby(tomorrow, crew.caro) })
     }))

@@ -177,36 +177,41 @@ pub fn read_list(reply: Reply, list: Str, fields: [Str]) -> List<Text> {
 
 // ## A crew to plan with
 
-// The ids of the crew's stations, if they're the plant's first. Weld's limit is 3.
+// The ids of the crew's stations. Trim is only there once `add_trimmer` has added it.
 pub const weld = 1
 pub const paint = 2
 pub const trim = 3
 
-// Ana and Beto can both weld and paint, Caro can only paint, and Dani can only trim.
-pub data Crew { ana: Person, beto: Person, caro: Person, dani: Person }
+// Ana and Beto can both weld and paint, and Caro can only paint.
+pub data Crew { ana: Person, beto: Person, caro: Person }
 
-pub fn with_crew(scene: fn(Plant, Crew)) {
+pub fn with_crew(weld_limit: Int = 3, scene: fn(Plant, Crew)) {
   with_plant(plant => {
-    expect plant.add_station("Weld", 3) == weld
+    expect plant.add_station("Weld", weld_limit) == weld
     expect plant.add_station("Paint") == paint
-    expect plant.add_station("Trim") == trim
     scene(plant, Crew {
       ana: plant.hire("Ana", [weld, paint]),
       beto: plant.hire("Beto", [weld, paint]),
       caro: plant.hire("Caro", [paint]),
-      dani: plant.hire("Dani", [trim]),
     })
   })
 }
 
-// Adds a shift that has Ana at Weld, Beto at Paint, Dani at Trim and Caro on standby.
-pub fn Plant.add_planned_shift(self, crew: Crew, day: Int) -> Int {
-  shift = @add_shift(day)
+// Adds a shift that has `the_plan`. Its times are those of `add_shift`.
+pub fn Plant.add_planned_shift(self, crew: Crew, day: Int = 1, hour: Int = 4) -> Int {
+  shift = @add_shift(day, hour)
   expect @place(shift, crew.ana, weld).status() == 200
   expect @place(shift, crew.beto, paint).status() == 200
-  expect @place(shift, crew.dani, trim).status() == 200
   expect @put_on_standby(shift, crew.caro).status() == 200
   shift
+}
+
+// Adds the station Trim, and Dani, who can only trim and has it on this shift.
+pub fn Plant.add_trimmer(self, shift: Int) -> Person {
+  expect @add_station("Trim") == trim
+  dani = @hire("Dani", [trim])
+  expect @place(shift, dani, trim).status() == 200
+  dani
 }
 
 // Returns a line for each worker on the board, such as "Ana expected at Weld".
@@ -227,5 +232,4 @@ pub const the_plan: List<Text> = [
   "Ana expected at Weld",
   "Beto expected at Paint",
   "Caro expected on standby",
-  "Dani expected at Trim",
 ]

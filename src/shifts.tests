@@ -1,59 +1,53 @@
-import json
 import tasks
-import server/scenarios { Reply, kill, set_peer, start, wait }
+import server/scenarios { kill, set_peer, start, wait }
 import ./helpers {
-  Crew, Person, Plant, add_person, admin, at_hour, read_list, refusal, with_crew, with_plant,
-  with_server,
+  Plant, add_person, admin, at_hour, paint, read_list, refusal, weld, with_crew, with_plant,
 }
 
 with scenarios
 
 // A scene begins on 2027-03-01 just after 09:00 UTC, which is 03:00 at the plant.
-fn schedule(by: Person, starts_at: Str, ends_at: Str) -> Reply {
-  by.client.post(
-    "/shifts",
-    json.object().put("starts_at", starts_at).put("ends_at", ends_at).finish(),
-  )
-}
+fn moment(text: Str) -> Moment { time.parse(text) else panic("that's a valid time") }
+
+fn tomorrow(hour: Int) -> Moment { at_hour(24 + hour) }
 
 test "a shift's dates are the plant's, and one that ends at midnight has only one" {
-  with_server(() => {
-    sara = add_person("Sara", "supervisor")
-    evening = schedule(sara, "2027-03-02T01:00:00Z", "2027-03-02T06:00:00Z")
+  with_plant(plant => {
+    evening = plant.schedule(at_hour(19), tomorrow(0))
     expect (evening.text_at("day"), evening.text_at("last_day")) == ("2027-03-01", "2027-03-01")
-    night = schedule(sara, "2027-03-02T22:00:00-06:00", "2027-03-03T06:00:00-06:00")
+    night = plant.supervisor.client.post(
+      "/shifts",
+      `{"starts_at":"2027-03-02T22:00:00-06:00","ends_at":"2027-03-03T06:00:00-06:00"}`,
+    )
     expect (night.text_at("day"), night.text_at("last_day")) == ("2027-03-02", "2027-03-03")
     expect add_person("Ana").client.get("/shifts").int_at("items.size") == 2
   })
 }
 
 test "shifts may touch but not overlap, even when they're added at once" {
-  with_server(() => {
-    sara = add_person("Sara", "supervisor")
-    replies = tasks.map_index(3, i => {
-      refusal(schedule(sara, "2027-03-01T1{i}:00:00Z", "2027-03-01T20:00:00Z"))
-    })
+  with_plant(plant => {
+    replies = tasks.map_index(3, i => refusal(plant.schedule(at_hour(4 + i), at_hour(14))))
 
     expect replies.sorted() == ["201", "shift_overlaps", "shift_overlaps"]
-    expect schedule(sara, "2027-03-01T20:00:00Z", "2027-03-01T22:00:00Z").status() == 201
+    expect plant.schedule(at_hour(14), at_hour(16)).status() == 201
   })
 }
 
 test "a shift can't be empty, longer than a day, over already or absurdly far off" {
-  with_server(() => {
-    sara = add_person("Sara", "supervisor")
-    expect schedule(sara, "2027-03-01T12:00:00Z", "2027-03-01T12:00:00Z").status() == 400
-    expect schedule(sara, "2027-03-01T12:00:00Z", "2027-03-02T12:00:01Z").status() == 400
-    expect schedule(sara, "2027-03-01T01:00:00Z", "2027-03-01T09:00:00Z").status() == 400
-    expect schedule(sara, "9999-12-31T20:00:00Z", "9999-12-31T23:00:00Z").status() == 400
+  with_plant(plant => {
+    expect plant.schedule(at_hour(6), at_hour(6)).status() == 400
+    expect plant.schedule(at_hour(6), tomorrow(6) + 1s).status() == 400
+    expect plant.schedule(at_hour(-5), at_hour(3)).status() == 400
+    far_off = moment("9999-12-31T20:00:00Z")
+    expect plant.schedule(far_off, far_off + 3h).status() == 400
   })
 }
 
 test "a supervisor can cancel a shift until it starts" {
-  with_server(() => {
-    (sara, tono) = (add_person("Sara", "supervisor"), add_person("Toño", "trainer"))
-    running = schedule(sara, "2027-03-01T04:00:00Z", "2027-03-01T12:00:00Z").int_at("id")
-    next = schedule(sara, "2027-03-01T12:00:00Z", "2027-03-01T20:00:00Z").int_at("id")
+  with_plant(plant => {
+    (sara, tono) = (plant.supervisor, plant.trainer)
+    running = plant.schedule(at_hour(-2), at_hour(6)).int_at("id")
+    next = plant.schedule(at_hour(6), at_hour(14)).int_at("id")
     expect refusal(sara.client.delete("/shifts/{running}")) == "shift_started"
     expect tono.client.delete("/shifts/{next}").status() == 403
     expect sara.client.delete("/shifts/{next}").status() == 204
@@ -61,15 +55,11 @@ test "a supervisor can cancel a shift until it starts" {
   })
 }
 
-fn moment(text: Str) -> Moment { time.parse(text) else panic("that's a valid time") }
-
 test "bringing an end forward frees the time, and keeps the shift's people and proposals" {
-  with_plant(plant => {
-    (weld, paint) = (plant.add_station("Weld"), plant.add_station("Paint"))
-    (beto, caro) = (plant.hire("Beto", [weld, paint]), plant.hire("Caro", [paint]))
+  with_crew((plant, crew) => {
     shift = plant.schedule(at_hour(2), at_hour(23)).int_at("id")
-    _ = plant.place(shift, beto, paint)
-    for worker in [beto, caro] { _ = worker.check_in(shift) }
+    _ = plant.place(shift, crew.beto, paint)
+    for worker in [crew.beto, crew.caro] { _ = worker.check_in(shift) }
     chain = plant.propose(shift, weld).int_at("id")
     workers = plant.board(shift).json_at("workers")
     expect refusal(plant.schedule(at_hour(10), at_hour(18))) == "shift_overlaps"
@@ -84,9 +74,8 @@ test "bringing an end forward frees the time, and keeps the shift's people and p
 }
 
 test "a time that has passed ends a running shift now, and its heavy day still counts" {
-  with_plant(plant => {
-    (weld, shift) = (plant.add_station("Weld", 1), plant.add_shift(hour: 2))
-    beto = plant.hire("Beto", [weld])
+  with_crew(weld_limit: 1, (plant, crew) => {
+    (beto, shift) = (crew.beto, plant.add_shift(hour: 2))
     _ = plant.place(shift, beto, weld)
     _ = beto.check_in(shift)
 
@@ -129,8 +118,8 @@ test "an end can be just under five minutes ago, but not just over" {
 }
 
 test "a night that's cut back to midnight only needs a qualification for its first date" {
-  with_plant(plant => {
-    (caro, paint) = (add_person("Caro"), plant.add_station("Paint"))
+  with_crew((plant, crew) => {
+    caro = crew.caro
     midnight = moment("2090-03-11T00:00:00-06:00")
     added = plant.schedule(midnight - 2h, midnight + 6h)
     night = added.int_at("id")
@@ -199,8 +188,6 @@ test "of two ends that are sent at once, both work and one is kept" {
 
 // ## Running late
 
-fn tomorrow(hour: Int) -> Moment { at_hour(24 + hour) }
-
 // Returns the start and the end of each shift that isn't over.
 fn listed(plant: Plant) -> List<(Moment, Moment)> {
   list = plant.supervisor.client.get("/shifts")
@@ -209,17 +196,9 @@ fn listed(plant: Plant) -> List<(Moment, Moment)> {
   })
 }
 
-// Puts Ana at Weld, Beto at Paint and Caro on standby.
-fn plan(plant: Plant, crew: Crew, shift: Int) {
-  expect plant.place(shift, crew.ana, helpers.weld).status() == 200
-  expect plant.place(shift, crew.beto, helpers.paint).status() == 200
-  expect plant.put_on_standby(shift, crew.caro).status() == 200
-}
-
 test "a later end is shown and keeps the plan, and asking again gives the same reply" {
   with_crew((plant, crew) => {
-    shift = plant.add_shift(day: 2, hour: 6)
-    plan(plant, crew, shift)
+    shift = plant.add_planned_shift(crew, day: 2, hour: 6)
     workers = plant.board(shift).json_at("workers")
 
     later = plant.end_shift(shift, tomorrow(16))
@@ -251,16 +230,15 @@ test "a shift can run until the next one starts, and no later" {
 
 test "the crew carries on in the overtime, and a chain from before still applies" {
   with_crew((plant, crew) => {
-    shift = plant.schedule(at_hour(-4), at_hour(3) + 5m).int_at("id")
-    plan(plant, crew, shift)
+    shift = plant.add_planned_shift(crew, hour: -4)  // It ends in an hour.
     for worker in [crew.ana, crew.beto, crew.caro] { _ = worker.check_in(shift) }
     _ = crew.ana.call_in_sick(shift)
-    chain = plant.propose(shift, helpers.weld)
+    chain = plant.propose(shift, weld)
     expect read_list(chain, "moves", ["worker", "to_station"]) == ["Beto Weld", "Caro Paint"]
 
-    expect plant.end_shift(shift, at_hour(4) + 5m).status() == 200
-    wait(30m)
-    expect listed(plant) == [(at_hour(-4), at_hour(4) + 5m)]
+    expect plant.end_shift(shift, at_hour(5)).status() == 200
+    wait(90m)
+    expect listed(plant) == [(at_hour(-4), at_hour(5))]
     expect plant.lineup(shift) == ["Ana absent", "Beto present at Paint", "Caro present on standby"]
     expect plant.apply(chain.int_at("id")).status() == 200
     expect plant.lineup(shift) == ["Ana absent", "Beto present at Weld", "Caro present at Paint"]
@@ -309,25 +287,24 @@ test "a later end is only for supervisors, and for a shift that isn't over" {
 
 test "a shift can't run into a date on which someone isn't qualified for their station" {
   with_crew((plant, crew) => {
-    shift = plant.add_shift(hour: 14)
-    plan(plant, crew, shift)
-    _ = plant.qualify(crew.beto, helpers.paint, "2027-03-01")
+    shift = plant.add_planned_shift(crew, hour: 14)
+    _ = plant.qualify(crew.beto, paint, "2027-03-01")
 
     // Neither of these two is at Paint, so theirs never stand in the way.
-    for worker in [crew.ana, crew.caro] { _ = plant.qualify(worker, helpers.paint, "2027-03-01") }
+    for worker in [crew.ana, crew.caro] { _ = plant.qualify(worker, paint, "2027-03-01") }
     if each(false, true) { wait(12h) }  // The shift is planned, or running.
 
     expect plant.end_shift(shift, tomorrow(0)).text_at("last_day") == "2027-03-01"
     before = plant.board(shift).body
     refused = plant.end_shift(shift, tomorrow(0) + 1us)
     expect refusal(refused) == "not_qualified"
-    expect refused.contains("worker {crew.beto.id}'s qualification for station {helpers.paint}")
+    expect refused.contains("worker {crew.beto.id}'s qualification for station {paint}")
     _ = plant.add_shift(day: 2, hour: 2)
     expect refusal(plant.end_shift(shift, tomorrow(3))) == "shift_overlaps"
     expect plant.board(shift).body == before
 
     _ = if each(false, true) {
-      plant.qualify(crew.beto, helpers.paint, "2027-03-02")
+      plant.qualify(crew.beto, paint, "2027-03-02")
     } else {
       plant.take_off(shift, crew.beto)
     }
