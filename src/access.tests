@@ -1,10 +1,9 @@
 // These find each route by themselves, including any that's added later.
-import tasks
 import server/access_test { Customer }
 import server/request_search
 import server/scenarios { anonymous, wait }
 import server/two_worlds
-import ./helpers { Person, Plant, add_person, admin, with_plant, with_server }
+import ./helpers { Person, Plant, add_person, admin, at_once, with_plant, with_server }
 
 with scenarios
 
@@ -138,11 +137,13 @@ test "a write is only saved if its token is still its account's by then" {
     slowly = caller.client.with_slow_body(1s)
     token_path = "/accounts/{caller.id}/token"
     meanwhile = each("GET", "POST", "DELETE")  // Only the last two end the token.
-    statuses = tasks.map_index(2, i => {
-      if i == 0 { return slowly.call(method, path, body).status() }
-      wait(500ms)
-      admin().call(meanwhile, token_path, "").status()
-    })
+    statuses = at_once(
+      () => slowly.call(method, path, body).status(),
+      () => {
+        wait(500ms)
+        admin().call(meanwhile, token_path, "").status()
+      },
+    )
 
     expect if meanwhile == "GET" { statuses[0] < 300 } else { statuses[0] == 401 }
   })

@@ -1,6 +1,5 @@
-import tasks
 import server/scenarios { anonymous, wait }
-import ./helpers { Person, add_person, admin, refusal, with_server }
+import ./helpers { Person, add_person, admin, at_once, refusal, with_server }
 
 with scenarios
 
@@ -40,14 +39,13 @@ test "an admin whose token is withdrawn can't get another with a request that wa
   with_server(() => {
     leaver = add_person("Luis", "admin")
     path = "/accounts/{leaver.id}/token"
-    statuses = tasks.map_index(2, i => {
-      if i == 0 {
-        return leaver.client.with_slow_body(1s).post(path, "\{}").status()
-      }
-
-      wait(500ms)
-      admin().delete(path).status()
-    })
+    statuses = at_once(
+      () => leaver.client.with_slow_body(1s).post(path, "\{}").status(),
+      () => {
+        wait(500ms)
+        admin().delete(path).status()
+      },
+    )
 
     expect statuses == [401, 204]
   })

@@ -1,7 +1,6 @@
-import tasks
 import server/scenarios { wait }
 import ./helpers {
-  Person, Plant, add_person, at_hour, paint, read_list, refusal, weld, with_crew, with_plant,
+  Person, Plant, add_person, at_hour, paint, race, read_list, refusal, weld, with_crew, with_plant,
 }
 
 with scenarios
@@ -130,9 +129,7 @@ test "someone who goes home as a chain sends them to a station isn't left checke
     (running, next) = add_handover(plant)
     for shift in [running, next] { _ = crew.ana.check_in(shift) }
     chain = plant.propose(next, weld).int_at("id")
-    replies = simulate(only: [], () => tasks.map_index(2, i => {
-      refusal(if i == 0 { plant.apply(chain) } else { crew.ana.call_in_sick(running) })
-    }))
+    replies = race(() => plant.apply(chain), () => crew.ana.call_in_sick(running)).map(refusal)
 
     is_applied = replies == ["200", "200"]
     expect is_applied or replies == ["moved", "200"]

@@ -1,7 +1,7 @@
 import sql
 import tasks
 import server/scenarios { Reply, wait }
-import ./helpers { paint, read_list, refusal, the_plan, trim, weld, with_crew }
+import ./helpers { paint, race, read_list, refusal, the_plan, trim, weld, with_crew }
 
 with scenarios
 
@@ -135,9 +135,8 @@ test "when a copy and a placement want the same station at once, only one gets i
   with_crew((plant, crew) => {
     (monday, tuesday) = (plant.add_planned_shift(crew, day: 8), plant.add_shift(9))
     _ = plant.add_trimmer(monday)
-    replies = simulate(only: [], () => tasks.map_index(2, i => {
-      if i == 0 { plant.copy_plan(monday, tuesday) } else { plant.place(tuesday, crew.caro, paint) }
-    }))
+    replies =
+      race(() => plant.copy_plan(monday, tuesday), () => plant.place(tuesday, crew.caro, paint))
 
     if replies[1].status() == 200 {
       expect skipped(replies[0]) == ["5 2 station_filled"]

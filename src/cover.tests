@@ -1,6 +1,7 @@
-import tasks
 import server/scenarios { Reply, set_peer, wait }
-import ./helpers { Crew, Plant, admin, at_hour, paint, read_list, refusal, weld, with_crew }
+import ./helpers {
+  Crew, Plant, admin, at_hour, at_once, paint, race, read_list, refusal, weld, with_crew,
+}
 
 with scenarios
 
@@ -139,7 +140,7 @@ test "of two chains that need the same spare and are applied at once, one is ref
     trim = plant.add_station("Trim")
     _ = plant.qualify(crew.caro, trim)
     ids = [weld, trim].map(station => plant.propose(shift, station).int_at("id"))
-    replies = simulate(only: [], () => tasks.map_index(2, i => refusal(plant.apply(ids[i]))))
+    replies = race(() => plant.apply(ids[0]), () => plant.apply(ids[1])).map(refusal)
     expect replies.sorted() == ["200", "moved"]
     expect stations_of(crew, shift)
       == if replies[0] == "200" { (some(weld), some(paint)) } else { (some(paint), some(trim)) }
@@ -319,12 +320,14 @@ test "wherever the start falls in a request, no chain then moves anyone who hasn
     lead = 100ms * each(0..45) + 50ms
     wait(at_hour(4) - lead - Clock.now())
     set_peer("sql", :slow(100ms))
-    replies = tasks.map_index(2, i => {
-      if i == 0 { return refusal(client.post(path, "")) }
-      wait(lead)
-      set_peer("sql", :ok)
-      plant.board(shift).body
-    })
+    replies = at_once(
+      () => refusal(client.post(path, "")),
+      () => {
+        wait(lead)
+        set_peer("sql", :ok)
+        plant.board(shift).body
+      },
+    )
 
     (outcome, at_start, after) = (replies[0], replies[1], plant.board(shift).body)
     expect outcome == if after == before { "not_checked_in" } else { "200" }
@@ -383,9 +386,8 @@ test "a chain that's applied as its spare is taken off standby is made whole or 
   with_crew((plant, crew) => {
     tomorrow = add_shift_without_welder(plant, crew, day: 2)
     id = plant.propose_ahead(tomorrow, weld).int_at("id")
-    replies = simulate(only: [], () => tasks.map_index(2, i => {
-      refusal(if i == 0 { plant.apply(id) } else { plant.take_off_standby(tomorrow, crew.caro) })
-    }))
+    replies =
+      race(() => plant.apply(id), () => plant.take_off_standby(tomorrow, crew.caro)).map(refusal)
 
     is_applied = replies == ["200", "200"]
     expect is_applied or replies == ["moved", "200"]

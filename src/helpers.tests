@@ -3,6 +3,7 @@
 import json
 import keys { FakeKeys }
 import sql
+import tasks
 import time
 import server/db { Schema }
 import server/scenarios { Reply, TestClient, as_user }
@@ -42,6 +43,17 @@ pub fn add_person(name: Str, role: Str = "worker") -> Person {
 // Returns the code of a 409, or the status of any other reply.
 pub fn refusal(reply: Reply) -> Text {
   if reply.status() == 409 { reply.text_at("code") } else { "{reply.status()}" }
+}
+
+// Runs the two side by side, and returns their results.
+pub fn at_once<T: Copy>(first: concurrent fn() -> T, second: concurrent fn() -> T) -> List<T> {
+  tasks.map_index(2, i => if i == 0 { first() } else { second() })
+}
+
+// Sends two requests at once, and returns their replies. The whole test is run again for each order
+// of their steps that's tried.
+pub fn race(first: concurrent fn() -> Reply, second: concurrent fn() -> Reply) -> List<Reply> {
+  simulate(only: [], () => at_once(first, second))
 }
 
 // The people who run a plant. Its methods send a request as whichever of them does that job.

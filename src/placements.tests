@@ -1,6 +1,6 @@
 import tasks
 import server/scenarios { wait }
-import ./helpers { add_person, refusal, with_plant }
+import ./helpers { add_person, race, refusal, with_plant }
 
 with scenarios
 
@@ -170,9 +170,8 @@ test "someone who's placed and put on standby at once ends up at the station, an
   with_plant(plant => {
     (weld, shift) = (plant.add_station("Weld"), plant.add_shift())
     ana = plant.hire("Ana", [weld])
-    replies = simulate(only: [], () => tasks.map_index(2, i => {
-      refusal(if i == 0 { plant.place(shift, ana, weld) } else { plant.put_on_standby(shift, ana) })
-    }))
+    replies =
+      race(() => plant.place(shift, ana, weld), () => plant.put_on_standby(shift, ana)).map(refusal)
 
     expect replies == ["200", "200"] or replies == ["200", "has_station"]
     expect ana.station(shift) == weld and plant.board(shift).json_at("workers.0.standby") == "false"

@@ -1,6 +1,5 @@
-import tasks
 import server/scenarios { wait }
-import ./helpers { add_person, read_list, with_crew, with_plant }
+import ./helpers { add_person, race, read_list, with_crew, with_plant }
 
 with scenarios
 
@@ -84,9 +83,8 @@ test "a placement that races a revocation never outlasts it" {
   with_plant(plant => {
     (weld, shift) = (plant.add_station("Weld"), plant.add_shift())
     ana = plant.hire("Ana", [weld])
-    statuses = simulate(only: [], () => tasks.map_index(2, i => {
-      if i == 0 { plant.place(shift, ana, weld).status() } else { plant.revoke(ana, weld).status() }
-    }))
+    replies = race(() => plant.place(shift, ana, weld), () => plant.revoke(ana, weld))
+    statuses = replies.map(reply => reply.status())
 
     expect statuses == [200, 200] or statuses == [409, 200]
     expect ana.station(shift) is none

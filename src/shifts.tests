@@ -1,7 +1,8 @@
 import tasks
 import server/scenarios { kill, set_peer, start, wait }
 import ./helpers {
-  Plant, add_person, admin, at_hour, paint, read_list, refusal, weld, with_crew, with_plant,
+  Plant, add_person, admin, at_hour, at_once, paint, race, read_list, refusal, weld, with_crew,
+  with_plant,
 }
 
 with scenarios
@@ -176,12 +177,10 @@ test "a corrected shift stays within its dates after the plant's zone has change
 test "of two ends that are sent at once, both work and one is kept" {
   with_plant(plant => {
     shift = plant.add_shift()
-    hours = each([6, 7], [7, 14], [13, 14])
-    ends = simulate(only: [], () => {
-      tasks.map_index(2, i => moment(plant.end_shift(shift, at_hour(hours[i])).text_at("ends_at")))
-    })
-
-    expect ends == [at_hour(hours[0]), at_hour(hours[1])]
+    wanted = each([6, 7], [7, 14], [13, 14]).map(at_hour)
+    replies = race(() => plant.end_shift(shift, wanted[0]), () => plant.end_shift(shift, wanted[1]))
+    ends = replies.map(reply => moment(reply.text_at("ends_at")))
+    expect ends == wanted
     expect ends.has(moment(plant.board(shift).text_at("shift.ends_at")))
   })
 }
@@ -342,10 +341,10 @@ test "a shift that runs late loses no date after the plant's zone has changed" {
 test "when a shift runs late as another is added in that time, exactly one succeeds" {
   with_plant(plant => {
     shift = plant.add_shift(day: 2, hour: 6)
-    replies = simulate(only: [], () => tasks.map_index(2, i => {
-      if i == 0 { return refusal(plant.end_shift(shift, tomorrow(16))) }
-      refusal(plant.schedule(tomorrow(15), tomorrow(22)))
-    }))
+    replies = race(
+      () => plant.end_shift(shift, tomorrow(16)),
+      () => plant.schedule(tomorrow(15), tomorrow(22)),
+    ).map(refusal)
 
     if replies[0] == "200" {
       expect replies[1] == "shift_overlaps" and listed(plant) == [(tomorrow(6), tomorrow(16))]
@@ -359,9 +358,10 @@ test "when a shift runs late as another is added in that time, exactly one succe
 test "a shift that's ended as it's asked to run late stays over" {
   with_plant(plant => {
     shift = plant.add_shift(hour: 2)
-    replies = simulate(only: [], () => {
-      tasks.map_index(2, i => refusal(plant.end_shift(shift, at_hour([3, 11][i]))))
-    })
+    replies = race(
+      () => plant.end_shift(shift, at_hour(3)),
+      () => plant.end_shift(shift, at_hour(11)),
+    ).map(refusal)
 
     expect replies == ["200", "200"] or replies == ["200", "shift_over"]
     expect listed(plant).is_empty()
@@ -380,18 +380,20 @@ test "a shift isn't reopened by a request that's under way as it ends" {
     lead = 100ms * each(0..12) + 50ms
     wait(ends_at - lead - Clock.now())
     set_peer("sql", :slow(100ms))
-    replies = tasks.map_index(2, i => {
-      if i == 0 { return refusal(plant.end_shift(shift, at_hour(4))) }
-      wait(lead)
-      set_peer("sql", :ok)
-      looks_over = if is_retiring {
-        plant.set_retired(trim, true).status() == 200
-      } else {
-        listed(plant).is_empty()
-      }
+    replies = at_once(
+      () => refusal(plant.end_shift(shift, at_hour(4))),
+      () => {
+        wait(lead)
+        set_peer("sql", :ok)
+        looks_over = if is_retiring {
+          plant.set_retired(trim, true).status() == 200
+        } else {
+          listed(plant).is_empty()
+        }
 
-      if looks_over { "over" } else { "running" }
-    })
+        if looks_over { "over" } else { "running" }
+      },
+    )
 
     is_over = listed(plant).is_empty()
     expect replies == if is_over { ["shift_over", "over"] } else { ["200", "running"] }
@@ -404,11 +406,8 @@ test "when a shift runs past midnight as someone who can't stay is placed, exact
   with_plant(plant => {
     (trim, shift, dani) = (plant.add_station("Trim"), plant.add_shift(hour: 16), add_person("Dani"))
     _ = plant.qualify(dani, trim, "2027-03-01")
-    replies = simulate(only: [], () => tasks.map_index(2, i => {
-      refusal(
-        if i == 0 { plant.end_shift(shift, tomorrow(1)) } else { plant.place(shift, dani, trim) }
-      )
-    }))
+    replies = race(() => plant.end_shift(shift, tomorrow(1)), () => plant.place(shift, dani, trim))
+      .map(refusal)
 
     is_placed = dani.station(shift) == trim
     expect replies == if is_placed { ["not_qualified", "200"] } else { ["200", "not_qualified"] }
@@ -421,13 +420,12 @@ test "when a shift runs past midnight as a qualification is shortened, nobody st
     (trim, shift) = (plant.add_station("Trim"), plant.add_shift(hour: 16))
     dani = plant.hire("Dani", [trim])
     _ = plant.place(shift, dani, trim)
-    replies = simulate(only: [], () => tasks.map_index(2, i => {
-      if i == 0 { return refusal(plant.end_shift(shift, tomorrow(1))) }
-      plant.qualify(dani, trim, "2027-03-01").json_at("vacated_shift_ids")
-    }))
+    replies =
+      race(() => plant.end_shift(shift, tomorrow(1)), () => plant.qualify(dani, trim, "2027-03-01"))
+    outcomes = [refusal(replies[0]), replies[1].json_at("vacated_shift_ids")]
 
     is_placed = dani.station(shift) == trim
-    expect replies == if is_placed { ["not_qualified", "[]"] } else { ["200", "[{shift}]"] }
+    expect outcomes == if is_placed { ["not_qualified", "[]"] } else { ["200", "[{shift}]"] }
     expect listed(plant) == [(at_hour(16), tomorrow(if is_placed { 0 } else { 1 }))]
   })
 }

@@ -1,6 +1,5 @@
-import tasks
 import server/scenarios { wait }
-import ./helpers { add_person, admin, at_hour, refusal, with_plant, with_server }
+import ./helpers { add_person, admin, at_hour, race, refusal, with_plant, with_server }
 
 with scenarios
 
@@ -62,13 +61,14 @@ test "when two stations are given a name at once, one gets name_taken" {
   with_plant(plant => {
     ids = [plant.add_station("Pant"), plant.add_station("Pint")]
     is_one_new = each(false, true)
-    replies = simulate(only: [], () => tasks.map_index(2, i => {
-      if i == 0 and is_one_new {
-        return refusal(admin().post("/stations", `{"name":"Paint"}`))
-      }
-
-      refusal(plant.rename(ids[i], "Paint"))
-    }))
+    replies = race(
+      () => if is_one_new {
+        admin().post("/stations", `{"name":"Paint"}`)
+      } else {
+        plant.rename(ids[0], "Paint")
+      },
+      () => plant.rename(ids[1], "Paint"),
+    ).map(refusal)
 
     expect replies.sorted()
       == [if is_one_new and replies[0] == "201" { "201" } else { "200" }, "name_taken"]
@@ -165,10 +165,10 @@ test "when a station is retired and filled at once, exactly one succeeds" {
     _ = caro.check_in(shift)
     chain = plant.propose(shift, trim).int_at("id")
     is_by_chain = each(false, true)
-    replies = simulate(only: [], () => tasks.map_index(2, i => {
-      if i == 0 { return refusal(plant.set_retired(trim, true)) }
-      refusal(if is_by_chain { plant.apply(chain) } else { plant.place(shift, caro, trim) })
-    }))
+    replies = race(
+      () => plant.set_retired(trim, true),
+      () => if is_by_chain { plant.apply(chain) } else { plant.place(shift, caro, trim) },
+    ).map(refusal)
 
     is_filled = caro.station(shift) == trim
     expect replies == if is_filled { ["station_in_use", "200"] } else { ["200", "station_retired"] }
