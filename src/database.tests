@@ -238,8 +238,17 @@ test "the database counts as far as the longest limit, backward and forward" {
   })
 }
 
+// ## Upgrades
+
 // The migrations that the first release had.
 const first_steps = 13
+
+// Runs today's server on the first release's database, once `inserts` have added its rows.
+fn with_first_release(inserts: [Sql], autostart: Bool = true, scene: fn()) {
+  with Keys, keys.KeyChecks = helpers.fake_keys() {
+    test_db.run(main.main, Migrations.steps[..first_steps], autostart, inserts: inserts, scene)
+  }
+}
 
 // Ana may weld for one day in a row, and did so on the first of three shifts.
 const old_rows: Sql = """
@@ -260,22 +269,14 @@ test "the server starts on an older database only if its heavy days are within t
     "insert into attendance values (2, 2, 'present', 1, 1)"
   }
 
-  with Keys, keys.KeyChecks = helpers.fake_keys() {
-    test_db.run(
-      main.main,
-      Migrations.steps[..first_steps],
-      autostart: false,
-      inserts: [old_rows, welds_again],
-      () => {
-        since = checkpoint()
-        start([])
-        wait(1m)
-        expect since.exit_codes() == if is_within_limit { [] } else { [2] }
-        expect since.log_lines().any(line => line.contains("check_saved_heavy_days was rejected"))
-          != is_within_limit
-      },
-    )
-  }
+  with_first_release([old_rows, welds_again], autostart: false, () => {
+    since = checkpoint()
+    start([])
+    wait(1m)
+    expect since.exit_codes() == if is_within_limit { [] } else { [2] }
+    expect since.log_lines().any(line => line.contains("check_saved_heavy_days was rejected"))
+      != is_within_limit
+  })
 }
 
 test "an upgrade ends a token that was stored for the first admin, and no other" {
@@ -283,13 +284,10 @@ test "an upgrade ends a token that was stored for the first admin, and no other"
     insert into account (name, role) values ('Luis', 'admin');
     update account set token_hash = sha256(name::bytea)
     """
-  with Keys, keys.KeyChecks = helpers.fake_keys() {
-    test_db.run(main.main, Migrations.steps[..first_steps], inserts: [old_tokens], () => {
-      expect helpers.rows("select name from account where token_hash is not null")
-        == [[some("Luis")]]
-      expect not is_accepted("update account set token_hash = 'x' where id = 1")
-    })
-  }
+  with_first_release([old_tokens], () => {
+    expect helpers.rows("select name from account where token_hash is not null") == [[some("Luis")]]
+    expect not is_accepted("update account set token_hash = 'x' where id = 1")
+  })
 }
 
 test "an upgrade keeps the stored names, and leaves every station in service" {
@@ -297,14 +295,12 @@ test "an upgrade keeps the stored names, and leaves every station in service" {
     insert into account (name, role) values (' Ana', 'worker');
     insert into station (name) values ('Weld'), ('Weld '), ('  ')
     """
-  with Keys, keys.KeyChecks = helpers.fake_keys() {
-    test_db.run(main.main, Migrations.steps[..first_steps], inserts: [old_names], () => {
-      expect admin().get("/accounts").text_at("items.1.name") == " Ana"
-      expect admin().patch("/stations/2", `{"retired":true}`).status() == 200
-      expect admin().get("/stations").json_at("items")
-        == `[{"id":1,"name":"Weld","retired":false},{"id":2,"name":"Weld ","retired":true},{"id":3,"name":"  ","retired":false}]`
-    })
-  }
+  with_first_release([old_names], () => {
+    expect admin().get("/accounts").text_at("items.1.name") == " Ana"
+    expect admin().patch("/stations/2", `{"retired":true}`).status() == 200
+    expect admin().get("/stations").json_at("items")
+      == `[{"id":1,"name":"Weld","retired":false},{"id":2,"name":"Weld ","retired":true},{"id":3,"name":"  ","retired":false}]`
+  })
 }
 
 test "an upgrade puts nobody on standby, and a chain from before still applies" {
@@ -317,12 +313,10 @@ test "an upgrade puts nobody on standby, and a chain from before still applies" 
     insert into chain values (1, 1, 1, 1, now());
     insert into chain_move values (1, 0, 2, null, 1, 0)
     """
-  with Keys, keys.KeyChecks = helpers.fake_keys() {
-    test_db.run(main.main, Migrations.steps[..first_steps], inserts: [old_chain], () => {
-      sara = add_person("Sara", "supervisor").client
-      expect sara.get("/shifts/1/workers/2").json_at("standby") == "false"
-      expect sara.post("/chains/1/apply", "").json_at("ahead") == "false"
-      expect sara.get("/shifts/1/workers/2").int_at("station_id") == 1
-    })
-  }
+  with_first_release([old_chain], () => {
+    sara = add_person("Sara", "supervisor").client
+    expect sara.get("/shifts/1/workers/2").json_at("standby") == "false"
+    expect sara.post("/chains/1/apply", "").json_at("ahead") == "false"
+    expect sara.get("/shifts/1/workers/2").int_at("station_id") == 1
+  })
 }
