@@ -1,9 +1,10 @@
-// Tests of the whole server: generated actions, which a plain model of the brief also takes.
+// Tests of the whole server: generated actions, which a plain model of the brief also takes. The
+// checks that don't ask the model are in audit.tests.
 import json
 import random { Rng }
-import sql
 import time
 import server/scenarios { Reply, wait }
+import ./audit { Audit, Leavers }
 import ./helpers { Person, Plant, add_person, at_hour, read_list, refusal, with_plant }
 import ./model { Day, Model, Slot, Spot, Who, limits, people, starts }
 
@@ -38,18 +39,16 @@ type Actions = List<Action> where it.size <= 20
 
 // A server, and the model that it has to agree with. The ids of stations, shifts and chains count
 // from 1.
-data Site {
-  plant: Plant,
-  workers: List<Person>,
-  model: Model = Model {},
-  // Each has gone home from an earlier shift, and hasn't checked in to this one since.
-  at_home: Set<(Slot, Who)> = Set(),
-}
+data Site { plant: Plant, workers: List<Person>, audit: Audit, model: Model = Model {} }
 
 fn Site.new(plant: Plant) -> Site {
   for spot, limit in limits { _ = plant.add_station("Station {spot}", limit) }
   for hour in starts { _ = plant.add_shift(hour: hour) }
-  Site { plant, workers: List.filled_by(people, who => add_person("Worker {who}")) }
+  Site {
+    plant,
+    workers: List.filled_by(people, who => add_person("Worker {who}")),
+    audit: Audit { plant, last_shift: starts.size },
+  }
 }
 
 fn Site.slot(self, when: When) -> Slot {
@@ -61,7 +60,24 @@ fn Site.slot(self, when: When) -> Slot {
 }
 
 fn Site.act(edit self, action: Action) {
-  planned = helpers.rows(in_a_plan)
+  planned = audit.planned()
+  @send_to_both(action)
+  @audit.expect_no_harm(planned, @leavers(action))
+  @compare_rows()
+  @compare_reports(@model.current())
+}
+
+fn Site.leavers(self, action: Action) -> Leavers {
+  match action {
+    :take_off(when, who) | :take_off_standby(when, who) | :call_in_sick(when, who) =>
+      :one(@slot(when) + 1, @workers[who].id)
+    :cancel(slot) => :everyone(slot + 1)
+    else => :nobody
+  }
+}
+
+// The server and the model have to give the same answer.
+fn Site.send_to_both(edit self, action: Action) {
   match action {
     :qualify(who, spot, day) => {
       reply = @plant.qualify(@workers[who], spot + 1, "2027-03-0{day + 1}")
@@ -95,8 +111,14 @@ fn Site.act(edit self, action: Action) {
         == @model.take_off_standby(slot, who)
     }
     :copy_plan(from, onto) => @copy_plan(@slot(from), @slot(onto))
-    :check_in(when, who) => @check_in(@slot(when), who)
-    :call_in_sick(when, who) => @call_in_sick(@slot(when), who)
+    :check_in(when, who) => {
+      slot = @slot(when)
+      expect refusal(@audit.check_in(slot + 1, @workers[who])) == @model.check_in(slot, who)
+    }
+    :call_in_sick(when, who) => {
+      slot = @slot(when)
+      expect refusal(@audit.call_in_sick(slot + 1, @workers[who])) == @model.call_in_sick(slot, who)
+    }
     :withdraw_absence(when, who) => {
       slot = @slot(when)
       expect refusal(@workers[who].withdraw_absence(slot + 1)) == @model.withdraw_absence(slot, who)
@@ -113,48 +135,6 @@ fn Site.act(edit self, action: Action) {
     }
     :pass(hours) => @wait_until(@model.hour + hours)
   }
-
-  @expect_still_planned(planned, action)
-  expect_no_retired_station_in_use()
-  @expect_nobody_present_from_home()
-  @compare_rows()
-  @compare_reports(@model.current())
-}
-
-const in_a_plan: Sql =
-  "select shift_id, worker_id from attendance where (station_id is not null or standby)"
-
-// Someone only leaves a plan if that's what was asked for. This doesn't ask the model.
-fn Site.expect_still_planned(self, before: [List<Text?>], action: Action) {
-  after = helpers.rows(in_a_plan)
-  dropped = before.filter(row => not after.has(row))
-  match action {
-    :take_off(when, who) | :take_off_standby(when, who) | :call_in_sick(when, who) => {
-      expect dropped.all(row => row[0] == "{@slot(when) + 1}" and row[1] == "{@workers[who].id}")
-    }
-    :cancel(slot) => expect dropped.all(row => row[0] == "{slot + 1}")
-    else => expect dropped == []
-  }
-}
-
-// This doesn't ask the model, which could share a mistake with the server.
-fn expect_no_retired_station_in_use() {
-  in_use = helpers.rows("""
-    select station_id from attendance
-      join shift on shift.id = shift_id join station on station.id = station_id
-    where retired and ends_at > now()
-    """)
-  expect in_use.is_empty()
-}
-
-// Chains and risks are proved to count only on those who are present. This doesn't ask the model.
-fn Site.expect_nobody_present_from_home(self) {
-  if @at_home.is_empty() { return }
-  present = helpers.rows("""
-    select concat_ws(' ', shift_id - 1, worker_id - {@workers[0].id})
-    from attendance where status = 'present'
-    """)
-  for (slot, who) in @at_home { expect not present.has([some("{slot} {who}")]) }
 }
 
 fn expect_vacated(reply: Reply, slots: [Slot]) {
@@ -166,67 +146,18 @@ fn Site.wait_until(edit self, hour: Int) {
   @model.hour = hour
 }
 
-fn Site.check_in(edit self, slot: Slot, who: Who) {
-  reply = @workers[who].check_in(slot + 1)
-  expect refusal(reply) == @model.check_in(slot, who)
-  if reply.status() == 200 { _ = @at_home.swap_remove((slot, who)) }
-}
-
-fn Site.call_in_sick(edit self, slot: Slot, who: Who) {
-  at_work = helpers.rows("""
-    select 1 from attendance join shift on shift.id = shift_id
-    where shift_id = {slot + 1} and worker_id = {@workers[who].id} and status = 'present'
-      and starts_at <= now() and now() < ends_at
-    """)
-  expect refusal(@workers[who].call_in_sick(slot + 1)) == @model.call_in_sick(slot, who)
-  if at_work.is_empty() { return }
-  for later in slot + 1..starts.size { @at_home.add((later, who)) }
-}
-
 fn Site.end_shift(edit self, slot: Slot, length: Length) {
   hour = starts[slot] + length
-  expect refusal(@plant.end_shift(slot + 1, at_hour(hour))) == @model.end_shift(slot, hour)
-
-  // This doesn't ask the model, and works out each shift's last date for itself.
-  unqualified = helpers.rows("""
-    select worker_id from attendance join shift on shift.id = shift_id
-      left join qualification using (worker_id, station_id)
-    where station_id is not null and ends_at > now()
-      and (valid_through is null or (valid_through + 1)::timestamp at time zone 'America/Mexico_City' < ends_at)
-    """)
-  expect unqualified.is_empty()
+  expect refusal(@audit.end_shift(slot + 1, at_hour(hour))) == @model.end_shift(slot, hour)
 }
 
 fn Site.copy_plan(edit self, from: Slot, onto: Slot) {
-  placed: Sql =
-    "select shift_id, worker_id, station_id from attendance where station_id is not null"
-  before = helpers.rows(placed)
-  reply = @plant.copy_plan(from + 1, onto + 1)
-  after = helpers.rows(placed)
-  expect before.all(row => after.has(row))  // This doesn't ask the model.
-
+  reply = @audit.copy_plan(from + 1, onto + 1)
   (status, skipped) = @model.copy_plan(from, onto)
   expect refusal(reply) == status
   if reply.status() != 200 { return }
   expect read_list(reply, "skipped", ["worker_id", "station_id", "code"])
     == skipped.map(skip => "{@workers[skip.who].id} {skip.spot + 1} {skip.code}")
-  expect reply.json_at("left_out") == json.encode(@unaccounted_for(from, onto))
-}
-
-// Returns those on one shift's board who have no station, standby or absence on another's. This
-// doesn't ask the model.
-fn Site.unaccounted_for(self, from: Slot, onto: Slot) -> List<Int> {
-  (source, target) = (@plant.board(from + 1), @plant.board(onto + 1))
-  var ids = List.filled_by(source.int_at("workers.size"), i => source.int_at("workers.{i}.id"))
-  for i in 0..target.int_at("workers.size") {
-    if target.json_at("workers.{i}.station_id") != "null"
-        or target.json_at("workers.{i}.standby") == "true"
-        or target.text_at("workers.{i}.status") == "absent" {
-      ids.retain(id => id != target.int_at("workers.{i}.id"))
-    }
-  }
-
-  ids.sorted()
 }
 
 fn Site.propose(edit self, slot: Slot, spot: Spot, ahead: Bool) {
