@@ -31,6 +31,19 @@ test "the board and the risks follow an absence and its cover" {
   })
 }
 
+test "two empty stations that need the same spare aren't uncovered until one is filled" {
+  with_crew((plant, crew) => {
+    running = plant.add_shift(hour: 2)
+    _ = crew.ana.check_in(running)
+    expect plant.risks(running).json_at("uncovered_station_ids") == "[]"
+
+    _ = plant.apply(plant.propose(running, weld).int_at("id"))
+    expect plant.lineup(running) == ["Ana present at Weld"]
+    expect plant.risks(running).json_at("uncovered_station_ids") == "[{paint}]"
+    expect refusal(plant.propose(running, paint)) == "no_chain"
+  })
+}
+
 fn key_workers(risks: Reply) -> List<Text> {
   read_list(risks, "key_workers", ["name", "station_ids"])
 }
@@ -48,6 +61,18 @@ test "the risks ahead count on the plan, and the others only on those who have c
     expect plant.risks(tomorrow).json_at("uncovered_station_ids") == "[1]"
     expect key_workers(plant.risks_ahead(tomorrow)) == ["Beto [1]", "Caro [1]", "Dani [3]"]
     expect plant.risks_ahead(tomorrow).json_at("uncovered_station_ids") == "[]"
+  })
+}
+
+test "the risks ignore a body, and the board ignores a query" {
+  with_crew((plant, crew) => {
+    tomorrow = plant.add_planned_shift(crew, day: 2)
+    _ = crew.ana.call_in_sick(tomorrow)
+    (sara, path) = (plant.supervisor.client, "/shifts/{tomorrow}")
+    expect sara.call("GET", "{path}/risks", `{"ahead": true}`).json_at("uncovered_station_ids")
+      == "[{weld}]"
+    expect plant.risks_ahead(tomorrow).json_at("uncovered_station_ids") == "[]"
+    expect sara.get("{path}?ahaed=true").body == plant.board(tomorrow).body
   })
 }
 

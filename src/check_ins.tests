@@ -50,6 +50,20 @@ test "only the worker or a supervisor says whether they're here" {
   })
 }
 
+test "a check-in cancels an absence that a supervisor reported, and leaves the station empty" {
+  with_crew((plant, crew) => {
+    running = plant.add_shift(hour: 2)
+    _ = plant.place(running, crew.ana, weld)
+    absence = plant.supervisor.client.post("/shifts/{running}/workers/{crew.ana.id}/absence", "")
+    expect absence.text_at("status") == "absent"
+
+    _ = crew.ana.check_in(running)
+    expect plant.lineup(running) == ["Ana present"]
+    expect plant.board(running).json_at("spare_ids") == "[{crew.ana.id}]"
+    expect plant.board(running).json_at("empty_station_ids") == "[{weld},{paint}]"
+  })
+}
+
 // ## Going home
 
 // Adds a running shift that ends in an hour, and the next, which starts as it ends.
@@ -76,6 +90,23 @@ test "someone who has gone home isn't sent as cover on the next shift until they
     expect refusal(plant.apply(first.int_at("id"))) == "moved"
     expect plant.apply(plant.propose(next, weld).int_at("id")).status() == 200
     expect plant.lineup(next) == ["Ana present at Weld"]
+  })
+}
+
+test "someone who has gone home still counts ahead on the next shift, as not checked in" {
+  with_crew((plant, crew) => {
+    (running, next) = add_handover(plant)
+    for shift in [running, next] { _ = crew.ana.check_in(shift) }
+    _ = plant.put_on_standby(next, crew.ana)
+    first = plant.propose_ahead(next, weld)
+    expect read_list(first, "moves", ["worker", "checked_in"]) == ["Ana true"]
+
+    _ = crew.ana.call_in_sick(running)
+    expect refusal(plant.apply(first.int_at("id"))) == "moved"
+    second = plant.propose_ahead(next, weld)
+    expect read_list(second, "moves", ["worker", "checked_in"]) == ["Ana false"]
+    expect plant.apply(second.int_at("id")).status() == 200
+    expect plant.lineup(next) == ["Ana expected at Weld"]
   })
 }
 

@@ -5,7 +5,7 @@ import ./helpers { paint, race, read_list, refusal, the_plan, trim, weld, with_c
 
 with scenarios
 
-// Each source here has Dani as well as the crew.
+// Most sources here have Dani as well as the crew.
 const full_plan: List<Text> = the_plan + ["Dani expected at Trim"]
 
 fn skipped(reply: Reply) -> List<Text> {
@@ -128,6 +128,19 @@ test "someone who was sick on the source is listed as left out, until they're pl
     for shift in [tuesday, wednesday] {
       expect plant.copy_plan(monday, shift).body == `{"skipped":[],"left_out":[]}`
     }
+  })
+}
+
+test "those who were taken out of a plan are listed as left out by its copy, but not by the next" {
+  with_crew((plant, crew) => {
+    (monday, tuesday, wednesday) =
+      (plant.add_planned_shift(crew, day: 8), plant.add_shift(9), plant.add_shift(10))
+    _ = plant.take_off(monday, crew.beto)
+    _ = plant.take_off_standby(monday, crew.caro)
+
+    expect plant.copy_plan(monday, tuesday).body == `{"skipped":[],"left_out":[5,6]}`
+    expect plant.lineup(tuesday) == ["Ana expected at Weld"]
+    expect plant.copy_plan(tuesday, wednesday).body == `{"skipped":[],"left_out":[]}`
   })
 }
 

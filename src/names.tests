@@ -27,3 +27,13 @@ test "spaces don't make a second station of the same name" {
     expect refusal(add("/stations", "Weld ")) == "name_taken"
   })
 }
+
+test "names that differ in case, or in how an accent is encoded, are different names" {
+  with_server(() => {
+    for name in ["Trim", "trim", "L\u{ed}nea", "Li\u{301}nea"] {
+      expect add("/stations", name).status() == 201
+    }
+
+    expect refusal(add("/stations", " trim ")) == "name_taken"
+  })
+}

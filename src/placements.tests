@@ -17,6 +17,17 @@ test "a placement needs a qualification that lasts to the end of the shift" {
   })
 }
 
+test "a placement that was refused runs again under the same idempotency key" {
+  with_plant(plant => {
+    (caro, weld) = (add_person("Caro"), plant.add_station("Weld"))
+    path = "/shifts/{plant.add_shift(day: 2)}/workers/{caro.id}/station"
+    (sara, body) = (plant.supervisor.client.with_header("idempotency-key", "k"), `{"station_id":1}`)
+    expect refusal(sara.put(path, body)) == "not_qualified"
+    _ = plant.qualify(caro, weld)
+    expect sara.put(path, body).status() == 200
+  })
+}
+
 test "a worker who is moved, taken off or absent leaves their station empty" {
   with_plant(plant => {
     (weld, trim, shift) = (plant.add_station("Weld"), plant.add_station("Trim"), plant.add_shift())

@@ -1,43 +1,43 @@
 import server/scenarios { wait }
-import ./helpers { add_person, race, read_list, with_crew, with_plant }
+import ./helpers { add_person, paint, race, read_list, refusal, weld, with_crew, with_plant }
 
 with scenarios
 
 test "a trainer records, renews and revokes a qualification" {
   with_plant(plant => {
-    (ana, weld) = (add_person("Ana"), plant.add_station("Weld"))
+    (ana, trim) = (add_person("Ana"), plant.add_station("Trim"))
     path = "/workers/{ana.id}/qualifications"
-    expect plant.qualify(ana, weld, "2027-06-30").status() == 200
+    expect plant.qualify(ana, trim, "2027-06-30").status() == 200
     expect ana.client.get(path).int_at("items.0.recorded_by") == plant.trainer.id
-    expect plant.qualify(ana, weld, "2028-06-30").status() == 200
+    expect plant.qualify(ana, trim, "2028-06-30").status() == 200
     expect ana.client.get(path).int_at("items.size") == 1
     expect ana.client.get(path).text_at("items.0.valid_through") == "2028-06-30"
 
-    expect plant.revoke(ana, weld).status() == 200
-    expect plant.revoke(ana, weld).status() == 404
+    expect plant.revoke(ana, trim).status() == 200
+    expect plant.revoke(ana, trim).status() == 404
     expect ana.client.get(path).int_at("items.size") == 0
   })
 }
 
 test "a qualification needs a worker, a station and a real date" {
   with_plant(plant => {
-    (ana, weld) = (add_person("Ana"), plant.add_station("Weld"))
-    expect plant.qualify(plant.trainer, weld).status() == 404
+    (ana, trim) = (add_person("Ana"), plant.add_station("Trim"))
+    expect plant.qualify(plant.trainer, trim).status() == 404
     expect plant.qualify(ana, 99).status() == 404
-    expect plant.qualify(ana, weld, "2027-02-30").status() == 400
-    expect plant.qualify(ana, weld, "0000-01-01").status() == 400
-    expect plant.qualify(ana, weld, "9999-12-31").status() == 200
+    expect plant.qualify(ana, trim, "2027-02-30").status() == 400
+    expect plant.qualify(ana, trim, "0000-01-01").status() == 400
+    expect plant.qualify(ana, trim, "9999-12-31").status() == 200
   })
 }
 
 test "only a trainer changes qualifications, and a worker sees only their own" {
   with_plant(plant => {
-    (ana, beto, weld) = (add_person("Ana"), add_person("Beto"), plant.add_station("Weld"))
-    _ = plant.qualify(ana, weld)
+    (ana, beto, trim) = (add_person("Ana"), add_person("Beto"), plant.add_station("Trim"))
+    _ = plant.qualify(ana, trim)
     path = "/workers/{ana.id}/qualifications"
     for client in [ana.client, plant.supervisor.client, helpers.admin()] {
-      expect client.put("{path}/{weld}", `{"valid_through":"2030-01-01"}`).status() == 403
-      expect client.delete("{path}/{weld}").status() == 403
+      expect client.put("{path}/{trim}", `{"valid_through":"2030-01-01"}`).status() == 403
+      expect client.delete("{path}/{trim}").status() == 403
       expect client.get(path).status() == 200
     }
 
@@ -47,20 +47,19 @@ test "only a trainer changes qualifications, and a worker sees only their own" {
 
 test "a qualification that's cut short takes the worker off the shifts that it no longer covers" {
   with_plant(plant => {
-    weld = plant.add_station("Weld")
-    (ana, days) = (plant.hire("Ana", [weld]), [1, 2, 3, 4].map(day => plant.add_shift(day)))
-    for shift in days { _ = plant.place(shift, ana, weld) }
+    trim = plant.add_station("Trim")
+    (ana, days) = (plant.hire("Ana", [trim]), [1, 2, 3, 4].map(day => plant.add_shift(day)))
+    for shift in days { _ = plant.place(shift, ana, trim) }
     wait(26h)  // The first shift is over, and the second is running.
 
-    expect plant.qualify(ana, weld, "2027-03-03").json_at("vacated_shift_ids") == "[{days[3]}]"
-    expect plant.revoke(ana, weld).json_at("vacated_shift_ids") == "[{days[1]},{days[2]}]"
-    expect days.map(shift => ana.station(shift)) == [some(weld), none, none, none]
+    expect plant.qualify(ana, trim, "2027-03-03").json_at("vacated_shift_ids") == "[{days[3]}]"
+    expect plant.revoke(ana, trim).json_at("vacated_shift_ids") == "[{days[1]},{days[2]}]"
+    expect days.map(shift => ana.station(shift)) == [some(trim), none, none, none]
   })
 }
 
 test "someone who loses a station with their qualification goes on standby, and counts ahead" {
   with_crew((plant, crew) => {
-    (weld, paint) = (helpers.weld, helpers.paint)
     (tomorrow, day_after) = (plant.add_shift(2), plant.add_shift(3))
     for shift in [tomorrow, day_after] {
       _ = plant.place(shift, crew.ana, weld)
@@ -79,11 +78,29 @@ test "someone who loses a station with their qualification goes on standby, and 
   })
 }
 
+test "losing a heavy station with its qualification keeps the heavy day, and leaves a spare" {
+  with_crew(weld_limit: 1, (plant, crew) => {
+    (ana, running) = (crew.ana, plant.add_shift(hour: 2))
+    _ = ana.check_in(running)
+    _ = plant.place(running, ana, weld)
+
+    _ = plant.revoke(ana, weld)
+    expect plant.lineup(running) == ["Ana present on standby"]
+    expect plant.board(running).json_at("spare_ids") == "[{ana.id}]"
+    _ = plant.qualify(ana, weld)
+    expect plant.lineup(running) == ["Ana present on standby"]
+
+    expect refusal(plant.place(plant.add_shift(day: 2), ana, weld)) == "heavy_day_limit"
+    expect read_list(plant.propose(running, weld), "moves", ["worker", "to_station"])
+      == ["Ana Weld"]
+  })
+}
+
 test "a placement that races a revocation never outlasts it" {
   with_plant(plant => {
-    (weld, shift) = (plant.add_station("Weld"), plant.add_shift())
-    ana = plant.hire("Ana", [weld])
-    replies = race(() => plant.place(shift, ana, weld), () => plant.revoke(ana, weld))
+    (trim, shift) = (plant.add_station("Trim"), plant.add_shift())
+    ana = plant.hire("Ana", [trim])
+    replies = race(() => plant.place(shift, ana, trim), () => plant.revoke(ana, trim))
     statuses = replies.map(reply => reply.status())
 
     expect statuses == [200, 200] or statuses == [409, 200]

@@ -12,6 +12,14 @@ fn moment(text: Str) -> Moment { time.parse(text) else panic("that's a valid tim
 
 fn tomorrow(hour: Int) -> Moment { at_hour(24 + hour) }
 
+// Returns the start and the end of each shift that isn't over.
+fn listed(plant: Plant) -> List<(Moment, Moment)> {
+  list = plant.supervisor.client.get("/shifts")
+  List.filled_by(list.int_at("items.size"), i => {
+    (moment(list.text_at("items.{i}.starts_at")), moment(list.text_at("items.{i}.ends_at")))
+  })
+}
+
 test "a shift's dates are the plant's, and one that ends at midnight has only one" {
   with_plant(plant => {
     evening = plant.schedule(at_hour(19), tomorrow(0))
@@ -53,6 +61,19 @@ test "a supervisor can cancel a shift until it starts" {
     expect tono.client.delete("/shifts/{next}").status() == 403
     expect sara.client.delete("/shifts/{next}").status() == 204
     expect sara.client.delete("/shifts/{next}").status() == 404
+  })
+}
+
+test "adding a shift again under its idempotency key gets the first reply, until it's canceled" {
+  with_plant(plant => {
+    sara = plant.supervisor.client.with_header("idempotency-key", "k")
+    body = `{"starts_at":"2027-03-02T12:00:00Z","ends_at":"2027-03-02T20:00:00Z"}`
+    (first, repeat) = (sara.post("/shifts", body), sara.post("/shifts", body))
+    expect first.status() == 201 and repeat.status() == 201 and repeat.body == first.body
+
+    expect plant.supervisor.client.delete("/shifts/{first.int_at("id")}").status() == 204
+    expect refusal(sara.post("/shifts", body)) == "already_done"
+    expect listed(plant).is_empty()
   })
 }
 
@@ -186,14 +207,6 @@ test "of two ends that are sent at once, both work and one is kept" {
 }
 
 // ## Running late
-
-// Returns the start and the end of each shift that isn't over.
-fn listed(plant: Plant) -> List<(Moment, Moment)> {
-  list = plant.supervisor.client.get("/shifts")
-  List.filled_by(list.int_at("items.size"), i => {
-    (moment(list.text_at("items.{i}.starts_at")), moment(list.text_at("items.{i}.ends_at")))
-  })
-}
 
 test "a later end is shown and keeps the plan, and asking again gives the same reply" {
   with_crew((plant, crew) => {
