@@ -11,9 +11,9 @@ pub data Attendance {
   worker_id: AccountId,
   status: Status = :expected,
   station_id: StationId? = none,
-  // Counts the times that they've changed station, been reported absent or been taken off standby.
-  // A chain compares this and not the station, so that it also notices someone who left and came
-  // back.
+  // Counts each change of station, each absence, each undone check-in and each time that they're
+  // taken off standby. A chain compares this and not the station, so that it also notices someone
+  // who left and came back.
   moves: Int = 0,
   // They're planned as a spare.
   standby: Bool = false,
@@ -37,6 +37,8 @@ pub spec fn follows(before: Attendance, after: Attendance) -> Bool {
         }
 }
 
+// ## Changes
+
 pub fn Attendance.checked_in(self) -> Attendance { Attendance { ..self, status: :present } }
 
 pub fn Attendance.check_in_undone(self) -> Attendance {
@@ -51,6 +53,11 @@ pub fn Attendance.moved_to(self, station: StationId?) -> Attendance {
 
   if station == @station_id { return self }
   Attendance { ..self, station_id: station, moves: @moves + 1, standby: false }
+}
+
+// They lose their station, but are still due at work.
+pub fn Attendance.moved_to_standby(self) -> Attendance {
+  Attendance { ..@moved_to(none), standby: true }
 }
 
 pub fn Attendance.reported_absent(self) -> Attendance {
@@ -74,4 +81,20 @@ pub fn Attendance.taken_off_standby(self) -> Attendance {
 
   if not @standby { return self }
   Attendance { ..self, standby: false, moves: @moves + 1 }
+}
+
+// ## What follows from a change
+
+fn Attendance.is_at_work(self, has_started: Bool) -> Bool { has_started and @status is :present }
+
+// Someone who goes home is no longer at the plant for the shifts that follow.
+pub fn goes_home(before: Attendance, after: Attendance, has_started: Bool) -> Bool {
+  before.is_at_work(has_started) and after.status is :absent
+}
+
+// Returns the station that they were working at, if they leave it. That's saved as a stint, so that
+// it still counts as a heavy day.
+pub fn stint_left(before: Attendance, after: Attendance, has_started: Bool) -> StationId? {
+  is_leaving = before.is_at_work(has_started) and after.station_id != before.station_id
+  if is_leaving { before.station_id } else { none }
 }

@@ -183,8 +183,8 @@ fn load_heavy_days(edit tx: Tx, ids: [AccountId], day: Date) -> Map<AccountId, L
   histories
 }
 
-// Saves a change that doesn't give the worker a station, and returns `after`. Someone who goes home
-// from a running shift is no longer at the plant for those that follow.
+// Saves a change that doesn't give the worker a station, and returns `after`. If they go home, that
+// undoes their check-ins to the shifts that haven't started.
 pub fn save(
   edit tx: Tx,
   permit: Permit,
@@ -195,7 +195,7 @@ pub fn save(
   proved require follows(before, after)
   proved require after.station_id is none or after.station_id == before.station_id
 
-  if open.has_started() and before.status is :present and after.status is :absent {
+  if attendance.goes_home(before, after, open.has_started()) {
     undo_early_check_ins(edit tx, permit, before.worker_id)
   }
 
@@ -237,8 +237,7 @@ pub fn save_move(
   write(edit tx, access.edit_attendances(supervisor), open, worker.attendance, after)
 }
 
-// Every change to an attendance is saved here. Someone who leaves a station that they were working
-// at has that recorded as a stint, so that it still counts as a heavy day.
+// Every change to an attendance is saved here, along with any stint that it leaves.
 fn write(
   edit tx: Tx,
   permit: Permit,
@@ -246,10 +245,7 @@ fn write(
   before: Attendance,
   after: Attendance,
 ) -> Attendance {
-  if open.has_started()
-      and before.status is :present
-      and before.station_id is some(station)
-      and after.station_id != station {
+  if attendance.stint_left(before, after, open.has_started()) is some(station) {
     tx.execute("""
       insert into {access.stints()} (shift_id, worker_id, station_id)
       values ({before.shift_id}, {before.worker_id}, {station}) on conflict do nothing
@@ -288,8 +284,7 @@ pub fn vacate_unqualified(
     """)
   for before in lapsed {
     open = shifts.find_open(edit tx, before.shift_id)
-    after = Attendance { ..before.moved_to(none), standby: true }
-    _ = save(edit tx, access.vacate_attendances(trainer), open, before, after)
+    _ = save(edit tx, access.vacate_attendances(trainer), open, before, before.moved_to_standby())
   }
 
   lapsed.map(before => before.shift_id)
