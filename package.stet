@@ -7,8 +7,8 @@ limits src/main.stet
 
   // One file says which rows a statement can reach. Plain SQL can reach any (stet doc POSTGRES).
   only src/access may use server/tables
-  only src/roster may use src/access.attendances, src/access.qualifications, src/access.stints
-  only src/roster may use src/access.Permit.rows
+  only src/roster, src/floors may use src/access.attendances, src/access.qualifications, src/access.stints
+  only src/roster may use src/access.Permit.rows, src/access.edit_stints
   nobody may use db.unchecked
 
   // These would let in a caller whose token has ended since the request arrived.

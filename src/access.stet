@@ -229,7 +229,8 @@ pub fn vacate_attendances(_: Trainer) -> Permit {
 pub type Stints {}
 Stints is tables.Shared { name = "stint" }
 
-pub fn stints() -> sql.Writable<Stints, sql.Everyone> { Stints.rows() }
+pub fn stints() -> sql.Rows<Stints> { Stints.rows().read_only() }
+pub fn edit_stints() -> sql.Writable<Stints, sql.Everyone> { Stints.rows() }
 
 pub type Chains {}
 pub type ChainId = Id<Chains>

@@ -6,9 +6,9 @@ import server/http
 import server/verbs { Verbs }
 import ./access { AccountId, Office, ShiftId, StationId }
 import ./attendance { Status }
+import ./floors
 import ./queries
 import ./risks
-import ./roster
 import ./shifts { Shift }
 
 pub fn add_routes(edit router: access.Router) {
@@ -50,7 +50,7 @@ fn show_risks(
 ) -> RiskReport {
   queries.check_names(request, known: ["ahead"])
   shift = shifts.find_to_cover(edit tx, id, outlook.ahead)
-  found = risks.assess(roster.load_floor(edit tx, shift, outlook.ahead), station_ids(edit tx))
+  found = risks.assess(floors.load_floor(edit tx, shift, outlook.ahead), station_ids(edit tx))
   key_workers = members(edit tx, office, id).filter_map(member => {
     KeyWorker {
       id: member.id,

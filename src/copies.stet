@@ -5,6 +5,7 @@ import server/db { Tx }
 import server/verbs { Verbs }
 import ./access { AccountId, ShiftId, StationId, Supervisor }
 import ./floor { Refusal }
+import ./floors
 import ./plan
 import ./roster
 import ./shifts
@@ -27,7 +28,7 @@ fn copy_plan(supervisor: Supervisor, edit tx: Tx, id: ShiftId, source: Source) -
   open.check_not_started()
   crew = roster.load_plan(edit tx, shifts.find(edit tx, source.from_shift_id))
   retired = stations.retired_ids(edit tx)
-  var involved = roster.load_copy(edit tx, open.shift, crew), skipped = List<Skipped>()
+  var involved = floors.load_copy(edit tx, open.shift, crew), skipped = List<Skipped>()
   for planned in crew {
     worker = involved.workers[planned.worker_id]
     outcome = plan.carry_over(involved, planned, retired)

@@ -9,6 +9,7 @@ import server/verbs { Verbs }
 import ./access { AccountId, ChainId, ShiftId, StationId, Supervisor }
 import ./chain { Move }
 import ./floor { Refusal }
+import ./floors
 import ./queries
 import ./refusals
 import ./roster
@@ -49,7 +50,7 @@ fn find_chain(
   (station, everyone) = db.snapshot(tx => {
     shift = shifts.find_to_cover(edit tx, id, vacancy.ahead)
     station = stations.find_in_service(edit tx, vacancy.station_id)
-    (station, roster.load_floor(edit tx, shift, vacancy.ahead))
+    (station, floors.load_floor(edit tx, shift, vacancy.ahead))
   })
 
   if everyone.is_filled(station) { fail refusals.to_error(:station_filled) }
@@ -99,7 +100,7 @@ fn apply(supervisor: Supervisor, edit tx: Tx, id: ChainId) -> ChainView {
     "select * from {access.chain_moves(supervisor)} where chain_id = {id} order by position"
   )
   movers = moves.map(move => move.worker)
-  before = roster.load_move(edit tx, open.shift, movers, station, stored.ahead)
+  before = floors.load_move(edit tx, open.shift, movers, station, stored.ahead)
   after = chain.apply(before, station, moves, open.has_started()) catch Refusal(refusal) {
     fail refusals.to_error(refusal)
   }

@@ -2,7 +2,7 @@
 // copies can share the database. NOTES.md lists the rules that must always hold.
 //
 // heavy_days, fitness, attendance, floor, chain, search, risks and plan decide, and use no ports.
-// roster carries their data to and from the database, and access says who may reach which table.
+// floors loads their data, roster saves it, and access says who may reach which table.
 
 import cores
 import keys
@@ -19,14 +19,14 @@ import ./check_ins
 import ./copies
 import ./cover
 import ./database
+import ./floors
 import ./placements
 import ./qualifications
-import ./roster
 import ./shifts
 import ./stations
 
 // A whole shift is only loaded in a snapshot. A change would load it again at every conflict.
-claim before roster.load_floor(_, _, _) inside db.snapshot { true }
+claim before floors.load_floor(_, _, _) inside db.snapshot { true }
 
 fn add_routes(edit router: access.Router) {
   accounts.add_routes(edit router)

@@ -5,6 +5,7 @@ import server/verbs { Verbs }
 import ./access { AccountId, ShiftId, StationId, Supervisor }
 import ./attendance { Attendance }
 import ./floor { Refusal }
+import ./floors
 import ./refusals
 import ./roster
 import ./shifts
@@ -31,7 +32,7 @@ fn place(
   station = stations.find_in_service(edit tx, placement.station_id)
   if before.station_id == station { return before }
 
-  involved = roster.load_move(edit tx, open.shift, [worker], station)
+  involved = floors.load_move(edit tx, open.shift, [worker], station)
   after = involved.place(worker, station) catch Refusal(refusal) { fail refusals.to_error(refusal) }
   roster.save_move(edit tx, supervisor, open, involved.workers[worker], after)
 }
