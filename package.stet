@@ -7,7 +7,9 @@ limits src/main.stet
 
   // One file says which rows a statement can reach. Plain SQL can reach any (stet doc POSTGRES).
   only src/access may use server/tables
-  only src/roster, src/floors may use src/access.attendances, src/access.qualifications, src/access.stints
+  only src/floors, src/lapses, src/roster may use src/access.attendances
+  only src/floors, src/lapses may use src/access.qualifications
+  only src/floors may use src/access.stints
   only src/roster may use src/access.Permit.rows, src/access.edit_stints
   nobody may use db.unchecked
 

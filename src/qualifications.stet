@@ -7,7 +7,7 @@ import server/owned
 import server/verbs { Verbs }
 import ./access { AccountId, ShiftId, StationId, Trainer, User }
 import ./accounts
-import ./roster
+import ./lapses
 import ./stations
 
 pub fn add_routes(edit router: access.Router) {
@@ -61,7 +61,7 @@ fn record(
       recorded_by = excluded.recorded_by,
       recorded_at = excluded.recorded_at
     """)
-  Vacated { vacated_shift_ids: roster.vacate_unqualified(edit tx, trainer, worker, station) }
+  Vacated { vacated_shift_ids: lapses.vacate(edit tx, trainer, worker, station) }
 }
 
 fn revoke(trainer: Trainer, edit tx: Tx, worker: AccountId, station: StationId) -> Vacated {
@@ -69,5 +69,5 @@ fn revoke(trainer: Trainer, edit tx: Tx, worker: AccountId, station: StationId) 
     delete from {access.edit_qualifications(trainer)}
     where worker_id = {worker} and station_id = {station}
     """)
-  Vacated { vacated_shift_ids: roster.vacate_unqualified(edit tx, trainer, worker, station) }
+  Vacated { vacated_shift_ids: lapses.vacate(edit tx, trainer, worker, station) }
 }

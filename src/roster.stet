@@ -1,6 +1,6 @@
 // Reads and saves who is where on a shift.
 import server/db { Tx }
-import ./access { AccountId, Permit, ShiftId, StationId, Supervisor, Trainer }
+import ./access { AccountId, Permit, ShiftId, StationId, Supervisor }
 import ./accounts
 import ./attendance { Attendance, follows }
 import ./floor { Worker }
@@ -22,20 +22,6 @@ pub fn is_in_use(edit tx: Tx, station: StationId) -> Bool {
     where attendance.station_id = {station} and shift.ends_at > now() limit 1
     """)
     is not none
-}
-
-// Returns the first worker whose qualification for their station doesn't last to `shift.last_day`.
-pub fn find_unqualified(edit tx: Tx, shift: Shift) -> Attendance? {
-  tx.one<Attendance>("""
-    select * from {access.attendances()}
-    where shift_id = {shift.id} and station_id is not null
-      and not exists (
-        select 1 from {access.qualifications()}
-        where qualification.worker_id = attendance.worker_id
-          and qualification.station_id = attendance.station_id
-          and qualification.valid_through >= {shift.last_day})
-    order by worker_id limit 1
-    """)
 }
 
 // Returns those on one shift's board who have no station, standby or absence on another, lowest id
@@ -135,31 +121,4 @@ fn write(
       standby = excluded.standby
     """)
   after
-}
-
-// Takes a worker off a station on each shift that isn't over, and that they're no longer qualified
-// to finish there. They're still due at work, so they go on standby. Returns those shifts.
-pub fn vacate_unqualified(
-  edit tx: Tx,
-  trainer: Trainer,
-  worker: AccountId,
-  station: StationId,
-) -> List<ShiftId> {
-  lapsed = tx.all<Attendance>("""
-    select attendance.*
-    from {access.attendances()} join {access.shifts()} on shift.id = attendance.shift_id
-    where attendance.worker_id = {worker} and attendance.station_id = {station}
-      and shift.ends_at > now()
-      and not exists (
-        select 1 from {access.qualifications()}
-        where qualification.worker_id = {worker} and qualification.station_id = {station}
-          and qualification.valid_through >= shift.last_day)
-    order by shift.starts_at
-    """)
-  for before in lapsed {
-    open = shifts.find_open(edit tx, before.shift_id)
-    _ = save(edit tx, access.vacate_attendances(trainer), open, before, before.moved_to_standby())
-  }
-
-  lapsed.map(before => before.shift_id)
 }

@@ -12,7 +12,7 @@ import server/owned
 import server/row
 import server/verbs { Verbs }
 import ./access { ShiftId, Supervisor, User }
-import ./roster
+import ./lapses
 
 pub fn add_routes(edit router: access.Router) {
   router.read("GET /shifts", list_shifts)
@@ -119,7 +119,8 @@ fn correct_end(supervisor: Supervisor, edit tx: Tx, id: ShiftId, correction: Cor
     fail shift_overlaps()
   }
 
-  if last_day > open.shift.last_day { check_crew_is_qualified(edit tx, corrected) }
+  // Nobody may be left at a station without a qualification, and a correction may not move them.
+  if last_day > open.shift.last_day { lapses.check_none_on(edit tx, id) }
   corrected
 }
 
@@ -152,16 +153,6 @@ fn OpenShift.new_end(self, wanted: Moment) -> Moment {
 
   if wanted > @shift.ends_at and wanted - @shift.starts_at > max_length { fail too_long() }
   max(wanted, @now)
-}
-
-// Nobody may be left at a station without a qualification, and a correction may not move them.
-fn check_crew_is_qualified(edit tx: Tx, shift: Shift) {
-  lapsed = roster.find_unqualified(edit tx, shift) else return
-  station = lapsed.station_id else panic("only those who have a station are looked at")
-  fail error.conflict(
-    "worker {lapsed.worker_id}'s qualification for station {station} wouldn't last the shift",
-    code: "not_qualified",
-  )
 }
 
 // Lists those that aren't over.
