@@ -87,6 +87,9 @@ pub Office is verbs.Caller<Bearer> {
   }
 }
 
+pub fn Admin.as_office(self) -> Office { Office {} }
+pub fn Supervisor.as_office(self) -> Office { Office {} }
+
 pub fn User.check_may_see(self, worker: AccountId) {
   if @role is :worker and @id != worker {
     fail error.forbidden("a worker sees only their own records")

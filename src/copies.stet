@@ -3,12 +3,13 @@ import error
 import json { Json }
 import server/db { Tx }
 import server/verbs { Verbs }
-import ./access { AccountId, ShiftId, StationId, Supervisor }
+import ./access { AccountId, Office, ShiftId, StationId, Supervisor }
+import ./attendance { Attendance }
 import ./floor { Refusal }
 import ./floors
 import ./plan
 import ./roster
-import ./shifts
+import ./shifts { Shift }
 import ./stations
 
 pub fn add_routes(edit router: access.Router) { router.change("POST /shifts/:id/copy", copy_plan) }
@@ -26,7 +27,8 @@ fn copy_plan(supervisor: Supervisor, edit tx: Tx, id: ShiftId, source: Source) -
   error.check(source.from_shift_id != id, "a shift can't be copied onto itself")
   open = shifts.find_open(edit tx, id)
   open.check_not_started()
-  crew = roster.load_plan(edit tx, shifts.find(edit tx, source.from_shift_id))
+  office = supervisor.as_office()
+  crew = load_plan(edit tx, office, shifts.find(edit tx, source.from_shift_id))
   retired = stations.retired_ids(edit tx)
   var involved = floors.load_copy(edit tx, open.shift, crew), skipped = List<Skipped>()
   for planned in crew {
@@ -45,5 +47,24 @@ fn copy_plan(supervisor: Supervisor, edit tx: Tx, id: ShiftId, source: Source) -
     }
   }
 
-  Copied { skipped, left_out: roster.find_left_out(edit tx, source.from_shift_id, id) }
+  Copied { skipped, left_out: find_left_out(edit tx, office, source.from_shift_id, id) }
+}
+
+// Loads the attendances of those who have a station or are on standby, in order of worker id.
+fn load_plan(edit tx: Tx, office: Office, shift: Shift) -> List<Attendance> {
+  tx.all<Attendance>("""
+    select * from {access.attendances_for(office)}
+    where shift_id = {shift.id} and (station_id is not null or standby) order by worker_id
+    """)
+}
+
+// Returns those on one shift's board who have no station, standby or absence on another, lowest id
+// first.
+fn find_left_out(edit tx: Tx, office: Office, from: ShiftId, onto: ShiftId) -> List<AccountId> {
+  tx.all<AccountId>("""
+    select worker_id from {access.attendances_for(office)} where shift_id = {from}
+    except select worker_id from {access.attendances_for(office)}
+      where shift_id = {onto} and (station_id is not null or standby or status = 'absent')
+    order by worker_id
+    """)
 }

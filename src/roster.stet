@@ -1,6 +1,7 @@
-// Reads and saves who is where on a shift.
+// Finds and saves one worker's attendance. Every change to one is saved here, so that no route can
+// skip what has to be saved with it.
 import server/db { Tx }
-import ./access { AccountId, Permit, ShiftId, StationId, Supervisor }
+import ./access { AccountId, Permit, Supervisor }
 import ./accounts
 import ./attendance { Attendance, follows }
 import ./floor { Worker }
@@ -13,34 +14,6 @@ pub fn find(edit tx: Tx, shift: Shift, worker: AccountId) -> Attendance {
     select * from {access.attendances()} where shift_id = {shift.id} and worker_id = {worker}
     """)
     else Attendance { shift_id: shift.id, worker_id: worker }
-}
-
-// Returns true if anyone has the station on a shift that isn't over.
-pub fn is_in_use(edit tx: Tx, station: StationId) -> Bool {
-  tx.one<Int>("""
-    select 1 from {access.attendances()} join {access.shifts()} on shift.id = attendance.shift_id
-    where attendance.station_id = {station} and shift.ends_at > now() limit 1
-    """)
-    is not none
-}
-
-// Returns those on one shift's board who have no station, standby or absence on another, lowest id
-// first.
-pub fn find_left_out(edit tx: Tx, from: ShiftId, onto: ShiftId) -> List<AccountId> {
-  tx.all<AccountId>("""
-    select worker_id from {access.attendances()} where shift_id = {from}
-    except select worker_id from {access.attendances()}
-      where shift_id = {onto} and (station_id is not null or standby or status = 'absent')
-    order by worker_id
-    """)
-}
-
-// Loads the attendances of those who have a station or are on standby, in order of worker id.
-pub fn load_plan(edit tx: Tx, shift: Shift) -> List<Attendance> {
-  tx.all<Attendance>("""
-    select * from {access.attendances()}
-    where shift_id = {shift.id} and (station_id is not null or standby) order by worker_id
-    """)
 }
 
 // Saves a change that doesn't give the worker a station, and returns `after`. If they go home, that
@@ -97,7 +70,7 @@ pub fn save_move(
   write(edit tx, access.edit_attendances(supervisor), open, worker.attendance, after)
 }
 
-// Every change to an attendance is saved here, along with any stint that it leaves.
+// Only this writes an attendance, along with any stint that the change leaves.
 fn write(
   edit tx: Tx,
   permit: Permit,

@@ -6,11 +6,10 @@ import server/db { Page, Tx }
 import server/http { Created }
 import server/owned
 import server/verbs { Verbs }
-import ./access { Admin, StationId, User }
+import ./access { Admin, Office, StationId, User }
 import ./heavy_days
 import ./names { Name }
 import ./refusals
-import ./roster
 
 pub fn add_routes(edit router: access.Router) {
   router.read("GET /stations", list_stations)
@@ -83,7 +82,7 @@ fn rename(edit tx: Tx, admin: Admin, station: Station, name: Name) -> Station {
 }
 
 fn set_retired(edit tx: Tx, admin: Admin, station: Station, retired: Bool) -> Station {
-  if retired and roster.is_in_use(edit tx, station.id) {
+  if retired and is_in_use(edit tx, admin.as_office(), station.id) {
     fail error.conflict(
       "someone has the station on a shift that isn't over",
       code: "station_in_use",
@@ -93,6 +92,16 @@ fn set_retired(edit tx: Tx, admin: Admin, station: Station, retired: Bool) -> St
   changed = Station { ..station, retired }
   tx.save(access.edit_stations(admin), station, changed)
   changed
+}
+
+// Returns true if anyone has the station on a shift that isn't over.
+fn is_in_use(edit tx: Tx, office: Office, station: StationId) -> Bool {
+  tx.one<Int>("""
+    select 1 from {access.attendances_for(office)}
+      join {access.shifts()} on shift.id = attendance.shift_id
+    where attendance.station_id = {station} and shift.ends_at > now() limit 1
+    """)
+    is not none
 }
 
 fn list_stations(_: User, paging: owned.Wanted<500>) -> Page<Station> {
