@@ -30,6 +30,8 @@ pub data Shift is Json, Row {
   last_day: Date,
 }
 
+fn Shift.has_started(self, moment: Moment) -> Bool { @starts_at <= moment }
+
 // The database's clock is the one that every copy of the server shares.
 pub fn now(edit tx: Tx) -> Moment { row.required(tx.one<Moment>("select now()")) }
 
@@ -39,7 +41,7 @@ pub fn find(edit tx: Tx, id: ShiftId) -> Shift { error.found(tx.find<Shift>(acce
 pub type OpenShift { pub readonly shift: Shift, pub readonly now: Moment }
   claim @now < @shift.ends_at
 
-pub fn OpenShift.has_started(self) -> Bool { @shift.starts_at <= @now }
+pub fn OpenShift.has_started(self) -> Bool { @shift.has_started(@now) }
 
 pub fn OpenShift.check_not_started(self) {
   claim succeeds == (@now < @shift.starts_at)
@@ -64,11 +66,14 @@ pub fn find_to_cover(edit tx: Tx, id: ShiftId, ahead: Bool) -> Shift {
   open.shift
 }
 
+// ## Adding, listing and canceling
+
 // These bounds keep a shift's dates within what both Postgres and a Date can hold.
 type ShiftTime = Moment where 2000 <= time.date(it).year < 9000, "must be in the years 2000 to 8999"
 
 const max_length = 24h
 
+fn too_short() -> error.Error { error.bad_request("a shift has to start before it ends") }
 fn too_long() -> error.Error { error.bad_request("a shift can't be longer than a day") }
 
 fn shift_overlaps() -> error.Error {
@@ -78,11 +83,11 @@ fn shift_overlaps() -> error.Error {
 data NewShift is Json { starts_at: ShiftTime, ends_at: ShiftTime }
 
 fn add_shift(supervisor: Supervisor, edit tx: Tx, new: NewShift) -> Created<Shift> {
-  error.check(new.starts_at < new.ends_at, "a shift has to start before it ends")
+  if new.ends_at <= new.starts_at { fail too_short() }
   if new.ends_at - new.starts_at > max_length { fail too_long() }
   error.check(new.ends_at > now(edit tx), "a shift can't be over already")
 
-  (day, last_day) = (date_at_plant(new.starts_at), date_at_plant(new.ends_at - 1us))
+  (day, last_day) = (date_at_plant(new.starts_at), last_date_at_plant(new.ends_at))
   added = tx.execute_one<Shift>("""
     insert into {access.edit_shifts(supervisor)} (starts_at, ends_at, day, last_day)
     values ({new.starts_at}, {new.ends_at}, {day}, {last_day})
@@ -93,35 +98,34 @@ fn add_shift(supervisor: Supervisor, edit tx: Tx, new: NewShift) -> Created<Shif
 
 fn date_at_plant(moment: Moment) -> Date { settings.Given<Zone>.get().to_local(moment).date }
 
-data Correction is Json { ends_at: ShiftTime }
+// A shift that ends at midnight has none of the date that then begins.
+fn last_date_at_plant(ends_at: Moment) -> Date { date_at_plant(ends_at - 1us) }
 
-fn correct_end(supervisor: Supervisor, edit tx: Tx, id: ShiftId, correction: Correction) -> Shift {
+// Lists those that aren't over.
+fn list_shifts(_: User, paging: owned.Wanted<500>) -> Page<Shift> {
+  db.page<Shift>(access.shifts().where("ends_at > now()"), "ends_at, id", paging.page())
+}
+
+fn cancel_shift(supervisor: Supervisor, edit tx: Tx, id: ShiftId) {
+  if find(edit tx, id).has_started(now(edit tx)) { fail shift_started() }
+  tx.must_change("delete from {access.edit_shifts(supervisor)} where id = {id}")
+}
+
+// ## Correcting an end
+
+data WantedEnd is Json { ends_at: ShiftTime }
+
+fn correct_end(supervisor: Supervisor, edit tx: Tx, id: ShiftId, wanted: WantedEnd) -> Shift {
   open = find_open(edit tx, id)
-  ends_at = open.new_end(correction.ends_at)
-  if ends_at == open.shift.ends_at { return open.shift }
+  (before, ends_at) = (open.shift, open.new_end(wanted.ends_at))
+  if ends_at == before.ends_at { return before }
 
-  // Placements were judged by the shift's dates. Even if PLANT_ZONE has changed since it was added,
-  // a longer shift loses none of them, and a shorter one gains none.
-  date = date_at_plant(ends_at - 1us)
-  last_day = if ends_at > open.shift.ends_at {
-    max(date, open.shift.last_day)
-  } else {
-    max(open.shift.day, min(date, open.shift.last_day))
-  }
-
-  corrected = Shift { ..open.shift, ends_at, last_day }
-
-  // An update has no `on conflict`, and only the constraint sees a shift that's being added
-  // meanwhile.
-  tx.savepoint(
-    same => same.save(access.edit_shifts(supervisor), open.shift, corrected)
-  ) catch error.Error { cause: :duplicate(_), .. } {
-    fail shift_overlaps()
-  }
+  after = before.ending_at(ends_at, last_date_at_plant(ends_at))
+  save_unless_overlapping(edit tx, supervisor, before, after)
 
   // Nobody may be left at a station without a qualification, and a correction may not move them.
-  if last_day > open.shift.last_day { lapses.check_none_on(edit tx, id) }
-  corrected
+  if after.last_day > before.last_day { lapses.check_none_on(edit tx, id) }
+  after
 }
 
 // An end from longer ago is likely to be a slip, and a shift that's over can't be reopened.
@@ -143,10 +147,7 @@ fn OpenShift.new_end(self, wanted: Moment) -> Moment {
   // It never ends far from the time that was asked for.
   claim if succeeds { wanted <= result <= wanted + 5m }
 
-  if wanted <= @shift.starts_at {
-    fail error.bad_request("a shift has to start before it ends")
-  }
-
+  if wanted <= @shift.starts_at { fail too_short() }
   if @now - wanted > max_backdating {
     fail error.bad_request("that end passed more than five minutes ago, so check its time zone")
   }
@@ -155,12 +156,20 @@ fn OpenShift.new_end(self, wanted: Moment) -> Moment {
   max(wanted, @now)
 }
 
-// Lists those that aren't over.
-fn list_shifts(_: User, paging: owned.Wanted<500>) -> Page<Shift> {
-  db.page<Shift>(access.shifts().where("ends_at > now()"), "ends_at, id", paging.page())
+// `date` is the last date that a new shift with this end would have. Placements were judged by this
+// one's dates, so even if PLANT_ZONE has changed since it was added, a longer shift loses none of
+// them, and a shorter one gains none.
+fn Shift.ending_at(self, ends_at: Moment, date: Date) -> Shift {
+  last_day = if ends_at > @ends_at { max(date, @last_day) } else { max(@day, min(date, @last_day)) }
+  Shift { ..self, ends_at, last_day }
 }
 
-fn cancel_shift(supervisor: Supervisor, edit tx: Tx, id: ShiftId) {
-  if find(edit tx, id).starts_at <= now(edit tx) { fail shift_started() }
-  tx.must_change("delete from {access.edit_shifts(supervisor)} where id = {id}")
+// An update has no `on conflict`, and only the constraint sees a shift that's being added
+// meanwhile.
+fn save_unless_overlapping(edit tx: Tx, supervisor: Supervisor, before: Shift, after: Shift) {
+  tx.savepoint(
+    same => same.save(access.edit_shifts(supervisor), before, after)
+  ) catch error.Error { cause: :duplicate(_), .. } {
+    fail shift_overlaps()
+  }
 }
