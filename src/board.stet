@@ -40,6 +40,7 @@ data KeyWorker { id: AccountId, name: Text, station_ids: List<StationId> }
 data RiskReport is Json { key_workers: List<KeyWorker>, uncovered_station_ids: List<StationId> }
 
 data Outlook is http.Query { ahead: Bool = false }
+const outlook_names: List<Str> = queries.names_of<Outlook>()
 
 fn show_risks(
   office: Office,
@@ -48,7 +49,7 @@ fn show_risks(
   id: ShiftId,
   outlook: Outlook,
 ) -> RiskReport {
-  queries.check_names(request, known: ["ahead"])
+  queries.check_names(request, known: outlook_names)
   shift = shifts.find_to_cover(edit tx, id, outlook.ahead)
   found = risks.assess(floors.load_floor(edit tx, shift, outlook.ahead), station_ids(edit tx))
   key_workers = members(edit tx, office, id).filter_map(member => {

@@ -7,7 +7,7 @@ import ./access { AccountId, Office, ShiftId, StationId, Supervisor }
 import ./attendance { Attendance }
 import ./floor { Refusal }
 import ./floors
-import ./plan
+import ./copy_rules
 import ./roster
 import ./shifts { Shift }
 import ./stations
@@ -28,12 +28,12 @@ fn copy_plan(supervisor: Supervisor, edit tx: Tx, id: ShiftId, source: Source) -
   open = shifts.find_open(edit tx, id)
   open.check_not_started()
   office = supervisor.as_office()
-  crew = load_plan(edit tx, office, shifts.find(edit tx, source.from_shift_id))
+  plan = load_plan(edit tx, office, shifts.find(edit tx, source.from_shift_id))
   retired = stations.retired_ids(edit tx)
-  var involved = floors.load_copy(edit tx, open.shift, crew), skipped = List<Skipped>()
-  for planned in crew {
+  var involved = floors.load_copy(edit tx, open.shift, plan), skipped = List<Skipped>()
+  for planned in plan {
     worker = involved.workers[planned.worker_id]
-    outcome = plan.carry_over(involved, planned, retired)
+    outcome = copy_rules.carry_over(involved, planned, retired)
     after = outcome.attendance
     if after.station_id != worker.station() {
       _ = roster.save_move(edit tx, supervisor, open, worker, after)

@@ -1,8 +1,8 @@
 // Cover the Empty Station: an HTTP service that staffs an assembly line, on Postgres. Any number of
 // copies can share the database. NOTES.md lists the rules that must always hold.
 //
-// heavy_days, fitness, attendance, floor, chain, search, risks and plan decide, and use no ports.
-// floors loads their data, roster saves it, and access says who may reach which table.
+// heavy_days, fitness, attendance, floor, chain, search, risks and copy_rules decide, and use no
+// ports. floors loads their data, roster saves it, and access says who may reach which table.
 
 import cores
 import keys

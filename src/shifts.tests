@@ -95,7 +95,7 @@ test "bringing an end forward frees the time, and keeps the shift's people and p
   })
 }
 
-test "a time that has passed ends a running shift now, and its heavy day still counts" {
+test "a time in the last five minutes ends a running shift now, and its heavy day still counts" {
   with_crew(weld_limit: 1, (plant, crew) => {
     (beto, shift) = (crew.beto, plant.add_shift(hour: 2))
     _ = plant.place(shift, beto, weld)
