@@ -2,6 +2,7 @@
 import server/db
 import server/db_rules
 import server/idempotency_sql
+import ./replaced_rules
 
 pub type Migrations {}
 
@@ -84,28 +85,8 @@ pub Migrations is db.Schema {
           primary key (worker_id, shift_id, station_id))
         """,
     ),
-    // The routes keep these rules themselves. If one had a bug, its write would be refused. Later
-    // steps replace those about qualifications.
-    db_rules.on_insert(
-      "placed_with_qualification",
-      "attendance",
-      """
-        new.station_id is null or exists (
-          select 1 from qualification, shift
-          where qualification.worker_id = new.worker_id and qualification.station_id = new.station_id
-            and shift.id = new.shift_id and qualification.valid_through >= shift.last_day)
-        """,
-    ),
-    db_rules.on_update(
-      "moved_with_qualification",
-      "attendance",
-      """
-        new.station_id is null or exists (
-          select 1 from qualification, shift
-          where qualification.worker_id = new.worker_id and qualification.station_id = new.station_id
-            and shift.id = new.shift_id and qualification.valid_through >= shift.last_day)
-        """,
-    ),
+    replaced_rules.placed_with_qualification,
+    replaced_rules.moved_with_qualification,
     db_rules.on_update(
       "every_move_is_counted",
       "attendance",
@@ -136,47 +117,9 @@ pub Migrations is db.Schema {
           primary key (chain_id, position))
         """,
     ),
-    // A qualification can't be taken from under someone who's placed. Shifts that are over keep
-    // their record, which is why this can't be one rule about every attendance.
-    db_rules.on_delete(
-      "revoked_after_vacating",
-      "qualification",
-      """
-        not exists (
-          select 1 from attendance join shift on shift.id = attendance.shift_id
-          where attendance.worker_id = old.worker_id and attendance.station_id = old.station_id
-            and shift.ends_at > now()
-            and not exists (
-              select 1 from qualification
-              where qualification.worker_id = old.worker_id
-                and qualification.station_id = old.station_id
-                and qualification.valid_through >= shift.last_day))
-        """,
-    ),
-    db_rules.on_update(
-      "shortened_after_vacating",
-      "qualification",
-      """
-        not exists (
-          select 1 from attendance join shift on shift.id = attendance.shift_id
-          where attendance.worker_id = old.worker_id and attendance.station_id = old.station_id
-            and shift.ends_at > now()
-            and not exists (
-              select 1 from qualification
-              where qualification.worker_id = old.worker_id
-                and qualification.station_id = old.station_id
-                and qualification.valid_through >= shift.last_day))
-        """,
-    ),
-    // Placements have been judged by a shift's dates. A later step lets its end come forward.
-    db_rules.on_update(
-      "shift_times_are_final",
-      "shift",
-      """
-        new.starts_at = old.starts_at and new.ends_at = old.ends_at
-          and new.day = old.day and new.last_day = old.last_day
-        """,
-    ),
+    replaced_rules.revoked_after_vacating,
+    replaced_rules.shortened_after_vacating,
+    replaced_rules.shift_times_are_final,
     db_rules.on_update(
       "limit_is_final",
       "station",
@@ -334,18 +277,7 @@ pub Migrations is db.Schema {
         end $$
         """,
     ),
-    // A shorter shift asks no more of anyone's qualification, and is the same heavy day. A later
-    // step lets a shift run late too.
-    db_rules.on_update(
-      "shift_only_ends_earlier",
-      "shift",
-      """
-        new.starts_at = old.starts_at and new.day = old.day
-          and ((new.ends_at = old.ends_at and new.last_day = old.last_day)
-            or (new.ends_at < old.ends_at and new.ends_at >= now()
-              and new.last_day between old.day and old.last_day))
-        """,
-    ),
+    replaced_rules.shift_only_ends_earlier,
     db_rules.drop("shift_times_are_final"),
     db.step(
       "add_station_retired",
