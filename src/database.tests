@@ -238,6 +238,14 @@ test "the database counts as far as the longest limit, backward and forward" {
   })
 }
 
+test "the database takes a station's limit up to the longest, and no further" {
+  helpers.with_server(() => {
+    insert: Sql = "insert into station (name, heavy_day_limit)"
+    expect not is_accepted("{insert} values ('Weld', {heavy_days.max_limit + 1})")
+    expect is_accepted("{insert} values ('Weld', {heavy_days.max_limit})")
+  })
+}
+
 // ## Upgrades
 
 // The migrations that the first release had.
