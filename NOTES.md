@@ -31,8 +31,7 @@ These are the rules that neither SPEC.md nor README.md gives.
   station with a limit of 3 can't be anyone's fourth heavy day in a row. Planned days count as well as
   past ones, so a move is refused if it would push a day that's already planned past its limit. Someone
   who leaves a heavy station keeps that day if the shift had started and they had checked in. Someone
-  who is left on the plan keeps it even if they never checked in. Heavy work belongs to the date on
-  which its shift starts, so two heavy shifts that start on one date are one heavy day.
+  who is left on the plan keeps it even if they never checked in.
 - **Standby.** Getting a station or being reported absent ends a standby, and checking in doesn't. Being
   taken off a station by a supervisor, or coming back from an absence, doesn't begin one. Taking someone
   off standby who isn't on it doesn't add them to the board.
@@ -74,8 +73,8 @@ These are the rules that neither SPEC.md nor README.md gives.
   an ordinary empty station, and that chain can be applied.
 - **People who leave.** An account's role can't be changed, and accounts and stations can't be deleted.
   To shut out someone who has left, withdraw their token and report them absent on their shifts. If
-  they've checked in and are only taken off their station, they become a spare. A copy plans them again.
-  Revoking their qualifications keeps them off stations and out of chains, but not off standby.
+  they've checked in and are only taken off their station, they become a spare. Revoking their
+  qualifications keeps them off stations and out of chains, but not off standby.
 - **Upgrades.** An upgrade ends any token that was stored for account 1. A database from the first
   release is only upgraded if its saved heavy days are within their limits, which only an edit by hand
   could undo. If the step `check_saved_heavy_days` is rejected, run its statement in psql to see the

@@ -1,4 +1,5 @@
-// A plain model of the brief and NOTES.md, for a small plant. It shares no code with the server.
+// A plain model of the brief, README.md and NOTES.md, for a small plant. It shares no code with the
+// server.
 
 pub const people = 4
 pub type Who = Int where 0 <= it < people
